@@ -1,0 +1,21 @@
+# Notes
+
+## Open questions about the spec
+- **What is "best balanced"?** The spec gives no measure. Here it's how far the pictures' center of
+  area and the middle of their outline are from eye level on the center line, plus how scattered
+  they are. Weight plays no part, since nobody can see it.
+- **How far does a wire stretch under load?** The spec gives no wire. Here every wire is braided
+  steel that lengthens by 0.25% under a pull of 10 kg. That's an estimate, not a measurement.
+- **May a nail show above its frame?** Here it may not, and such a frame is refused, because a nail
+  outside its frame could land in a switch or behind a neighbor.
+- **Is a heavy frame "on a stud" if only one of its nails is?** Here each nail is judged alone: the
+  one in the stud is marked so, and the others are flagged for anchors.
+
+## Rules that must always hold
+1. Every frame that I list is hung exactly once, with one nail mark for each hanging point.
+2. Frames stay on the wall, and keep my gap from each other and from everything in the way.
+3. Each nail of a frame over my weight limit is in a stud, or is flagged as needing an anchor.
+4. A frame hung on its marks lands where the preview shows it, once its wire has taken the load.
+5. No nail shows, and none goes into a switch or the furniture.
+6. I get the best balanced of the arrangements that were tried, and the same one for the same seed.
+7. The paper strips are true to size, and never mixed with sheets from an earlier plan.
