@@ -1,0 +1,33 @@
+// Rectangles on the wall. x runs from the wall's left end, and y up from the floor.
+
+pub type Axis = x | y
+
+pub fn Axis.other(self) -> Axis { if self is :x { :y } else { :x } }
+
+pub data Point { x: Int, y: Int }
+
+pub fn Point.on(self, axis: Axis) -> Int { if axis is :x { @x } else { @y } }
+
+pub data Span { low: Int, high: Int }
+
+pub fn Span.starting(low: Int, size: Int) -> Span { Span { low, high: low + size } }
+
+pub fn Span.size(self) -> Int { @high - @low }
+
+pub fn Span.middle(self) -> Int { @low + @size() / 2 }
+
+// The room between two spans. If they overlap, it's negative.
+pub fn Span.distance(self, other: Span) -> Int { max(other.low - @high, @low - other.high) }
+
+pub data Rect { x: Span, y: Span }
+
+pub fn Rect.at(corner: Point, width: Int, height: Int) -> Rect {
+  Rect { x: Span.starting(corner.x, width), y: Span.starting(corner.y, height) }
+}
+
+pub fn Rect.on(self, axis: Axis) -> Span { if axis is :x { @x } else { @y } }
+
+// Whether there's a clear band at least `gap` wide between the two, across or upright.
+pub fn Rect.is_clear_of(self, other: Rect, gap: Int) -> Bool {
+  @x.distance(other.x) >= gap or @y.distance(other.y) >= gap
+}
