@@ -1,0 +1,228 @@
+// Reads a job file, and refuses measurements that can't be right.
+import ./geometry { Point, Rect }
+import ./job { Frame, Hanger, HookCount, Job, Obstacle, Wall, stud_width }
+import ./sections { Mistake, Section }
+import ./units { Length, Units, Weight, inch }
+import ./wire { Wire }
+
+const gallery_eye_level = 57 * inch
+
+pub fn parse(text: Str) -> Job {
+  all = sections.parse(text)
+  [wall_section] = all.filter(section => section.kind == "wall")
+    else fail Mistake { line: none, message: "there has to be exactly one [wall]" }
+  units = wall_section.get("units", "in or cm", name => {
+    Units.all.filter(each_unit => each_unit.length_name == name).first()
+  })
+
+  var wall = Form { section: wall_section, units }.wall(), frames = List<Frame>()
+  for section in all {
+    form = Form { section, units }
+    match section.kind {
+      "wall" => {}
+      "obstacle" => wall.obstacles.push(form.obstacle(wall))
+      "frame" => frames.push(form.frame())
+      else => fail form.mistake("expected [wall], [obstacle NAME] or [frame NAME]")
+    }
+  }
+
+  if frames.is_empty() {
+    fail Mistake { line: none, message: "there's no [frame NAME] to hang" }
+  }
+
+  Job { units, wall, frames }
+}
+
+// A section, with the units that its numbers are in.
+type Form { section: read Section, units: Units }
+
+fn Form.wall(self) -> Wall {
+  @section.allow_only(["units", "size", "gap", "weight limit", "eye level", "center", "studs"])
+  (width, height) = @size()
+  eye = Point { x: @length_or("center", width / 2), y: @length_or("eye level", gallery_eye_level) }
+
+  if eye.x > width {
+    fail @section.mistake("center", "is past the end of the wall")
+  }
+
+  if eye.y > height {
+    fail @section.mistake("eye level", "is above the top of the wall")
+  }
+
+  Wall {
+    width,
+    height,
+    eye,
+    gap: @length("gap"),
+    weight_limit: @weight("weight limit"),
+    studs: @studs(width),
+  }
+}
+
+// Reads "12, 28, 50", or "12 every 16", which repeats in both directions.
+fn Form.studs(self, wall_width: Length) -> List<Length> {
+  if not @section.has("studs") { return [] }
+
+  (listed, spacing) =
+    @section.get("studs", "like 12, 28, 50 or 12 every 16", text => { read_studs(text, @units) })
+
+  if listed.any(stud => stud > wall_width) {
+    fail @section.mistake("studs", "has one that's past the end of the wall")
+  }
+
+  step = spacing else return listed
+  if step < stud_width {
+    fail @section.mistake("studs", "has them so close that they overlap")
+  }
+
+  var studs = List<Length>(), next: Int = listed[0] % step
+  while next <= wall_width {
+    studs.push(next)
+    next += step
+  }
+
+  studs
+}
+
+fn read_studs(text: Str, units: Units) -> (List<Length>, Length?)? {
+  if text.cut_text("every") is (first, some(spacing)) {
+    return ([try units.read_length(first)], try units.read_length(spacing))
+  }
+
+  var listed = List<Length>()
+  for stud in text.split(',') { listed.push(try units.read_length(stud)) }
+  (listed, none)
+}
+
+fn Form.obstacle(self, wall: Wall) -> Obstacle {
+  @section.allow_only(["size", "left", "bottom", "clearance"])
+  (width, height) = @size()
+  corner = Point { x: @length("left"), y: @length("bottom") }
+  if corner.x > wall.width { fail @section.mistake("left", "is past the end of the wall") }
+  if corner.y > wall.height {
+    fail @section.mistake("bottom", "is above the top of the wall")
+  }
+
+  Obstacle {
+    name: @name(),
+    rect: Rect.at(corner, width, height),
+    clearance: @length_or("clearance", 0),
+  }
+}
+
+fn Form.frame(self) -> Frame {
+  @section.allow_only([
+    "size", "weight", "drop", "hooks", "hook spacing", "hook length", "wire length", "wire span",
+  ])
+  (width, height) = @size()
+  weight = @weight("weight")
+  if weight == 0 { fail @section.mistake("weight", "has to be more than 0") }
+
+  (hooks, spacing) = @hooks()
+  spread = (hooks - 1) * spacing
+  if spread >= width {
+    fail @section.mistake("hook spacing", "puts hooks outside the frame")
+  }
+
+  drop = @length("drop")
+  if drop >= height {
+    fail @section.mistake("drop", "has to be less than the frame's height")
+  }
+
+  hook_length = @length_or("hook length", 0)
+  if hook_length > drop {
+    fail @section.mistake("hook length", "would put the nail above the frame")
+  }
+
+  wire_rise = if @wire(width, spread) is some(fitted) {
+    fitted.rise(weight, spread, drop - hook_length) else fail @section.mistake(
+      "wire length",
+      "lets the wire rise until its nail shows above the frame: shorten it, or fix its ends lower",
+    )
+  } else {
+    0
+  }
+
+  hanger = Hanger { hooks, spacing, drop, wire_rise, hook_length }
+  Frame { name: @name(), width, height, weight, hanger }
+}
+
+fn Form.hooks(self) -> (HookCount, Length) {
+  hooks = if @section.has("hooks") {
+    @section.get("hooks", "a count from 1 to 10", text => HookCount.of(try text.to_int()))
+  } else {
+    1
+  }
+
+  if hooks == 1 {
+    if @section.has("hook spacing") {
+      fail @section.mistake("hook spacing", "needs hooks = 2 or more")
+    }
+
+    return (hooks, 0)
+  }
+
+  spacing = @length("hook spacing")
+  if spacing == 0 {
+    fail @section.mistake("hook spacing", "has to be more than 0")
+  }
+
+  (hooks, spacing)
+}
+
+fn Form.wire(self, frame_width: Length, spread: Int) -> Wire? {
+  if not @section.has("wire length") and not @section.has("wire span") { return none }
+
+  length = @length("wire length")
+  span = @length("wire span")
+  if span > frame_width {
+    fail @section.mistake("wire span", "is wider than the frame")
+  }
+
+  if span <= spread {
+    fail @section.mistake("wire span", "has to reach past the hooks")
+  }
+
+  if length < span {
+    fail @section.mistake("wire length", "is shorter than the wire's span")
+  }
+
+  Wire { length, span }
+}
+
+fn Form.mistake(self, message: Str) -> Mistake { Mistake { line: @section.line, message } }
+
+fn Form.name(self) -> Text {
+  if @section.name.is_empty() {
+    fail @mistake("this {@section.kind} needs a name in its heading")
+  }
+
+  @section.name
+}
+
+fn Form.size(self) -> (Length, Length) {
+  @section.get("size", "a width and a height above 0 and up to 100 m, like 16 x 20", text => {
+    (across, up) = text.cut('x')
+    width = try @units.read_length(across)
+    height = try @units.read_length(try up)
+    if width > 0 and height > 0 { (width, height) } else { none }
+  })
+}
+
+fn Form.length(self, key: Str) -> Length {
+  @section.get(key, "a number of {@units.length_name} up to 100 m, like 2.5 or 2 1/2", text => {
+    @units.read_length(text)
+  })
+}
+
+fn Form.length_or(self, key: Str, usual: Length) -> Length {
+  if @section.has(key) { @length(key) } else { usual }
+}
+
+fn Form.weight(self, key: Str) -> Weight {
+  @section.get(
+    key,
+    "a number of {@units.weight_name} up to 1,000 kg",
+    text => @units.read_weight(text),
+  )
+}

@@ -1,0 +1,117 @@
+import ./units { kg, mm }
+
+const wall_lines = "[wall]\nunits = cm\nsize = 300 x 240\ngap = 5\nweight limit = 7\n"
+const frame_lines = "[frame Pier]\nsize = 50 x 60\nweight = 10\ndrop = 20\n"
+
+// The wall's extra lines start at line 6. If there are none, the frame's start at line 11.
+fn job_with(wall: Str = "", frame: Str = "") -> Job {
+  parse("{wall_lines}{wall}\n{frame_lines}{frame}")
+}
+
+fn mistake_in(wall: Str = "", frame: Str = "") -> Text {
+  _ = job_with(wall, frame) catch mistake { return mistake.text() }
+  "no mistake"
+}
+
+test "eye level and the center have defaults" {
+  expect job_with().wall == Wall {
+    width: 3000 * mm,
+    height: 2400 * mm,
+    eye: Point { x: 1500 * mm, y: 1_447_800 },
+    gap: 50 * mm,
+    weight_limit: 7 * kg,
+  }
+
+  expect job_with(wall: "center = 100\neye level = 150").wall.eye
+    == Point { x: 1000 * mm, y: 1500 * mm }
+}
+
+test "studs are listed, or repeat both ways from one" {
+  expect job_with(wall: "studs = 90, 10 1/2").wall.studs == [900 * mm, 105 * mm]
+  expect job_with(wall: "studs = 120 every 90").wall.studs
+    == [300 * mm, 1200 * mm, 2100 * mm, 3000 * mm]
+}
+
+test "an obstacle is placed by its lower left corner" {
+  job = job_with(wall: "[obstacle Sofa]\nleft = 40\nbottom = 1\nsize = 200x80\nclearance = 15")
+  rect = Rect.at(Point { x: 400 * mm, y: 10 * mm }, 2000 * mm, 800 * mm)
+  expect job.wall.obstacles == [Obstacle { name: "Sofa", rect, clearance: 150 * mm }]
+}
+
+test "a nail is above the drop by the wire's rise and the hook's length" {
+  expect job_with().frames[0].hanger.nail_drop() == 200 * mm
+  wired = job_with(frame: "wire length = 50\nwire span = 40\nhook length = 2").frames[0]
+  expect (wired.hanger.nail_drop() - (200 * mm - 150_865 - 20 * mm)).abs() <= 5
+}
+
+test "a wire over two hooks rises less" {
+  frame =
+    job_with(frame: "wire length = 45\nwire span = 40\nhooks = 2\nhook spacing = 20").frames[0]
+  expect 75 * mm < frame.hanger.wire_rise < 77 * mm
+  expect [frame.nail_offset(0), frame.nail_offset(1)] == [150 * mm, 350 * mm]
+}
+
+table WallMistake | lines: Str                                     | message: Str {
+  center          | "center = 301"                                 | `6: "center" is past the end`
+  eye             | "eye level = 241"                              | `6: "eye level" is above the top`
+  negative        | "center = -1"                                  | `6: "center" has to be a number of cm`
+  far_stud        | "studs = 10, 301"                              | `6: "studs" has one that's past the end`
+  dense_studs     | "studs = 10 every 0"                           | `6: "studs" has them so close`
+  mixed_studs     | "studs = 10, 20 every 40"                      | `6: "studs" has to be like`
+  misspelled      | "centre = 100"                                 | `6: "centre" isn't one of`
+  heading         | "[sofa]"                                       | "6: expected [wall], [obstacle NAME] or [frame NAME]"
+  nameless        | "[obstacle]\nsize = 1x1\nleft = 0\nbottom = 0" | "6: this obstacle needs a name"
+  flat            | "[obstacle A]\nsize = 1x0"                     | `7: "size" has to be a width and a height`
+  off_end         | "[obstacle A]\nsize = 1x1\nleft = 301\nbottom = 0" | `8: "left" is past the end`
+  off_top         | "[obstacle A]\nsize = 1x1\nleft = 0\nbottom = 241" | `9: "bottom" is above the top`
+  weightless      | "[frame A]\nsize = 9x9\nweight = 0"            | `8: "weight" has to be more than 0`
+  low_drop        | "[frame A]\nsize = 9x9\nweight = 1\ndrop = 9"  | `9: "drop" has to be less`
+}
+
+table HangerMistake | lines: Str                         | message: Str {
+  no_hooks          | "hooks = 0"                        | `11: "hooks" has to be a count`
+  no_spacing        | "hooks = 2"                        | `7: "hook spacing" is missing`
+  lone_spacing      | "hook spacing = 9"                 | `11: "hook spacing" needs hooks = 2`
+  same_place        | "hooks = 2\nhook spacing = 0"      | `12: "hook spacing" has to be more than 0`
+  wide_hooks        | "hooks = 3\nhook spacing = 25"     | `12: "hook spacing" puts hooks outside`
+  long_hook         | "hook length = 21"                 | `11: "hook length" would put the nail above`
+  half_a_wire       | "wire length = 50"                 | `7: "wire span" is missing`
+  wide_wire         | "wire length = 60\nwire span = 51" | `12: "wire span" is wider`
+  no_span           | "wire length = 6\nwire span = 0"   | `12: "wire span" has to reach past`
+  short_wire        | "wire length = 39\nwire span = 40" | `11: "wire length" is shorter`
+  slack_wire        | "wire length = 57\nwire span = 40" | `11: "wire length" lets the wire rise`
+  wire_and_hook     | "wire length = 50\nwire span = 40\nhook length = 5" | `11: "wire length" lets`
+}
+
+test "impossible measurements are refused, with their line" {
+  for case in WallMistake.all {
+    expect mistake_in(wall: case.lines).starts_with("line {case.message}")
+  }
+
+  for case in HangerMistake.all {
+    expect mistake_in(frame: case.lines).starts_with("line {case.message}")
+  }
+}
+
+test "a job has one wall and at least one frame" {
+  expect parse(each(frame_lines, "[wall]\n[wall]")) fails Mistake {
+    line: none,
+    message: "there has to be exactly one [wall]",
+  }
+
+  expect parse(wall_lines) fails Mistake { line: none, message: "there's no [frame NAME] to hang" }
+}
+
+test "a damaged file is read or refused, and never crashes" (position: u16, new_byte: u8?) {
+  var input = concat([
+    wall_lines,
+    "studs = 10 every 40\n[obstacle A]\nsize = 1x1\nleft = 1 1/2\nbottom = 0\n",
+    frame_lines,
+    "hooks = 2\nhook spacing = 20\nhook length = 2.5\nwire length = 45\nwire span = 40",
+  ])
+
+  index = Int(position) % input.size
+  if new_byte is some(byte) { input[index] = byte } else { input.truncate(index) }
+  job = parse(input.utf8_lossy()) catch _ { return }
+  expect job.frames.size == 1
+}
