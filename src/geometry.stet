@@ -8,6 +8,8 @@ pub data Point { x: Int, y: Int }
 
 pub fn Point.on(self, axis: Axis) -> Int { if axis is :x { @x } else { @y } }
 
+pub fn Point.plus(self, other: Point) -> Point { Point { x: @x + other.x, y: @y + other.y } }
+
 pub data Span { low: Int, high: Int }
 
 pub fn Span.starting(low: Int, size: Int) -> Span { Span { low, high: low + size } }
