@@ -27,6 +27,8 @@ pub fn Rect.at(corner: Point, width: Int, height: Int) -> Rect {
   Rect { x: Span.starting(corner.x, width), y: Span.starting(corner.y, height) }
 }
 
+pub fn Rect.middle(self) -> Point { Point { x: @x.middle(), y: @y.middle() } }
+
 pub fn Rect.on(self, axis: Axis) -> Span { if axis is :x { @x } else { @y } }
 
 // Whether there's a clear band at least `gap` wide between the two, across or upright.
