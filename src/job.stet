@@ -1,5 +1,5 @@
 // A hanging job: the wall, the things in the way, and the frames.
-import ./geometry { Point, Rect }
+import ./geometry { Axis, Point, Rect }
 import ./units { Length, Units, Weight, inch }
 
 pub const stud_width = 3 * inch / 2
@@ -41,6 +41,8 @@ pub fn Hanger.nail_drop(self) -> Int { @drop - @wire_rise - @hook_length }
 pub data Frame { name: Text, width: Length, height: Length, weight: Weight, hanger: Hanger }
   where hanger.spread() < width, hanger.drop < height
 
+pub fn Frame.size(self, axis: Axis) -> Int { if axis is :x { @width } else { @height } }
+
 // How far a hook's nail is from the frame's left edge.
 pub fn Frame.nail_offset(self, hook: Int) -> Int {
   (@width - @hanger.spread()) / 2 + hook * @hanger.spacing
@@ -48,6 +50,7 @@ pub fn Frame.nail_offset(self, hook: Int) -> Int {
 
 pub fn Wall.is_heavy(self, frame: Frame) -> Bool { frame.weight > @weight_limit }
 
-pub fn Wall.has_stud_at(self, x: Int) -> Bool { @studs.any(stud => (stud - x).abs() <= stud_reach) }
+// The stud that a nail at `x` would go into.
+pub fn Wall.stud_at(self, x: Int) -> Length? { @studs.first_where(stud => (stud - x).abs() <= stud_reach) }
 
 pub fn Wall.margin(self, obstacle: Obstacle) -> Int { max(@gap, obstacle.clearance) }

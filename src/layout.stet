@@ -78,3 +78,5 @@ pub fn Layout.shift(edit self, by: Point) -> Bool {
 }
 
 pub fn Layout.frames(self) -> List<Frame> { @placed.map(each => each.frame) }
+
+pub fn Layout.rects(self) -> List<Rect> { @placed.map(each => each.rect()) }

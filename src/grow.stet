@@ -1,0 +1,158 @@
+// Builds one arrangement, by adding each frame where it best suits those that are already up.
+import random { Rng }
+import ./balance { Mass, distance }
+import ./geometry { Axis, Point, Rect }
+import ./job { Frame, Wall, stud_width }
+import ./layout { Layout }
+import ./spots { Surroundings }
+import ./units { mm }
+
+// Even a lone frame moves this far to reach a stud.
+const least_stud_detour = 50 * mm
+
+// What one arrangement aims for. Each draws its own, so that they differ.
+data Taste {
+  focus: Point,       // The group grows around this.
+  start: Point,       // The first frame goes near this.
+  upright_cost: F64,  // Higher makes a wider group.
+  balance_cost: F64,
+  whim: F64,         // the most that chance adds to a spot's cost
+  stud_detour: F64,  // how far a heavy frame goes out of its way to do without anchors
+}
+
+// Returns none if the frames didn't all fit this time.
+pub fn arrange(wall: Wall, frames: [Frame], edit rng: Rng) -> Layout? {
+  require frames.size > 0
+  claim if result is some(layout) {
+    layout.wall == wall and is_permutation(layout.frames(), frames)
+  }
+
+  order = hanging_order(wall, frames, edit rng)
+  taste = Taste.draw(wall.eye, order, edit rng)
+
+  // Starting in the middle wastes room, so on a crowded wall it tries again from a corner.
+  corner = Point { x: rng.below(2) * wall.width, y: rng.below(2) * wall.height }
+  packed = Taste { ..taste, focus: corner, start: corner, balance_cost: 0.0 }
+  var layout = try (grow(wall, order, taste, edit rng) else grow(wall, order, packed, edit rng))
+  recenter(edit layout)
+  layout
+}
+
+// Heavy frames go first, while studs are free. Otherwise larger ones tend to go earlier.
+fn hanging_order(wall: Wall, frames: [Frame], edit rng: Rng) -> List<Frame> {
+  claim is_permutation(result, frames)
+
+  var order = copy frames
+  order.sort_by(frame => (not wants_stud(wall, frame), -area(frame) * (0.2 + rng.float())))
+  order
+}
+
+fn area(frame: Frame) -> F64 { F64(frame.width) * F64(frame.height) }
+
+fn wants_stud(wall: Wall, frame: Frame) -> Bool { wall.is_heavy(frame) and wall.studs.size > 0 }
+
+// How well studs hold a heavy frame whose left edge is at `left`. It's 0 if no nail is in a stud,
+// and 1 if each is in the middle of one.
+fn stud_grip(wall: Wall, frame: Frame, left: Int) -> F64 {
+  if not wants_stud(wall, frame) { return 0.0 }
+
+  var grip = 0.0
+  for hook in 0..frame.hanger.hooks {
+    x = left + frame.nail_offset(hook)
+    if wall.stud_at(x) is some(stud) { grip += 1.0 - F64((stud - x).abs()) / F64(stud_width) }
+  }
+
+  grip / F64(frame.hanger.hooks)
+}
+
+// The places for a heavy frame's left edge that put one of its nails in the middle of a stud.
+fn stud_lefts(wall: Wall, frame: Frame) -> List<Int> {
+  if not wants_stud(wall, frame) { return [] }
+  wall.studs.flat_map(
+    stud => List.filled_by(frame.hanger.hooks, hook => stud - frame.nail_offset(hook))
+  )
+}
+
+fn Taste.draw(eye: Point, order: [Frame], edit rng: Rng) -> Taste {
+  // About how far the other frames reach to each side of the first.
+  reach = order[1..].sum(frame => area(frame)).sqrt() / 2.0
+  stray = Point {
+    x: balance.micrometers(reach * (rng.float() - rng.float())),
+    y: balance.micrometers(reach * (rng.float() - rng.float()) / 2.0),
+  }
+
+  Taste {
+    focus: eye,
+    start: eye.plus(stray),
+    upright_cost: 1.0 + rng.float(),
+    balance_cost: 3.0 * rng.float(),
+    whim: reach * rng.float() / 4.0,
+    stud_detour: F64(least_stud_detour) + 2.0 * reach,
+  }
+}
+
+fn grow(wall: Wall, order: [Frame], taste: Taste, edit rng: Rng) -> Layout? {
+  claim if result is some(layout) { layout.wall == wall and layout.frames() == order }
+
+  // The first frame has nothing to balance, and its starting point is random already.
+  opening = Taste { ..taste, focus: taste.start, balance_cost: 0.0, whim: 0.0 }
+  var layout = Layout.new(wall)
+  for at, frame in order {
+    invariant layout.wall == wall and layout.frames() == order[..at]
+
+    corner = try choose_spot(layout, frame, if at == 0 { opening } else { taste }, edit rng)
+    layout.add(frame, corner)
+  }
+
+  layout
+}
+
+// A frame stands apart only if it's the first, or there's no room for it beside the group.
+fn choose_spot(layout: Layout, frame: Frame, taste: Taste, edit rng: Rng) -> Point? {
+  claim if result is some(corner) { layout.has_room(frame, corner) }
+
+  around = Surroundings.of(layout)
+  lefts = stud_lefts(layout.wall, frame)
+  focus = taste.focus
+  var corners = around.beside_group(frame, lefts).filter(corner => layout.has_room(frame, corner))
+  if corners.is_empty() {
+    corners = around.anywhere(frame, focus, lefts).filter(corner => layout.has_room(frame, corner))
+  }
+
+  mass = Mass.of(layout.rects())
+  costs = corners.map(corner => {
+    rect = Rect.at(corner, frame.width, frame.height)
+    distance(rect.middle(), focus, taste.upright_cost)
+      + taste.balance_cost * distance(mass.plus(rect).center(), focus)
+      + taste.whim * rng.float()
+      - F64(around.neatness(rect)) / 2.0
+      - taste.stud_detour * stud_grip(layout.wall, frame, corner.x)
+  })
+
+  corners[try costs.find_min_by(cost => cost)]
+}
+
+// Slides the group as far toward the eye point as the wall allows, but never off a stud.
+fn recenter(edit layout: Layout) {
+  claim layout.wall == old layout.wall and layout.frames() == (old layout).frames()
+
+  is_pinned = layout.placed.any(each => stud_grip(layout.wall, each.frame, each.corner.x) > 0.0)
+  if not is_pinned { slide(edit layout, :x) }
+  slide(edit layout, :y)
+}
+
+fn slide(edit layout: Layout, axis: Axis) {
+  claim layout.wall == old layout.wall and layout.frames() == (old layout).frames()
+
+  var remaining = layout.wall.eye.on(axis) - Mass.of(layout.rects()).center().on(axis)
+  var step = remaining
+  while step != 0 and remaining != 0 {
+    invariant layout.wall == old layout.wall and layout.frames() == (old layout).frames()
+
+    if step.abs() <= remaining.abs() and layout.shift(Point.along(axis, step, 0)) {
+      remaining -= step
+    } else {
+      step /= 2
+    }
+  }
+}

@@ -1,0 +1,85 @@
+// The places where a frame is worth trying. They're only proposals, and may not have room.
+import ./geometry { Axis, Point, Rect, Span }
+import ./job { Frame }
+import ./layout { Layout }
+
+// Something that frames keep `margin` away from.
+pub data Neighbor { rect: Rect, margin: Int }
+
+// `blockers` are all that's on the wall. New frames line up beside the `companions`.
+pub data Surroundings { room: Rect, blockers: List<Neighbor>, companions: List<Neighbor> }
+
+pub fn Surroundings.of(layout: Layout) -> Surroundings {
+  wall = layout.wall
+  frames = layout.placed.map(each => Neighbor { rect: each.rect(), margin: wall.gap })
+  obstacles = wall.obstacles.map(each => Neighbor { rect: each.rect, margin: wall.margin(each) })
+
+  // A television or a window that covers the eye point is the group's centerpiece.
+  centerpieces = obstacles.filter(each => each.rect.has(wall.eye))
+  room = Rect {
+    x: Span { low: wall.gap, high: wall.width - wall.gap },
+    y: Span { low: wall.gap, high: wall.height - wall.gap },
+  }
+
+  Surroundings { room, blockers: frames + obstacles, companions: frames + centerpieces }
+}
+
+// The two places along an axis where something of this size is exactly its margin away.
+fn Neighbor.flanks(self, axis: Axis, size: Int) -> [Int; 2] {
+  [@rect.on(axis).low - @margin - size, @rect.on(axis).high + @margin]
+}
+
+// Where a frame would come to rest if it slid along an axis, against the wall's edges or `blockers`.
+fn Surroundings.stops(self, blockers: [Neighbor], axis: Axis, size: Int) -> List<Int> {
+  var stops: List<Int> = [@room.on(axis).low, @room.on(axis).high - size]
+  for blocker in blockers { stops.extend(blocker.flanks(axis, size)) }
+  stops
+}
+
+// Corners that put the frame exactly one gap from a companion, along a good part of an edge.
+// `lefts` are more places to try for its left edge.
+pub fn Surroundings.beside_group(self, frame: Frame, lefts: [Int]) -> List<Point> {
+  var corners = List<Point>()
+  for companion in @companions {
+    for across in Axis.all {
+      along = across.other()
+      edge = companion.rect.on(along)
+      size = frame.size(along)
+      for fixed in companion.flanks(across, frame.size(across)) {
+        lane = Span.starting(fixed, frame.size(across))
+        in_lane = @blockers.filter(each => lane.distance(each.rect.on(across)) < each.margin)
+        var starts = @stops(in_lane, along, size)
+        starts.extend([edge.low, edge.middle() - size / 2, edge.high - size])
+        if along is :x { starts.extend(lefts) }
+        for start in starts {
+          shared = edge.overlap(Span.starting(start, size))
+          if 3 * shared >= min(size, edge.size()) { corners.push(Point.along(along, start, fixed)) }
+        }
+      }
+    }
+  }
+
+  corners
+}
+
+// Corners anywhere on the wall. If there's room for the frame at all, there is at one of these.
+pub fn Surroundings.anywhere(self, frame: Frame, focus: Point, lefts: [Int]) -> List<Point> {
+  xs = @stops(@blockers, :x, frame.width) + [focus.x - frame.width / 2] + lefts
+  ys = @stops(@blockers, :y, frame.height) + [focus.y - frame.height / 2]
+  xs.flat_map(x => ys.map(y => Point { x, y }))
+}
+
+// The length of edge that faces something across exactly its margin, less the length that faces
+// something across a strip that's a little too wide, which is what makes gaps look uneven.
+pub fn Surroundings.neatness(self, rect: Rect) -> Int {
+  var total = 0
+  for companion in @companions {
+    for across in Axis.all {
+      shared = rect.on(across.other()).overlap(companion.rect.on(across.other()))
+      extra = rect.on(across).distance(companion.rect.on(across)) - companion.margin
+      if extra == 0 { total += shared } else if 0 < extra < 2 * companion.margin { total -= shared }
+    }
+  }
+
+  total
+}
