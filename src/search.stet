@@ -1,0 +1,50 @@
+// Builds many arrangements, and keeps the best balanced.
+import random
+import ./balance
+import ./grow
+import ./job { Job }
+import ./layout { Layout }
+
+// Each attempt has its own generator, so more tries only ever add to the same arrangements.
+pub fn attempt(job: Job, seed: Int, index: Int) -> Layout? {
+  claim if result is some(layout) {
+    layout.wall == job.wall and is_permutation(layout.frames(), job.frames)
+  }
+
+  var rng = random.stream(seed, index)
+  grow.arrange(job.wall, job.frames, edit rng)
+}
+
+pub fn imbalance(layout: Layout) -> Int { balance.imbalance(layout.rects(), layout.wall.eye) }
+
+// Returns none only if no attempt found room for every frame.
+pub fn best_layout(job: Job, seed: Int, tries: Size) -> Layout? {
+  claim if result is some(best) {
+    best.wall == job.wall and is_permutation(best.frames(), job.frames)
+  }
+
+  claim every index in 0..tries {
+    if attempt(job, seed, index) is some(other) {
+      result is some(best) and imbalance(best) <= imbalance(other)
+    }
+  }
+
+  var best: Layout? = none
+  for index in 0..tries {
+    invariant if best is some(kept) {
+      kept.wall == job.wall and is_permutation(kept.frames(), job.frames)
+    }
+
+    invariant every earlier in 0..index {
+      if attempt(job, seed, earlier) is some(other) {
+        best is some(kept) and imbalance(kept) <= imbalance(other)
+      }
+    }
+
+    layout = attempt(job, seed, index) else continue
+    if best is some(kept) and imbalance(kept) <= imbalance(layout) { continue }
+    best = layout
+  }
+
+  best
+}
