@@ -1,0 +1,128 @@
+// The finished plan: where each frame hangs, and where its nails go.
+import ./geometry { Point }
+import ./job { Job, Wall }
+import ./layout { Layout, Placed, are_apart, suits }
+import ./search
+import ./units { Units, inch }
+
+pub type Fixing = nail | stud | anchor
+
+pub data Nail { at: Point, fixing: Fixing }
+
+pub data Hanging { placed: Placed, nails: List<Nail> }
+
+// The hangings run from left to right, and every output numbers them in that order, from 1.
+pub data Plan { units: Units, wall: Wall, seed: Int, hangings: List<Hanging> }
+
+pub spec fn is_in_stud(wall: Wall, nail: Nail) -> Bool {
+  any stud in wall.studs { stud - inch / 2 <= nail.at.x <= stud + inch / 2 }
+}
+
+// One nail for each hook, evenly spaced about the frame's middle to the micrometer, at the height
+// from which the wall's hook and the loaded wire let the frame down to its place.
+pub spec fn hangs_true(placed: Placed, nails: [Nail]) -> Bool {
+  frame = placed.frame
+  hanger = frame.hanger
+  nails.size == hanger.hooks and every hook in 0..nails.size {
+    at = nails[hook].at
+    left_of_first = at.x - hook * hanger.spacing - placed.corner.x
+    right_of_last = frame.width - left_of_first - (hanger.hooks - 1) * hanger.spacing
+    0 <= right_of_last - left_of_first <= 1
+      and at.y - hanger.hook_length - hanger.wire_rise + hanger.drop
+        == placed.corner.y + frame.height
+  }
+}
+
+pub spec fn is_hidden(placed: Placed, nail: Nail) -> Bool {
+  placed.corner.x <= nail.at.x <= placed.corner.x + placed.frame.width
+    and placed.corner.y <= nail.at.y <= placed.corner.y + placed.frame.height
+}
+
+// Whatever is over the limit has a stud or an anchor, and nothing gets an anchor without need.
+pub spec fn is_fixed_safely(wall: Wall, placed: Placed, nail: Nail) -> Bool {
+  (nail.fixing is :stud) == is_in_stud(wall, nail)
+    and (nail.fixing is :anchor)
+      == (placed.frame.weight > wall.weight_limit and not is_in_stud(wall, nail))
+}
+
+pub spec fn is_well_hung(wall: Wall, hanging: Hanging) -> Bool {
+  hangs_true(hanging.placed, hanging.nails) and every nail in hanging.nails {
+    is_hidden(hanging.placed, nail) and is_fixed_safely(wall, hanging.placed, nail)
+  }
+}
+
+fn nail_for(wall: Wall, placed: Placed, hook: Int) -> Nail {
+  frame = placed.frame
+  at = Point {
+    x: placed.corner.x + frame.nail_offset(hook),
+    y: placed.corner.y + frame.height - frame.hanger.nail_drop(),
+  }
+
+  fixing: Fixing = if wall.stud_at(at.x) is not none {
+    :stud
+  } else if wall.is_heavy(frame) {
+    :anchor
+  } else {
+    :nail
+  }
+
+  Nail { at, fixing }
+}
+
+fn hang(wall: Wall, placed: Placed) -> Hanging {
+  claim result.placed == placed and is_well_hung(wall, result)
+
+  Hanging {
+    placed,
+    nails: List.filled_by(placed.frame.hanger.hooks, hook => nail_for(wall, placed, hook)),
+  }
+}
+
+fn left_to_right(layout: Layout) -> List<Placed> {
+  claim is_permutation(result.map(each => each.frame), layout.frames())
+  claim every each in result { suits(layout.wall, each) }
+  claim every i in 0..result.size {
+    every j in 0..i { are_apart(result[i], result[j], layout.wall.gap) }
+  }
+
+  layout.placed.sorted_by(each => (each.corner.x, -each.corner.y))
+}
+
+// Returns none if no arrangement that was tried had room for every frame.
+pub fn make(job: Job, seed: Int, tries: Size) -> Plan? {
+  claim (result is none) == (search.best_layout(job, seed, tries) is none)
+  claim if result is some(plan) {
+    plan.wall == job.wall
+      and is_permutation(plan.hangings.map(each => each.placed.frame), job.frames)
+  }
+
+  claim if result is some(plan) {
+    every each in plan.hangings {
+      suits(job.wall, each.placed) and is_well_hung(job.wall, each)
+    }
+  }
+
+  claim if result is some(plan) {
+    every i in 0..plan.hangings.size {
+      every j in 0..i {
+        are_apart(plan.hangings[i].placed, plan.hangings[j].placed, job.wall.gap)
+      }
+    }
+  }
+
+  // The harm to rule out: a nail through a switch, or into the furniture.
+  claim if result is some(plan) {
+    every each in plan.hangings {
+      every nail in each.nails {
+        every obstacle in job.wall.obstacles {
+          not (obstacle.rect.x.low < nail.at.x < obstacle.rect.x.high
+            and obstacle.rect.y.low < nail.at.y < obstacle.rect.y.high)
+        }
+      }
+    }
+  }
+
+  layout = try search.best_layout(job, seed, tries)
+  hangings = left_to_right(layout).map(placed => hang(job.wall, placed))
+  Plan { units: job.units, wall: job.wall, seed, hangings }
+}
