@@ -6,7 +6,9 @@ const upright_cost = 1.4
 
 fn area(rect: Rect) -> F64 { F64(rect.x.size()) * F64(rect.y.size()) }
 
-pub fn micrometers(length: F64) -> Int { length.round().to_int() else panic("a length on the wall") }
+pub fn micrometers(length: F64) -> Int {
+  length.round().to_int() else panic("a length on the wall")
+}
 
 pub fn distance(a: Point, b: Point, upright: F64 = 1.0) -> F64 {
   (F64(a.x - b.x).powi(2) + (upright * F64(a.y - b.y)).powi(2)).sqrt()

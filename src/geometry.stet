@@ -2,7 +2,9 @@
 
 pub type Axis = x | y
 
-pub fn Axis.other(self) -> Axis { if self is :x { :y } else { :x } }
+pub fn Axis.other(self) -> Axis {
+  if self is :x { :y } else { :x }
+}
 
 pub data Point { x: Int, y: Int }
 
@@ -10,7 +12,9 @@ pub fn Point.along(axis: Axis, along: Int, across: Int) -> Point {
   if axis is :x { Point { x: along, y: across } } else { Point { x: across, y: along } }
 }
 
-pub fn Point.on(self, axis: Axis) -> Int { if axis is :x { @x } else { @y } }
+pub fn Point.on(self, axis: Axis) -> Int {
+  if axis is :x { @x } else { @y }
+}
 
 pub fn Point.plus(self, other: Point) -> Point { Point { x: @x + other.x, y: @y + other.y } }
 
@@ -25,7 +29,9 @@ pub fn Span.middle(self) -> Int { @low + @size() / 2 }
 // The room between two spans. If they overlap, it's negative.
 pub fn Span.distance(self, other: Span) -> Int { max(other.low - @high, @low - other.high) }
 
-pub fn Span.overlap(self, other: Span) -> Int { max(min(@high, other.high) - max(@low, other.low), 0) }
+pub fn Span.overlap(self, other: Span) -> Int {
+  max(min(@high, other.high) - max(@low, other.low), 0)
+}
 
 pub data Rect { x: Span, y: Span }
 
@@ -35,9 +41,13 @@ pub fn Rect.at(corner: Point, width: Int, height: Int) -> Rect {
 
 pub fn Rect.middle(self) -> Point { Point { x: @x.middle(), y: @y.middle() } }
 
-pub fn Rect.has(self, point: Point) -> Bool { @x.low <= point.x <= @x.high and @y.low <= point.y <= @y.high }
+pub fn Rect.has(self, point: Point) -> Bool {
+  @x.low <= point.x <= @x.high and @y.low <= point.y <= @y.high
+}
 
-pub fn Rect.on(self, axis: Axis) -> Span { if axis is :x { @x } else { @y } }
+pub fn Rect.on(self, axis: Axis) -> Span {
+  if axis is :x { @x } else { @y }
+}
 
 // Whether there's a clear band at least `gap` wide between the two, across or upright.
 pub fn Rect.is_clear_of(self, other: Rect, gap: Int) -> Bool {

@@ -38,6 +38,11 @@ pub fn arrange(wall: Wall, frames: [Frame], edit rng: Rng) -> Layout? {
   layout
 }
 
+pub fn fits_alone(wall: Wall, frame: Frame) -> Bool {
+  empty = Layout.new(wall)
+  Surroundings.of(empty).anywhere(frame, wall.eye, []).any(corner => empty.has_room(frame, corner))
+}
+
 // Heavy frames go first, while studs are free. Otherwise larger ones tend to go earlier.
 fn hanging_order(wall: Wall, frames: [Frame], edit rng: Rng) -> List<Frame> {
   claim is_permutation(result, frames)

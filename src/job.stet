@@ -41,7 +41,9 @@ pub fn Hanger.nail_drop(self) -> Int { @drop - @wire_rise - @hook_length }
 pub data Frame { name: Text, width: Length, height: Length, weight: Weight, hanger: Hanger }
   where hanger.spread() < width, hanger.drop < height
 
-pub fn Frame.size(self, axis: Axis) -> Int { if axis is :x { @width } else { @height } }
+pub fn Frame.size(self, axis: Axis) -> Int {
+  if axis is :x { @width } else { @height }
+}
 
 // How far a hook's nail is from the frame's left edge.
 pub fn Frame.nail_offset(self, hook: Int) -> Int {
@@ -51,6 +53,8 @@ pub fn Frame.nail_offset(self, hook: Int) -> Int {
 pub fn Wall.is_heavy(self, frame: Frame) -> Bool { frame.weight > @weight_limit }
 
 // The stud that a nail at `x` would go into.
-pub fn Wall.stud_at(self, x: Int) -> Length? { @studs.first_where(stud => (stud - x).abs() <= stud_reach) }
+pub fn Wall.stud_at(self, x: Int) -> Length? {
+  @studs.first_where(stud => (stud - x).abs() <= stud_reach)
+}
 
 pub fn Wall.margin(self, obstacle: Obstacle) -> Int { max(@gap, obstacle.clearance) }

@@ -210,7 +210,7 @@ fn Form.size(self) -> (Length, Length) {
 }
 
 fn Form.length(self, key: Str) -> Length {
-  @section.get(key, "a number of {@units.length_name} up to 100 m, like 2.5 or 2 1/2", text => {
+  @section.get(key, "a number of {@units.plural} up to 100 m, like 2.5 or 2 1/2", text => {
     @units.read_length(text)
   })
 }

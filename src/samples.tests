@@ -9,13 +9,29 @@ pub fn at(x: Int, y: Int) -> Point { Point { x: x * cm, y: y * cm } }
 
 // The gap is 5 cm, the weight limit is 7 kg, and the eye is in the middle.
 pub fn bare_wall(width: Int, height: Int) -> Wall {
-  Wall { width: width * cm, height: height * cm, eye: at(width / 2, height / 2), gap: 5 * cm, weight_limit: 7 * kg }
+  Wall {
+    width: width * cm,
+    height: height * cm,
+    eye: at(width / 2, height / 2),
+    gap: 5 * cm,
+    weight_limit: 7 * kg,
+  }
 }
 
 pub fn frame(width: Int, height: Int, kilograms: Int = 1) -> Frame {
-  Frame { name: "{width}x{height}", width: width * cm, height: height * cm, weight: kilograms * kg, hanger: Hanger { drop: cm / 2 } }
+  Frame {
+    name: "{width}x{height}",
+    width: width * cm,
+    height: height * cm,
+    weight: kilograms * kg,
+    hanger: Hanger { drop: cm / 2 },
+  }
 }
 
 pub fn obstacle(corner: Point, width: Int, height: Int, clearance: Int = 0) -> Obstacle {
-  Obstacle { name: "Thing", rect: Rect.at(corner, width * cm, height * cm), clearance: clearance * cm }
+  Obstacle {
+    name: "Thing",
+    rect: Rect.at(corner, width * cm, height * cm),
+    clearance: clearance * cm,
+  }
 }

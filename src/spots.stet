@@ -29,7 +29,8 @@ fn Neighbor.flanks(self, axis: Axis, size: Int) -> [Int; 2] {
   [@rect.on(axis).low - @margin - size, @rect.on(axis).high + @margin]
 }
 
-// Where a frame would come to rest if it slid along an axis, against the wall's edges or `blockers`.
+// Where a frame would come to rest if it slid along an axis, against the wall's edges or
+// `blockers`.
 fn Surroundings.stops(self, blockers: [Neighbor], axis: Axis, size: Int) -> List<Int> {
   var stops: List<Int> = [@room.on(axis).low, @room.on(axis).high - size]
   for blocker in blockers { stops.extend(blocker.flanks(axis, size)) }

@@ -13,10 +13,10 @@ pub type Length = Int where 0 <= it <= max_length
 pub type Weight = Int where 0 <= it <= max_weight
 
 // `round_length` is a step that's easy to find on a tape measure.
-pub table Units | length_name: Str | weight_name: Str | length: Int | weight: Int
+pub table Units | plural: Str | length_name: Str | weight_name: Str | length: Int | weight: Int
     | round_length: Int {
-  imperial | "in" | "lb" | inch    | 453_592 | inch / 2
-  metric   | "cm" | "kg" | 10 * mm | kg      | 10 * mm
+  imperial | "inches" | "in" | "lb" | inch    | 453_592 | inch / 2
+  metric   | "cm"     | "cm" | "kg" | 10 * mm | kg      | 10 * mm
 }
 
 pub fn Units.read_length(self, text: Str) -> Length? { Length.of(try read_scaled(text, @length)) }
