@@ -62,7 +62,7 @@ size = 20 x 16
 weight = 16
 drop = 3
 hooks = 2
-hook spacing = 17
+hook spacing = 14
 
 [frame Dunes]
 size = 14 x 11

@@ -33,6 +33,10 @@ pub fn Span.overlap(self, other: Span) -> Int {
   max(min(@high, other.high) - max(@low, other.low), 0)
 }
 
+pub fn Span.clipped(self, to: Span) -> Span {
+  Span { low: max(@low, to.low), high: min(@high, to.high) }
+}
+
 pub data Rect { x: Span, y: Span }
 
 pub fn Rect.at(corner: Point, width: Int, height: Int) -> Rect {
@@ -44,6 +48,8 @@ pub fn Rect.middle(self) -> Point { Point { x: @x.middle(), y: @y.middle() } }
 pub fn Rect.has(self, point: Point) -> Bool {
   @x.low <= point.x <= @x.high and @y.low <= point.y <= @y.high
 }
+
+pub fn Rect.clipped(self, to: Rect) -> Rect { Rect { x: @x.clipped(to.x), y: @y.clipped(to.y) } }
 
 pub fn Rect.on(self, axis: Axis) -> Span {
   if axis is :x { @x } else { @y }

@@ -1,4 +1,4 @@
-// nailplan JOB: arranges a job's frames, and says where each nail goes.
+// nailplan JOB FOLDER: arranges a job's frames, prints where each nail goes, and saves drawings.
 import cli
 import io
 import system
@@ -6,6 +6,7 @@ import ./grow
 import ./job { Job }
 import ./job_file
 import ./plan
+import ./preview
 import ./report
 
 type Tries = Int where 1 <= it <= 1_000_000
@@ -13,11 +14,12 @@ type Tries = Int where 1 <= it <= 1_000_000
 // Arranges framed pictures on a wall, and works out where each nail goes.
 data Options {
   job: cli.File,        // the wall, its obstacles and the frames
+  folder: cli.File,     // where to save the drawings
   seed: Int = 1,        // another seed gives another arrangement
   tries: Tries = 1000,  // how many arrangements to compare
 }
 
-Options is cli.Cli { job as "JOB" }
+Options is cli.Cli { job as "JOB", folder as "FOLDER" }
 
 table Trouble | exit_code: u8 {
   no_room     | 1
@@ -46,7 +48,11 @@ fn run(options: Options) {
   job = read_job(options.job)
   made = plan.make(job, options.seed, options.tries)
     else fail Failure { trouble: :no_room, message: why_no_room(job, options.tries) }
-  io.write_stdout(report.text(made)) catch e {
+  {
+    io.make_folders(options.folder.path())
+    io.save("{options.folder.path()}/preview.svg", preview.draw(made))
+    io.write_stdout(report.text(made))
+  } catch e {
     fail Failure { trouble: :lost_output, message: "{e}" }
   }
 }

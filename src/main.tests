@@ -28,7 +28,7 @@ fn with_tool(scene: fn()) {
 // By hand: the wire's slack alone gives a rise of 3 cm, and 10 kg stretches that to 3.1.
 test "the plan gives each nail, and warns of anchors" with scenarios {
   with_tool(() => {
-    expect run_command("hall") == CommandResult {
+    expect run_command("hall out") == CommandResult {
       stdout: """
         1 frame in a group 50 x 60 cm (seed 1).
         The group balances at eye level, and on the center line.
@@ -48,17 +48,17 @@ test "the plan gives each nail, and warns of anchors" with scenarios {
 test "the plan says when the wall keeps the group from eye level" with scenarios {
   with_tool(() => {
     write_file("high", hall + "[obstacle Sideboard]\nleft = 0\nbottom = 0\nsize = 300 x 125")
-    expect run_command("high").stdout.contains("The group balances 10 cm above eye level")
+    expect run_command("high out").stdout.contains("The group balances 10 cm above eye level")
   })
 }
 
 test "a job that can't be read exits with 2" with scenarios {
   with_tool(() => {
-    expect run_command("x")
+    expect run_command("x out")
       == CommandResult { exit_code: 2, stderr: "nailplan: \"x\": no such file or folder\n" }
-    expect run_command("hall --tries 0").exit_code == 2
+    expect run_command("hall out --tries 0").exit_code == 2
     write_file("bad", hall + "color = red")
-    result = run_command("bad")
+    result = run_command("bad out")
     expect result.exit_code == 2
       and result.stderr.starts_with(`nailplan: bad: line 17: "color" isn't`)
   })
@@ -67,13 +67,13 @@ test "a job that can't be read exits with 2" with scenarios {
 test "frames that don't fit exit with 1, and say why" with scenarios {
   with_tool(() => {
     write_file("huge", hall + "[frame Mural]\nsize = 291 x 50\nweight = 1\ndrop = 1")
-    expect run_command("huge --tries 9") == CommandResult {
+    expect run_command("huge out --tries 9") == CommandResult {
       exit_code: 1,
       stderr: "nailplan: Mural doesn't fit anywhere on this wall, even by itself\n",
     }
 
     write_file("full", hall + "[frame Mural]\nsize = 290 x 200\nweight = 1\ndrop = 1")
-    result = run_command("full --tries 9")
+    result = run_command("full out --tries 9")
     expect result.exit_code == 1
       and result.stderr.starts_with("nailplan: no room for every frame in 9 tries")
   })

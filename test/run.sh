@@ -3,8 +3,9 @@
 set -eu
 example="$(dirname "$0")/../examples/living-room.txt"
 
-"$PROGRAM" "$example" > first
-"$PROGRAM" "$example" > second
+"$PROGRAM" "$example" a > first
+"$PROGRAM" "$example" b > second
 cmp first second
+diff -r a b
 grep -q '^9 frames in a group' first
 test "$(grep -cE ' (nail|stud|ANCHOR)$' first)" = 11

@@ -1,0 +1,142 @@
+// A drawing of the whole wall, to scale.
+import markup
+import ./geometry { Point, Rect, Span }
+import ./job { Obstacle, stud_width }
+import ./paper { Area, Pen, box, label, line, page_height, page_width, shorten }
+import ./plan { Fixing, Hanging, Plan }
+import ./units { mm }
+
+const border = 8 * mm
+const heading_height = 14 * mm
+const legend_height = 16 * mm
+const faint = "#6b6f76"
+const guide = Pen { color: "#2f6fb3", dashes: "1.5 1" }
+const print_colors: [Str; 6] = ["#b9d2de", "#e3cdb0", "#c2d3b8", "#dfc0bb", "#c9c5de", "#e6dca8"]
+
+// The wall is drawn at 1:`scale`, with its lower left corner at `left` and `floor` on the page.
+type View { scale: Int, left: Int, floor: Int }
+
+fn View.of(width: Int, height: Int) -> View {
+  room_up = page_height - heading_height - legend_height
+  least = max(width.ceil_div(page_width - 2 * border), height.ceil_div(room_up))
+  scale = if least <= 10 { least } else { least.round_up(2) }
+  View {
+    scale,
+    left: (page_width - width / scale) / 2,
+    floor: heading_height + (room_up + height / scale) / 2,
+  }
+}
+
+fn View.point(self, x: Int, y: Int) -> (Int, Int) { (@left + x / @scale, @floor - y / @scale) }
+
+fn View.box(self, rect: Rect) -> Area {
+  (left, top) = @point(rect.x.low, rect.y.high)
+  Area { left, top, width: rect.x.size() / @scale, height: rect.y.size() / @scale }
+}
+
+pub fn draw(plan: Plan) -> Text {
+  wall = plan.wall
+  whole = Rect.at(Point { x: 0, y: 0 }, wall.width, wall.height)
+  view = View.of(wall.width, wall.height)
+  title = "Wall {plan.units.number(wall.width)} x {plan.units.show(wall.height)}, gap {plan.units.show(wall.gap)}, seed {plan.seed}"
+  var parts: List<Html> = [
+    label(title, (border, 9 * mm), 4 * mm),
+    label("Scale 1:{view.scale}", (page_width - border, 9 * mm), 4 * mm, :end),
+    box(view.box(whole), "#f7f3ec"),
+  ]
+
+  for stud in wall.studs {
+    rect = Rect { x: Span.starting(stud - stud_width / 2, stud_width), y: whole.y }
+    parts.push(box(view.box(rect.clipped(whole)), "#ece3d2"))
+  }
+
+  parts.push(line(view.point(0, wall.eye.y), view.point(wall.width, wall.eye.y), guide))
+  parts.push(line(view.point(wall.eye.x, 0), view.point(wall.eye.x, wall.height), guide))
+  for obstacle in wall.obstacles {
+    parts.extend(draw_obstacle(obstacle, view.box(obstacle.rect.clipped(whole))))
+  }
+
+  for index, hanging in plan.hangings { parts.extend(draw_frame(view, index + 1, hanging)) }
+  parts.push(box(view.box(whole), "none", Pen { color: paper.ink, width: mm / 3 }))
+  paper.page(title, parts + legend(plan))
+}
+
+fn draw_obstacle(obstacle: Obstacle, area: Area) -> List<Html> {
+  height = 5 * mm / 2
+  middle = area.left + area.width / 2
+
+  // A switch is too small to hold its name, which goes below it.
+  name = if area.width < 12 * mm or area.height < 2 * height {
+    label(
+      shorten(obstacle.name, 20 * mm, height),
+      (middle, area.top + area.height + height),
+      height,
+      :middle,
+      faint,
+    )
+  } else {
+    label(
+      shorten(obstacle.name, area.width, height),
+      (middle, area.top + area.height / 2 + height / 3),
+      height,
+      :middle,
+    )
+  }
+
+  [box(area, "#d5d7db", Pen { color: faint }), name]
+}
+
+fn draw_frame(view: View, number: Int, hanging: Hanging) -> List<Html> {
+  area = view.box(hanging.placed.rect())
+  side = min(area.width, area.height)
+  molding = min(side / 12, 20 * mm / view.scale)
+  var parts: List<Html> = [
+    box(area, "#3b3631"),
+    box(area.inset(molding), "#fffefb"),
+    box(area.inset(molding + side / 10), print_colors[number % print_colors.size]),
+  ]
+
+  (x, y) = (area.left + area.width / 2, area.top + area.height / 2)
+  number_height = min(side / 3, 5 * mm)
+  parts.push(label("{number}", (x, y + number_height / 3), number_height, :middle))
+  if side >= 10 * mm {
+    name_height = min(side / 7, 5 * mm / 2)
+    name = shorten(hanging.placed.frame.name, area.width - 2 * molding, name_height)
+    parts.push(label(name, (x, y + number_height / 3 + name_height * 5 / 4), name_height, :middle))
+  }
+
+  for nail in hanging.nails {
+    parts.push(
+      paper.nail_mark(view.point(nail.at.x, nail.at.y), min(side / 10, mm * 4 / 5), nail.fixing)
+    )
+  }
+
+  parts
+}
+
+table meaning(fixing: Fixing) -> Str {
+  :nail   => "nail"
+  :stud   => "nail in a stud"
+  :anchor => "needs an anchor"
+}
+
+fn legend(plan: Plan) -> List<Html> {
+  y = page_height - legend_height / 2
+  var parts = List<Html>(), x = border + 2 * mm
+  for fixing in Fixing.all {
+    parts.push(paper.nail_mark((x, y), mm, fixing))
+    parts.push(label(meaning(fixing), (x + 3 * mm, y + mm), 3 * mm))
+    x += 12 * mm + meaning(fixing).size * mm * 3 / 2
+  }
+
+  eye = plan.wall.eye
+  parts.push(line((x, y), (x + 9 * mm, y), guide))
+  parts.push(
+    label(
+      "eye level {plan.units.show(eye.y)}, center line {plan.units.show(eye.x)}",
+      (x + 11 * mm, y + mm),
+      3 * mm,
+    )
+  )
+  parts
+}

@@ -1,0 +1,45 @@
+import ./job { Frame, Hanger, Job, Wall }
+import ./plan
+import ./samples { at, bare_wall, cm, frame, obstacle }
+import ./svg_reading { boxes, nail_marks }
+
+fn drawn(wall: Wall, frames: [Frame]) -> Text {
+  draw(plan.make(Job { units: :metric, wall, frames }, 1, 3) else panic("there's room"))
+}
+
+test "the wall, an obstacle, a frame and its nail are drawn at the stated scale" {
+  wall = Wall {
+    ..bare_wall(400, 300),
+    eye: at(100, 200),
+    obstacles: [obstacle(at(300, 0), 200, 80)],
+  }
+
+  svg = drawn(wall, [Frame { ..frame(40, 60, 9), hanger: Hanger { drop: 10 * cm } }])
+  expect svg.contains(">Scale 1:20<")
+    and svg.contains(`width="255mm" height="185mm" viewBox="0 0 255 185"`)
+
+  [whole] = boxes(svg, "#f7f3ec") else panic("one wall")
+  (x, y) = (whole.left, whole.top)
+  expect (whole.width, whole.height) == (200 * mm, 150 * mm)
+  expect boxes(svg, "#3b3631")
+    == [Area { left: x + 40 * mm, top: y + 35 * mm, width: 20 * mm, height: 30 * mm }]
+  expect nail_marks(svg)[0] == (x + 50 * mm, y + 40 * mm, :anchor)
+
+  // The half that's past the wall's end is left out.
+  expect boxes(svg, "#d5d7db")
+    == [Area { left: x + 150 * mm, top: y + 110 * mm, width: 50 * mm, height: 40 * mm }]
+}
+
+test "each frame is drawn once, with a mark for each hook, on a wall of any shape" {
+  (width, height) = each((130, 130), (10_000, 70), (70, 10_000))
+  pair = Frame { ..frame(50, 40), hanger: Hanger { hooks: 2, spacing: 30 * cm, drop: cm } }
+  svg = drawn(bare_wall(width, height), [pair, frame(20, 30), frame(20, 30)])
+  expect boxes(svg, "#3b3631").size == 3
+  expect nail_marks(svg).size == 4 + Fixing.all.size  // The legend has one of each.
+  expect nail_marks(svg).all(((x, y, _)) => 0 < x < page_width and 0 < y < page_height)
+}
+
+test "a name can't break the drawing" {
+  svg = drawn(bare_wall(100, 100), [Frame { ..frame(80, 80), name: "Sand & <sea>" }])
+  expect svg.contains(">Sand &amp; &lt;sea&gt;<")
+}

@@ -1,0 +1,39 @@
+// Measures a finished drawing, as someone with a ruler would. Lengths come back in micrometers.
+import ./paper { Area }
+import ./plan { Fixing }
+
+fn between(text: Str, open: Str, close: Str) -> Str {
+  (text.cut_text(open).1 else panic("expected {open}")).cut_text(close).0
+}
+
+fn micrometers(millimeters: Str) -> Int {
+  ((millimeters.to_float() else panic("a number")) * 1000.0).round().to_int() else panic("finite")
+}
+
+fn attribute(element: Str, name: Str) -> Int { micrometers(between(element, " {name}=\"", "\"")) }
+
+pub fn boxes(svg: Str, fill: Str) -> List<Area> {
+  found =
+    svg.lines().filter(line => line.starts_with("<rect x=") and line.contains("fill=\"{fill}\""))
+  found.map(line => Area {
+    left: attribute(line, "x"),
+    top: attribute(line, "y"),
+    width: attribute(line, "width"),
+    height: attribute(line, "height"),
+  })
+}
+
+pub fn nail_marks(svg: Str) -> List<(Int, Int, Fixing)> {
+  svg.lines().filter(line => line.starts_with("<g transform")).map(line => {
+    (x, y) = between(line, "translate(", ")").cut(' ')
+    fixing: Fixing = if line.contains("<circle") {
+      :nail
+    } else if line.contains("<rect") {
+      :stud
+    } else {
+      :anchor
+    }
+
+    (micrometers(x), micrometers(y else ""), fixing)
+  })
+}
