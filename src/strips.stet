@@ -1,0 +1,102 @@
+// Divides the nails among level paper strips, and each strip into pieces that fit on a sheet.
+import ./geometry { Point, Rect }
+import ./plan { Nail, Plan }
+import ./units { Units, mm }
+
+pub const piece_width = 249 * mm
+pub const piece_height = 82 * mm
+
+// A nail is at least this far from a strip's left and bottom edges, unless the wall ends sooner.
+const edge = 12 * mm
+
+// Above this there's only room for a nail's label and the piece's heading.
+pub const highest_mark = 56 * mm
+
+// The next piece is taped over at least this much of the one before.
+const least_overlap = 14 * mm
+
+// A join this near a nail would cut through its mark.
+const join_clearance = 8 * mm
+
+// Past this much blank paper, it's less work to measure for a new strip.
+const longest_blank = 3 * piece_width
+
+// `number` is the frame's.
+pub data Mark { number: Int, name: Text, nail: Nail }
+
+// Strips and their parts count from 1. `corner` is where the paper's lower left goes on the wall,
+// and the next part begins `length` to its right.
+pub data Piece { strip: Int, part: Int, corner: Point, length: Int, marks: List<Mark> }
+
+pub fn marks_of(plan: Plan) -> List<Mark> {
+  var marks = List<Mark>()
+  for index, hanging in plan.hangings {
+    for nail in hanging.nails {
+      marks.push(Mark { number: index + 1, name: hanging.placed.frame.name, nail })
+    }
+  }
+
+  marks
+}
+
+pub fn cut(marks: [Mark], units: Units) -> List<Piece> {
+  claim is_permutation(result.flat_map(piece => piece.marks), marks)
+  claim every piece in result {
+    every mark in piece.marks {
+      0 <= mark.nail.at.x - piece.corner.x < piece.length
+        and 0 <= mark.nail.at.y - piece.corner.y <= highest_mark
+    }
+  }
+
+  var pieces = List<Piece>(), unmarked = copy marks
+  while not unmarked.is_empty() {
+    invariant is_permutation(pieces.flat_map(piece => piece.marks) + unmarked, marks)
+
+    blank = next_piece(pieces.last(), unmarked, units.round_length)
+    pieces.push(Piece { ..blank, marks: unmarked.filter(mark => blank.covers(mark)) })
+    unmarked = unmarked.filter(mark => not blank.covers(mark))
+  }
+
+  pieces
+}
+
+fn is_in_row(mark: Mark, bottom: Int) -> Bool { 0 <= mark.nail.at.y - bottom <= highest_mark }
+
+fn Piece.covers(self, mark: Mark) -> Bool {
+  is_in_row(mark, @corner.y) and 0 <= mark.nail.at.x - @corner.x < @length
+}
+
+// Carries the last strip on if it has more nails in reach, or else starts one at the lowest nail.
+// Every corner is a multiple of `step`, so that it's easy to measure.
+fn next_piece(last: read Piece?, unmarked: [Mark], step: Int) -> Piece {
+  if last is some(piece) {
+    corner = Point { x: piece.corner.x + piece.length, y: piece.corner.y }
+    if row_at(corner.y, unmarked).any(x => x - corner.x < longest_blank) {
+      return blank_piece(piece.strip, piece.part + 1, corner, unmarked, step)
+    }
+  }
+
+  lowest = unmarked.map(mark => mark.nail.at.y).min() else panic("a nail is still unmarked")
+  bottom = paper_edge_before(lowest, step)
+  leftmost = row_at(bottom, unmarked).min() else panic("the lowest nail is in this row")
+  corner = Point { x: paper_edge_before(leftmost, step), y: bottom }
+  blank_piece((last?.strip else 0) + 1, 1, corner, unmarked, step)
+}
+
+// How far across the nails are that a strip at this height could mark.
+fn row_at(bottom: Int, marks: [Mark]) -> List<Int> {
+  marks.filter(mark => is_in_row(mark, bottom)).map(mark => mark.nail.at.x)
+}
+
+fn paper_edge_before(nail: Int, step: Int) -> Int { max(nail - edge, 0) / step * step }
+
+// The piece is as long as it can be with its join clear of every nail, if there's such a place.
+fn blank_piece(strip: Int, part: Int, corner: Point, unmarked: [Mark], step: Int) -> Piece {
+  row = row_at(corner.y, unmarked)
+  lengths = List.filled_by((piece_width - least_overlap) / step, steps => (steps + 1) * step)
+  clear =
+    lengths.last_where(length => row.all(x => (corner.x + length - x).abs() >= join_clearance))
+  Piece { strip, part, corner, length: clear else lengths[lengths.size - 1], marks: [] }
+}
+
+pub fn Piece.rect(self) -> Rect { Rect.at(@corner, piece_width, piece_height) }
