@@ -1,5 +1,5 @@
 // Divides the nails among level paper strips, and each strip into pieces that fit on a sheet.
-import ./geometry { Point, Rect }
+import ./geometry { Point }
 import ./plan { Nail, Plan }
 import ./units { Units, mm }
 
@@ -98,5 +98,3 @@ fn blank_piece(strip: Int, part: Int, corner: Point, unmarked: [Mark], step: Int
     lengths.last_where(length => row.all(x => (corner.x + length - x).abs() >= join_clearance))
   Piece { strip, part, corner, length: clear else lengths[lengths.size - 1], marks: [] }
 }
-
-pub fn Piece.rect(self) -> Rect { Rect.at(@corner, piece_width, piece_height) }

@@ -2,7 +2,7 @@
 import ./paper { Area }
 import ./plan { Fixing }
 
-fn between(text: Str, open: Str, close: Str) -> Str {
+pub fn between(text: Str, open: Str, close: Str) -> Str {
   (text.cut_text(open).1 else panic("expected {open}")).cut_text(close).0
 }
 

@@ -1,0 +1,125 @@
+// The paper strips at full size, two pieces to a sheet.
+import markup
+import ./paper { Area, Pen, box, label, line, margin, page_height, page_width, shorten }
+import ./plan { Fixing, Plan }
+import ./strips { Mark, Piece, piece_height, piece_width }
+import ./units { Units, inch, mm }
+
+const cut_line = Pen { color: paper.ink, dashes: "2 1" }
+const thin_line = Pen { color: paper.ink }
+const level_line = Pen { color: "#2f6fb3" }
+const letters = 3 * mm
+const widest_label = 44 * mm
+
+pub fn draw(plan: Plan) -> List<Text> {
+  pieces = strips.cut(strips.marks_of(plan), plan.units)
+  sheet_count = pieces.size.ceil_div(2)
+  var sheets = List<Text>()
+  for pair in pieces.chunks(2) {
+    title = "Sheet {sheets.size + 1} of {sheet_count}, seed {plan.seed}"
+    var parts = footer(title, plan.units)
+    for index, piece in pair {
+      area = Area {
+        left: margin,
+        top: margin + index * (piece_height + margin),
+        width: piece_width,
+        height: piece_height,
+      }
+
+      parts.extend(
+        draw_piece(piece, pieces.count(other => other.strip == piece.strip), area, plan.units)
+      )
+    }
+
+    sheets.push(paper.page(title, parts))
+  }
+
+  sheets
+}
+
+// Every piece says where it goes, so one that's blank or torn can be left out.
+fn draw_piece(piece: Piece, part_count: Int, area: Area, units: Units) -> List<Html> {
+  floor = area.top + area.height
+  place = "Bottom edge {units.show(piece.corner.y)} up from the floor. Left edge {units.show(piece.corner.x)} from the wall's left end."
+  var parts: List<Html> = [
+    box(area, "none", cut_line),
+    line((area.left, floor - 4 * mm), (area.left + area.width, floor - 4 * mm), level_line),
+    label(
+      "Strip {piece.strip}, piece {piece.part} of {part_count}",
+      (area.left + 3 * mm, area.top + 6 * mm),
+      4 * mm,
+    ),
+    label(place, (area.left + 54 * mm, area.top + 6 * mm), letters),
+  ]
+
+  is_last = piece.part == part_count
+  if not is_last {
+    join = area.left + piece.length
+    parts.push(box(Area { ..area, left: join, width: area.width - piece.length }, "#0000000d"))
+    parts.push(line((join, area.top), (join, floor), thin_line))
+    for row, words in ["Tape", "piece {piece.part + 1}", "over this"] {
+      parts.push(label(words, (join + mm, area.top + (14 + 4 * row) * mm), letters))
+    }
+  }
+
+  showing = Area { ..area, width: if is_last { area.width } else { piece.length } }
+  for mark in piece.marks { parts.extend(draw_mark(mark, piece, showing)) }
+  parts
+}
+
+table instruction(fixing: Fixing) -> Str {
+  :nail   => "nail"
+  :stud   => "into the STUD"
+  :anchor => "use an ANCHOR"
+}
+
+// `showing` is the part of the piece that the next one leaves uncovered.
+fn draw_mark(mark: Mark, piece: Piece, showing: Area) -> List<Html> {
+  x = showing.left + mark.nail.at.x - piece.corner.x
+  y = showing.top + showing.height - (mark.nail.at.y - piece.corner.y)
+  (align, label_x): (paper.Align, Int) = if x - showing.left < widest_label / 2 {
+    (:start, x - 4 * mm)
+  } else if showing.left + showing.width - x < widest_label / 2 {
+    (:end, x + 4 * mm)
+  } else {
+    (:middle, x)
+  }
+
+  fixing = mark.nail.fixing
+  [
+    paper.nail_mark((x, y), 3 * mm, fixing),
+    label(
+      shorten("#{mark.number} {mark.name}", widest_label, letters),
+      (label_x, y - 10 * mm),
+      letters,
+      align,
+    ),
+    label(instruction(fixing), (label_x, y - 6 * mm), letters, align, paper.color(fixing)),
+  ]
+}
+
+// A printer that shrinks the page would move every nail, so each sheet has a bar to measure.
+fn footer(title: Str, units: Units) -> List<Html> {
+  (tick, ticks) = match units {
+    :imperial => (inch, 4)
+    :metric => (10 * mm, 10)
+  }
+
+  y = page_height - 2 * margin
+  end = margin + ticks * tick
+  var parts: List<Html> = [
+    line((margin, y), (end, y), thin_line),
+    label(
+      "Print at 100%. This bar has to measure {units.show(ticks * tick)}.",
+      (end + 3 * mm, y),
+      letters,
+    ),
+    label(title, (page_width - margin, y), letters, :end),
+  ]
+
+  for count in 0..=ticks {
+    parts.push(line((margin + count * tick, y), (margin + count * tick, y - 3 * mm), thin_line))
+  }
+
+  parts
+}
