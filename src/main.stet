@@ -2,19 +2,21 @@
 import cli
 import io
 import system
+import ./folder
 import ./grow
 import ./job { Job }
 import ./job_file
 import ./plan
 import ./preview
 import ./report
+import ./sheets
 
 type Tries = Int where 1 <= it <= 1_000_000
 
 // Arranges framed pictures on a wall, and works out where each nail goes.
 data Options {
   job: cli.File,        // the wall, its obstacles and the frames
-  folder: cli.File,     // where to save the drawings
+  folder: cli.File,     // where to save preview.svg and sheet-01.svg onward
   seed: Int = 1,        // another seed gives another arrangement
   tries: Tries = 1000,  // how many arrangements to compare
 }
@@ -48,10 +50,11 @@ fn run(options: Options) {
   job = read_job(options.job)
   made = plan.make(job, options.seed, options.tries)
     else fail Failure { trouble: :no_room, message: why_no_room(job, options.tries) }
+  drawn_sheets = sheets.draw(made)
+  saved = "Saved the preview and {drawn_sheets.size.with_noun("sheet", "sheets")} of strips."
   {
-    io.make_folders(options.folder.path())
-    io.save("{options.folder.path()}/preview.svg", preview.draw(made))
-    io.write_stdout(report.text(made))
+    folder.save(options.folder.path(), preview.draw(made), drawn_sheets)
+    io.write_stdout("{report.text(made)}\n{saved}\n")
   } catch e {
     fail Failure { trouble: :lost_output, message: "{e}" }
   }

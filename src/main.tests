@@ -1,5 +1,6 @@
 // These tests run the real main on a simulated machine.
-import server/scenarios { CommandResult, run_command, write_file }
+import sim
+import server/scenarios { CommandResult, check_concurrent, read_file, run_command, write_file }
 
 const hall = """
   [wall]
@@ -40,6 +41,8 @@ test "the plan gives each nail, and warns of anchors" with scenarios {
 
         Frame 1, Pier, needs 1 anchor: at 10 kg, it's over the limit of 7 kg.
 
+        Saved the preview and 1 sheet of strips.
+
         """,
     }
   })
@@ -76,5 +79,57 @@ test "frames that don't fit exit with 1, and say why" with scenarios {
     result = run_command("full out --tries 9")
     expect result.exit_code == 1
       and result.stderr.starts_with("nailplan: no room for every frame in 9 tries")
+  })
+}
+
+const longer_hall = hall + "[frame Dunes]\nsize = 90 x 30\nweight = 1\ndrop = 1"
+
+test "a new plan replaces every old drawing, and nothing else" with scenarios {
+  with_tool(() => {
+    write_file("long", longer_hall)
+    expect run_command("long out --tries 5").exit_code == 0
+    expect read_file("out/sheet-02.svg") is not none
+
+    write_file("out/sheet-music.svg", "mine")
+    expect run_command("hall out --tries 5").exit_code == 0
+    expect read_file("out/sheet-01.svg") is some(sheet) and sheet.contains("Sheet 1 of 1")
+    expect read_file("out/preview.svg") is some(drawing) and not drawing.contains("Dunes")
+    expect read_file("out/sheet-02.svg") is none and read_file("out/sheet-music.svg") == "mine"
+  })
+}
+
+test "a refused job leaves the last drawings alone" with scenarios {
+  with_tool(() => {
+    expect run_command("hall out --tries 5").exit_code == 0
+    expect run_command("x out").exit_code == 2
+    expect read_file("out/sheet-01.svg") is not none
+  })
+}
+
+test "a folder that can't be made exits with 3, and prints no plan" with scenarios {
+  with_tool(() => {
+    result = run_command("hall hall --tries 5")
+    expect result.exit_code == 3 and result.stdout == "" and read_file("hall") == hall
+  })
+}
+
+test "two runs into one folder act as if one ran after the other" with scenarios {
+  with_tool(() => {
+    write_file("long", longer_hall)
+    check_concurrent("long out --tries 2", "hall out --tries 2")
+  })
+}
+
+test "whatever fails, drawings from two plans are never mixed" with scenarios {
+  with_tool(() => {
+    write_file("long", longer_hall)
+    expect run_command("long out --tries 2 --seed 1").exit_code == 0
+    exit_code = simulate(() => run_command("hall out --tries 2 --seed 2").exit_code)
+    drawings = ["preview", "sheet-01", "sheet-02"].filter_map(name => read_file("out/{name}.svg"))
+    expect drawings.all(svg => svg.contains("seed 1<"))
+      or drawings.all(svg => svg.contains("seed 2<"))
+    if exit_code == 0 {
+      expect drawings.size == 2 and drawings[0].contains("seed 2<")
+    }
   })
 }
