@@ -41,7 +41,7 @@ test "the plan gives each nail, and warns of anchors" with scenarios {
 
         Frame 1, Pier, needs 1 anchor: at 10 kg, it's over the limit of 7 kg.
 
-        Saved the preview and 1 sheet of strips.
+        Saved the preview and 2 sheets of strips.
 
         """,
     }
@@ -88,13 +88,13 @@ test "a new plan replaces every old drawing, and nothing else" with scenarios {
   with_tool(() => {
     write_file("long", longer_hall)
     expect run_command("long out --tries 5").exit_code == 0
-    expect read_file("out/sheet-02.svg") is not none
+    expect read_file("out/sheet-03.svg") is not none
 
     write_file("out/sheet-music.svg", "mine")
     expect run_command("hall out --tries 5").exit_code == 0
-    expect read_file("out/sheet-01.svg") is some(sheet) and sheet.contains("Sheet 1 of 1")
+    expect read_file("out/sheet-01.svg") is some(sheet) and sheet.contains("Sheet 1 of 2")
     expect read_file("out/preview.svg") is some(drawing) and not drawing.contains("Dunes")
-    expect read_file("out/sheet-02.svg") is none and read_file("out/sheet-music.svg") == "mine"
+    expect read_file("out/sheet-03.svg") is none and read_file("out/sheet-music.svg") == "mine"
   })
 }
 
@@ -125,11 +125,13 @@ test "whatever fails, drawings from two plans are never mixed" with scenarios {
     write_file("long", longer_hall)
     expect run_command("long out --tries 2 --seed 1").exit_code == 0
     exit_code = simulate(() => run_command("hall out --tries 2 --seed 2").exit_code)
-    drawings = ["preview", "sheet-01", "sheet-02"].filter_map(name => read_file("out/{name}.svg"))
+    drawings = ["preview", "sheet-01", "sheet-02", "sheet-03"].filter_map(
+      name => read_file("out/{name}.svg")
+    )
     expect drawings.all(svg => svg.contains("seed 1<"))
       or drawings.all(svg => svg.contains("seed 2<"))
     if exit_code == 0 {
-      expect drawings.size == 2 and drawings[0].contains("seed 2<")
+      expect drawings.size == 3 and drawings[0].contains("seed 2<")
     }
   })
 }

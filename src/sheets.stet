@@ -1,4 +1,4 @@
-// The paper strips at full size, two pieces to a sheet.
+// The paper strips at full size, one piece to a sheet.
 import markup
 import ./paper { Area, Pen, box, label, line, margin, page_height, page_width, shorten }
 import ./plan { Fixing, Plan }
@@ -13,32 +13,21 @@ const widest_label = 44 * mm
 
 pub fn draw(plan: Plan) -> List<Text> {
   pieces = strips.cut(strips.marks_of(plan), plan.units)
-  sheet_count = pieces.size.ceil_div(2)
   var sheets = List<Text>()
-  for pair in pieces.chunks(2) {
-    title = "Sheet {sheets.size + 1} of {sheet_count}, seed {plan.seed}"
-    var parts = footer(title, plan.units)
-    for index, piece in pair {
-      area = Area {
-        left: margin,
-        top: margin + index * (piece_height + margin),
-        width: piece_width,
-        height: piece_height,
-      }
-
-      parts.extend(
-        draw_piece(piece, pieces.count(other => other.strip == piece.strip), area, plan.units)
-      )
-    }
-
-    sheets.push(paper.page(title, parts))
+  for index, piece in pieces {
+    title = "Sheet {index + 1} of {pieces.size}, seed {plan.seed}"
+    part_count = pieces.count(other => other.strip == piece.strip)
+    sheets.push(
+      paper.page(title, draw_piece(piece, part_count, plan.units) + footer(title, plan.units))
+    )
   }
 
   sheets
 }
 
 // Every piece says where it goes, so one that's blank or torn can be left out.
-fn draw_piece(piece: Piece, part_count: Int, area: Area, units: Units) -> List<Html> {
+fn draw_piece(piece: Piece, part_count: Int, units: Units) -> List<Html> {
+  area = Area { left: margin, top: margin, width: piece_width, height: piece_height }
   floor = area.top + area.height
   place = "Bottom edge {units.show(piece.corner.y)} up from the floor. Left edge {units.show(piece.corner.x)} from the wall's left end."
   var parts: List<Html> = [
@@ -110,7 +99,7 @@ fn footer(title: Str, units: Units) -> List<Html> {
   var parts: List<Html> = [
     line((margin, y), (end, y), thin_line),
     label(
-      "Print at 100%. This bar has to measure {units.show(ticks * tick)}.",
+      "Print landscape at 100%. This bar has to measure {units.show(ticks * tick)}.",
       (end + 3 * mm, y),
       letters,
     ),

@@ -51,14 +51,14 @@ test "a sheet is true to size, and says where to join its pieces" {
   pair = Frame { ..frame(50, 40), hanger: Hanger { hooks: 2, spacing: 30 * cm, drop: cm } }
   made = plan.make(Job { units: :metric, wall: bare_wall(300, 240), frames: [pair] }, 1, 1)
     else panic("there's room")
-  [sheet] = draw(made) else panic("one sheet")
-  expect sheet.contains(`width="255mm" height="185mm" viewBox="0 0 255 185"`)
-  expect sheet.contains("has to measure 10 cm.")
-    and sheet.contains(`<line x1="3" y1="179" x2="103" y2="179"`)
+  [first, second] = draw(made) else panic("two sheets")
+  expect first.contains(`width="255mm" height="185mm" viewBox="0 0 255 185"`)
+  expect first.contains("has to measure 10 cm.")
+    and first.contains(`<line x1="3" y1="179" x2="103" y2="179"`)
 
-  // The second piece starts 23 cm along, and so does the join, which is 3 mm in from the page's
-  // edge.
-  expect sheet.contains("Left edge 133 cm") and sheet.contains("Left edge 156 cm")
-  expect sheet.contains(`<line x1="233" y1="3" x2="233" y2="85"`)
-  expect sheet.count(">#1 50x40<") == 2 and sheet.count(">over this<") == 1
+  // The second piece starts 23 cm along, and so does the join, after the page's 3 mm margin.
+  expect first.contains("Left edge 133 cm") and second.contains("Left edge 156 cm")
+  expect first.contains(`<line x1="233" y1="3" x2="233" y2="169"`)
+  expect first.contains(">#1 50x40<") and second.contains(">#1 50x40<")
+  expect first.contains(">over this<") and not second.contains(">over this<")
 }

@@ -4,13 +4,13 @@ import ./plan { Nail, Plan }
 import ./units { Units, mm }
 
 pub const piece_width = 249 * mm
-pub const piece_height = 82 * mm
+pub const piece_height = 166 * mm
 
 // A nail is at least this far from a strip's left and bottom edges, unless the wall ends sooner.
 const edge = 12 * mm
 
 // Above this there's only room for a nail's label and the piece's heading.
-pub const highest_mark = 56 * mm
+pub const highest_mark = piece_height - 24 * mm
 
 // The next piece is taped over at least this much of the one before.
 const least_overlap = 14 * mm

@@ -15,8 +15,8 @@ test "nails at nearly one height share a strip, which may have a blank piece" {
 }
 
 test "a nail that's much higher or further along gets a new strip" {
-  expect outline_of([at(100, 150), at(100, 160), at(300, 150)])
-    == [(1, 1, at(98, 148), 1), (2, 1, at(298, 148), 1), (3, 1, at(98, 158), 1)]
+  expect outline_of([at(100, 150), at(100, 170), at(300, 150)])
+    == [(1, 1, at(98, 148), 1), (2, 1, at(298, 148), 1), (3, 1, at(98, 168), 1)]
 }
 
 test "a join moves aside for a nail" {
@@ -32,7 +32,7 @@ test "nails too close for any join to miss are still all marked" {
 }
 
 type Across = Int where 0 <= it <= 2000 * mm
-type Up = Int where 0 <= it <= 300 * mm
+type Up = Int where 0 <= it <= 600 * mm
 
 test "pieces join end to end, and each strip starts at a round measure and ends with a nail" (
   nails: [(Across, Up); 8],
