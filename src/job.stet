@@ -7,6 +7,9 @@ pub const stud_width = 3 * inch / 2
 // A nail counts as in a stud this far from its middle, which leaves 1/4 inch of wood to spare.
 const stud_reach = inch / 2
 
+// An anchor needs about this much hollow wall on each side.
+const anchor_room = inch / 2
+
 pub data Job { units: Units, wall: Wall, frames: List<Frame> }
 
 pub data Wall {
@@ -55,6 +58,11 @@ pub fn Wall.is_heavy(self, frame: Frame) -> Bool { frame.weight > @weight_limit 
 // The stud that a nail at `x` would go into.
 pub fn Wall.stud_at(self, x: Int) -> Length? {
   @studs.first_where(stud => (stud - x).abs() <= stud_reach)
+}
+
+// Whether an anchor's hole at `x` might catch the edge of a stud.
+pub fn Wall.is_near_stud(self, x: Int) -> Bool {
+  @studs.any(stud => (stud - x).abs() < stud_width / 2 + anchor_room)
 }
 
 pub fn Wall.margin(self, obstacle: Obstacle) -> Int { max(@gap, obstacle.clearance) }

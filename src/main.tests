@@ -55,6 +55,13 @@ test "the plan says when the wall keeps the group from eye level" with scenarios
   })
 }
 
+test "an anchor that's just beside a stud gets a warning" with scenarios {
+  with_tool(() => {
+    write_file("close", hall.replace("studs = 130", "studs = 131, 171"))
+    expect run_command("close out").stdout.contains("The one at 169 cm is close to a stud's edge")
+  })
+}
+
 test "a job that can't be read exits with 2" with scenarios {
   with_tool(() => {
     expect run_command("x out")

@@ -72,6 +72,13 @@ fn anchor_warnings(plan: Plan) -> List<Text> {
     lines.add("Frame {index + 1}, {frame.name}, needs {anchors.with_noun("anchor", "anchors")}: ")
     lines.add("at {plan.units.show_weight(frame.weight)}, it's over the limit of ")
     lines.add("{plan.units.show_weight(plan.wall.weight_limit)}.\n")
+    for nail in hanging.nails {
+      if nail.fixing is :anchor and plan.wall.is_near_stud(nail.at.x) {
+        lines.add(
+          "  The one at {plan.units.show(nail.at.x)} is close to a stud's edge, and may hit wood.\n"
+        )
+      }
+    }
   }
 
   if lines.is_empty() { [] } else { [lines] }
