@@ -79,6 +79,7 @@ fn hang(wall: Wall, placed: Placed) -> Hanging {
 }
 
 fn left_to_right(layout: Layout) -> List<Placed> {
+  claim is_permutation(result, layout.placed)
   claim is_permutation(result.map(each => each.frame), layout.frames())
   claim every each in result { suits(layout.wall, each) }
   claim every i in 0..result.size {
@@ -91,6 +92,10 @@ fn left_to_right(layout: Layout) -> List<Placed> {
 // Returns none if no arrangement that was tried had room for every frame.
 pub fn make(job: Job, seed: Int, tries: Size) -> Plan? {
   claim (result is none) == (search.best_layout(job, seed, tries) is none)
+  claim if result is some(plan) and search.best_layout(job, seed, tries) is some(best) {
+    is_permutation(plan.hangings.map(each => each.placed), best.placed)
+  }
+
   claim if result is some(plan) {
     plan.wall == job.wall
       and is_permutation(plan.hangings.map(each => each.placed.frame), job.frames)
