@@ -142,3 +142,43 @@ test "whatever fails, drawings from two plans are never mixed" with scenarios {
     }
   })
 }
+
+// From one micrometer to the limit of 100 m.
+table Extreme | cm: Str {
+  least       | "0.0001"
+  tiny        | "0.0003"
+  small       | "1"
+  usual       | "40"
+  huge        | "9999"
+  most        | "10000"
+}
+
+test "extreme measurements give a plan or a refusal, and never a crash" (
+  wall: [Extreme; 2],
+  sizes: [(Extreme, Extreme); 2],
+  gap: Extreme?,
+  eye: Extreme?,
+) {
+  var text = """
+    [wall]
+    units = cm
+    size = {wall[0].cm} x {wall[1].cm}
+    eye level = {eye?.cm else "0"}
+    gap = {gap?.cm else "0"}
+    weight limit = 0
+    studs = 0
+    """
+  for (width, height) in sizes {
+    text.add("\n[frame A]\nsize = {width.cm} x {height.cm}\nweight = 1000\ndrop = 0")
+  }
+
+  job = job_file.parse(text) catch mistake {
+    expect mistake.message.starts_with(`"eye level" is above`)
+    return
+  }
+
+  made = plan.make(job, 1, 3) else return
+  expect report.text(made).starts_with("2 frames")
+  expect preview.draw(made).ends_with("</svg>\n")
+  expect sheets.draw(made).size >= 1
+}
