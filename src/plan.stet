@@ -128,6 +128,12 @@ pub fn make(job: Job, seed: Int, tries: Size) -> Plan? {
   }
 
   layout = try search.best_layout(job, seed, tries)
-  hangings = left_to_right(layout).map(placed => hang(job.wall, placed))
+  in_order = left_to_right(layout)
+  hangings = in_order.map(placed => hang(job.wall, placed))
+
+  // Without these steps, the prover needs half a minute to see that no frame is lost.
+  prove hangings.map(each => each.placed) == in_order
+  prove hangings.map(each => each.placed.frame) == in_order.map(each => each.frame)
+  proof permutation_transitive(in_order.map(each => each.frame), layout.frames(), job.frames)
   Plan { units: job.units, wall: job.wall, seed, hangings }
 }
