@@ -19,3 +19,19 @@
 5. No nail shows, and none goes into a switch or the furniture.
 6. I get the best balanced of the arrangements that were tried, and the same one for the same seed.
 7. The paper strips are true to size, and never mixed with sheets from an earlier plan.
+
+## Other rules
+- Heavy frames are steered to studs as each arrangement is built, but the winner is chosen on balance
+  alone. So it may need an anchor that another seed avoids, or sit a little off center to use a stud.
+- A lone heavy frame moves at most about 5 cm to reach a stud. In a larger group it moves further.
+- A frame that weighs exactly the limit isn't over it. The limit is for the frame, not for each nail.
+- An anchor less than 1/2 inch from a stud's edge gets a warning. Studs are 1 1/2 inches wide.
+- Each frame is exactly one gap from a neighbor, unless there was no room beside the group. Other
+  spaces can be wider, since sizes differ. Two frames that meet at a corner keep the gap on one axis.
+- An obstacle that covers the eye point, such as a television, counts as a neighbor to group around.
+- Frames are never turned. They're numbered from left to right, and two may share a name.
+- An obstacle may run past the wall's right end or top, but has to start on the wall.
+- Lengths go up to 100 m, weights to 1,000 kg, hooks to 10 and `--tries` to a million.
+- Printed lengths are rounded to 1/16 inch or 1 mm. The marks on the sheets aren't rounded.
+- An unknown or repeated setting is refused. `#` starts a comment, except on a heading's line.
+- In the folder, only `preview.svg` and `sheet-NN.svg` are removed. A refused job removes nothing.
