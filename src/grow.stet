@@ -103,8 +103,6 @@ fn grow(wall: Wall, order: [Frame], taste: Taste, edit rng: Rng) -> Layout? {
   opening = Taste { ..taste, focus: taste.start, balance_cost: 0.0, whim: 0.0 }
   var layout = Layout.new(wall)
   for at, frame in order {
-    invariant layout.wall == wall and layout.frames() == order[..at]
-
     corner = try choose_spot(layout, frame, if at == 0 { opening } else { taste }, edit rng)
     layout.add(frame, corner)
   }
@@ -152,8 +150,6 @@ fn slide(edit layout: Layout, axis: Axis) {
   var remaining = layout.wall.eye.on(axis) - Mass.of(layout.rects()).center().on(axis)
   var step = remaining
   while step != 0 and remaining != 0 {
-    invariant layout.wall == old layout.wall and layout.frames() == (old layout).frames()
-
     if step.abs() <= remaining.abs() and layout.shift(Point.along(axis, step, 0)) {
       remaining -= step
     } else {

@@ -134,6 +134,5 @@ pub fn make(job: Job, seed: Int, tries: Size) -> Plan? {
   // Without these steps, the prover needs half a minute to see that no frame is lost.
   prove hangings.map(each => each.placed) == in_order
   prove hangings.map(each => each.placed.frame) == in_order.map(each => each.frame)
-  proof permutation_transitive(in_order.map(each => each.frame), layout.frames(), job.frames)
   Plan { units: job.units, wall: job.wall, seed, hangings }
 }

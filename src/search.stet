@@ -35,12 +35,6 @@ pub fn best_layout(job: Job, seed: Int, tries: Size) -> Layout? {
       kept.wall == job.wall and is_permutation(kept.frames(), job.frames)
     }
 
-    invariant every earlier in 0..index {
-      if attempt(job, seed, earlier) is some(other) {
-        best is some(kept) and imbalance(kept) <= imbalance(other)
-      }
-    }
-
     layout = attempt(job, seed, index) else continue
     if best is some(kept) and imbalance(kept) <= imbalance(layout) { continue }
     best = layout

@@ -31,6 +31,7 @@ pub fn Wire.rise(self, weight: Weight, spread: Length, most: Length) -> Length? 
 
   var too_low = 0, enough: Int = most
   while enough - too_low > 1 {
+    // The answer stays between a rise that is too low and one that bears the load.
     invariant 0 <= too_low < enough <= most and @bears(weight, spread, enough)
     invariant too_low == 0 or not @bears(weight, spread, too_low)
 
