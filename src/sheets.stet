@@ -12,7 +12,7 @@ const letters = 3 * mm
 const widest_label = 44 * mm
 
 pub fn draw(plan: Plan) -> List<Text> {
-  pieces = strips.cut(strips.marks_of(plan), plan.units)
+  pieces = strips.pieces_for(plan)
   var sheets = List<Text>()
   for index, piece in pieces {
     title = "Sheet {index + 1} of {pieces.size}, seed {plan.seed}"

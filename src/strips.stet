@@ -1,5 +1,6 @@
 // Divides the nails among level paper strips, and each strip into pieces that fit on a sheet.
 import ./geometry { Point }
+import ./job { Job }
 import ./plan { Nail, Plan }
 import ./units { Units, mm }
 
@@ -28,19 +29,57 @@ pub data Mark { number: Int, name: Text, nail: Nail }
 // and the next part begins `length` to its right.
 pub data Piece { strip: Int, part: Int, corner: Point, length: Int, marks: List<Mark> }
 
-pub fn marks_of(plan: Plan) -> List<Mark> {
+spec fn marks_on(pieces: [Piece]) -> [Mark] { pieces.flat_map(piece => piece.marks) }
+
+spec fn nails_numbered(marks: [Mark], number: Int) -> [Nail] {
+  marks.filter(mark => mark.number == number).map(mark => mark.nail)
+}
+
+spec fn names_its_frame(mark: Mark, plan: Plan) -> Bool {
+  1 <= mark.number <= plan.hangings.size
+    and mark.name == plan.hangings[mark.number - 1].placed.frame.name
+}
+
+pub fn pieces_for(plan: Plan) -> List<Piece> {
+  // The marks that bear a frame's number are exactly its nails, and there are no other marks.
+  claim every index, hanging in plan.hangings {
+    is_permutation(nails_numbered(marks_on(result), index + 1), hanging.nails)
+  }
+
+  claim every mark in marks_on(result) { names_its_frame(mark, plan) }
+
+  cut(marks_of(plan), plan.units)
+}
+
+// From the job all the way to the pieces, no hanging point goes without a mark, or gets two.
+pub proof fn one_mark_for_each_hook(job: Job, seed: Int, tries: Size) {
+  claim if plan.make(job, seed, tries) is some(made) and pieces_for(made) returns pieces {
+    every index, hanging in made.hangings {
+      marks_on(pieces).count(mark => mark.number == index + 1) == hanging.placed.frame.hanger.hooks
+    }
+  }
+}
+
+fn marks_of(plan: Plan) -> List<Mark> {
+  claim every index, hanging in plan.hangings { nails_numbered(result, index + 1) == hanging.nails }
+  claim every mark in result { names_its_frame(mark, plan) }
+
   var marks = List<Mark>()
   for index, hanging in plan.hangings {
-    for nail in hanging.nails {
-      marks.push(Mark { number: index + 1, name: hanging.placed.frame.name, nail })
+    invariant every mark in marks { mark.number <= index and names_its_frame(mark, plan) }
+    invariant every done in 0..index {
+      nails_numbered(marks, done + 1) == plan.hangings[done].nails
     }
+
+    name = hanging.placed.frame.name
+    marks.append(hanging.nails.map(nail => Mark { number: index + 1, name, nail }))
   }
 
   marks
 }
 
-pub fn cut(marks: [Mark], units: Units) -> List<Piece> {
-  claim is_permutation(result.flat_map(piece => piece.marks), marks)
+fn cut(marks: [Mark], units: Units) -> List<Piece> {
+  claim is_permutation(marks_on(result), marks)
   claim every piece in result {
     every mark in piece.marks {
       0 <= mark.nail.at.x - piece.corner.x < piece.length
@@ -50,7 +89,7 @@ pub fn cut(marks: [Mark], units: Units) -> List<Piece> {
 
   var pieces = List<Piece>(), unmarked = copy marks
   while not unmarked.is_empty() {
-    invariant is_permutation(pieces.flat_map(piece => piece.marks) + unmarked, marks)
+    invariant is_permutation(marks_on(pieces) + unmarked, marks)
 
     blank = next_piece(pieces.last(), unmarked, units.round_length)
     pieces.push(Piece { ..blank, marks: unmarked.filter(mark => blank.covers(mark)) })
