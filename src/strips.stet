@@ -2,7 +2,7 @@
 import ./geometry { Point }
 import ./job { Job }
 import ./plan { Nail, Plan }
-import ./units { Units, mm }
+import ./units { Units, inch, mm }
 
 pub const piece_width = 249 * mm
 pub const piece_height = 166 * mm
@@ -40,6 +40,49 @@ spec fn names_its_frame(mark: Mark, plan: Plan) -> Bool {
     and mark.name == plan.hangings[mark.number - 1].placed.frame.name
 }
 
+// Its marks are on the part that the next piece leaves uncovered, with 1 cm or more left to tape.
+spec fn shows_its_marks(piece: Piece) -> Bool {
+  0 < piece.length <= piece_width - 10 * mm and every mark in piece.marks {
+    0 <= mark.nail.at.x - piece.corner.x < piece.length
+      and 0 <= mark.nail.at.y - piece.corner.y <= highest_mark < piece_height
+  }
+}
+
+// Its corner is at a whole number of half inches or centimeters, which a heading can give exactly.
+spec fn is_at_round_measure(piece: Piece, units: Units) -> Bool {
+  is_round(piece.corner.x, units)
+    and is_round(piece.corner.y, units)
+    and is_round(piece.length, units)
+}
+
+spec fn is_round(length: Int, units: Units) -> Bool {
+  match units {
+    :imperial => length % (inch / 2) == 0
+    :metric => length % (10 * mm) == 0
+  }
+}
+
+// `next` starts the next strip, or else is the next part of this one and begins level at its join.
+spec fn follows(next: Piece, piece: Piece) -> Bool {
+  if next.strip != piece.strip { return next.strip == piece.strip + 1 and next.part == 1 }
+
+  next.part == piece.part + 1
+    and next.corner.x == piece.corner.x + piece.length
+    and next.corner.y == piece.corner.y
+}
+
+spec fn can_be_taped_up(pieces: [Piece], units: Units) -> Bool {
+  every index, piece in pieces {
+    shows_its_marks(piece)
+      and is_at_round_measure(piece, units)
+      and if index == 0 {
+        piece.strip == 1 and piece.part == 1
+      } else {
+        follows(piece, pieces[index - 1])
+      }
+  }
+}
+
 pub fn pieces_for(plan: Plan) -> List<Piece> {
   // The marks that bear a frame's number are exactly its nails, and there are no other marks.
   claim every index, hanging in plan.hangings {
@@ -47,12 +90,14 @@ pub fn pieces_for(plan: Plan) -> List<Piece> {
   }
 
   claim every mark in marks_on(result) { names_its_frame(mark, plan) }
+  claim can_be_taped_up(result, plan.units)
 
   cut(marks_of(plan), plan.units)
 }
 
 // From the job all the way to the pieces, no hanging point goes without a mark, or gets two.
 pub proof fn one_mark_for_each_hook(job: Job, seed: Int, tries: Size) {
+  require job.frames.size > 0
   claim if plan.make(job, seed, tries) is some(made) and pieces_for(made) returns pieces {
     every index, hanging in made.hangings {
       marks_on(pieces).count(mark => mark.number == index + 1) == hanging.placed.frame.hanger.hooks
@@ -80,12 +125,7 @@ fn marks_of(plan: Plan) -> List<Mark> {
 
 fn cut(marks: [Mark], units: Units) -> List<Piece> {
   claim is_permutation(marks_on(result), marks)
-  claim every piece in result {
-    every mark in piece.marks {
-      0 <= mark.nail.at.x - piece.corner.x < piece.length
-        and 0 <= mark.nail.at.y - piece.corner.y <= highest_mark
-    }
-  }
+  claim can_be_taped_up(result, units)
 
   var pieces = List<Piece>(), unmarked = copy marks
   while not unmarked.is_empty() {
