@@ -30,7 +30,7 @@ test "a lone frame moves to a stud only if it's heavy and the stud is near" (see
 
 test "in a group, a heavy frame finds studs for both of its hooks" (seed: Seed) {
   wall = Wall { ..bare_wall(400, 240), studs: [135 * cm, 175 * cm, 215 * cm, 255 * cm] }
-  heavy = Frame { ..frame(60, 60, 12), hanger: Hanger { hooks: 2, spacing: 40 * cm, drop: cm } }
+  heavy = frame(60, 60, 12, hanger: Hanger { hooks: 2, spacing: 40 * cm, drop: cm })
   left = first_rect(wall, [frame(50, 50), frame(40, 50), heavy, frame(30, 40)], seed).x.low
   expect wall.studs.has(left + 10 * cm) and wall.studs.has(left + 50 * cm)
 }

@@ -1,6 +1,7 @@
 // A hanging job: the wall, the things in the way, and the frames.
 import ./geometry { Axis, Point, Rect }
 import ./units { Length, Units, Weight, inch }
+import ./wire { Wire }
 
 pub const stud_width = 3 * inch / 2
 
@@ -30,19 +31,51 @@ pub type HookCount = Int where 1 <= it <= 10
 // A frame's hanging points, which are in a level row about its middle.
 pub data Hanger {
   hooks: HookCount = 1,
-  spacing: Length = 0,      // from one hook to the next
-  drop: Length,             // from the frame's top down to its hooks, or to its wire's ends
-  wire_rise: Length = 0,    // under load, and 0 if there's no wire
+  spacing: Length = 0,  // from one hook to the next
+  drop: Length,         // from the frame's top down to its hooks, or to its wire's ends
+  wire: Wire? = none,
   hook_length: Length = 0,  // from the nail down to where the wall's hook takes the load
-} where wire_rise + hook_length <= drop, hooks == 1 or spacing > 0
+} where hook_length <= drop, hooks == 1 or spacing > 0
 
 pub fn Hanger.spread(self) -> Int { (@hooks - 1) * @spacing }
 
-// How far below the frame's top its nails go.
-pub fn Hanger.nail_drop(self) -> Int { @drop - @wire_rise - @hook_length }
+pub type Frame {
+  pub readonly name: Text,
+  pub readonly width: Length,
+  pub readonly height: Length,
+  pub readonly weight: Weight,
+  pub readonly hanger: Hanger,
+  pub readonly wire_rise: Length,  // under load
+} where hanger.spread() < width, wire_rise + hanger.hook_length <= hanger.drop < height
+  // The rise is that of this frame's own wire, under its own weight and over its own hooks.
+  claim match @hanger.wire {
+    some(wire) => wire.settles_at(@weight, (@hanger.hooks - 1) * @hanger.spacing, @wire_rise)
+    none => @wire_rise == 0
+  }
 
-pub data Frame { name: Text, width: Length, height: Length, weight: Weight, hanger: Hanger }
-  where hanger.spread() < width, hanger.drop < height
+// Returns none if the wire would rise until its nail showed above the frame.
+pub fn Frame.of(
+  name: Str,
+  width: Length,
+  height: Length,
+  weight: Weight,
+  hanger: Hanger,
+) -> Frame? {
+  claim if result is some(frame) {
+    frame.name == name
+      and (frame.width, frame.height, frame.weight, frame.hanger) == (width, height, weight, hanger)
+  }
+
+  wire_rise = match hanger.wire {
+    some(wire) => try wire.rise(weight, hanger.spread(), hanger.drop - hanger.hook_length)
+    none => 0
+  }
+
+  Frame { name, width, height, weight, hanger, wire_rise }
+}
+
+// How far below the frame's top its nails go.
+pub fn Frame.nail_drop(self) -> Int { @hanger.drop - @wire_rise - @hanger.hook_length }
 
 pub fn Frame.size(self, axis: Axis) -> Int {
   if axis is :x { @width } else { @height }

@@ -134,17 +134,11 @@ fn Form.frame(self) -> Frame {
     fail @section.mistake("hook length", "would put the nail above the frame")
   }
 
-  wire_rise = if @wire(width, spread) is some(fitted) {
-    fitted.rise(weight, spread, drop - hook_length) else fail @section.mistake(
-      "wire length",
-      "lets the wire rise until its nail shows above the frame: shorten it, or fix its ends lower",
-    )
-  } else {
-    0
-  }
-
-  hanger = Hanger { hooks, spacing, drop, wire_rise, hook_length }
-  Frame { name: @name(), width, height, weight, hanger }
+  hanger = Hanger { hooks, spacing, drop, wire: @wire(width, spread), hook_length }
+  Frame.of(@name(), width, height, weight, hanger) else fail @section.mistake(
+    "wire length",
+    "lets the wire rise until its nail shows above the frame: shorten it, or fix its ends lower",
+  )
 }
 
 fn Form.hooks(self) -> (HookCount, Length) {

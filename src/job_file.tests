@@ -39,15 +39,15 @@ test "an obstacle is placed by its lower left corner" {
 }
 
 test "a nail is above the drop by the wire's rise and the hook's length" {
-  expect job_with().frames[0].hanger.nail_drop() == 200 * mm
+  expect job_with().frames[0].nail_drop() == 200 * mm
   wired = job_with(frame: "wire length = 50\nwire span = 40\nhook length = 2").frames[0]
-  expect (wired.hanger.nail_drop() - (200 * mm - 150_865 - 20 * mm)).abs() <= 5
+  expect (wired.nail_drop() - (200 * mm - 150_865 - 20 * mm)).abs() <= 5
 }
 
 test "a wire over two hooks rises less" {
   frame =
     job_with(frame: "wire length = 45\nwire span = 40\nhooks = 2\nhook spacing = 20").frames[0]
-  expect 75 * mm < frame.hanger.wire_rise < 77 * mm
+  expect 75 * mm < frame.wire_rise < 77 * mm
   expect [frame.nail_offset(0), frame.nail_offset(1)] == [150 * mm, 350 * mm]
 }
 

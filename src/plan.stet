@@ -19,7 +19,8 @@ pub spec fn is_in_stud(wall: Wall, nail: Nail) -> Bool {
 }
 
 // One nail for each hook, evenly spaced about the frame's middle to the micrometer, at the height
-// from which the wall's hook and the loaded wire let the frame down to its place.
+// from which the wall's hook and the loaded wire let the frame down to its place. `lift` is how
+// far the wall's hook is above the frame's hooks, or the ends of its wire.
 pub spec fn hangs_true(placed: Placed, nails: [Nail]) -> Bool {
   frame = placed.frame
   hanger = frame.hanger
@@ -27,9 +28,11 @@ pub spec fn hangs_true(placed: Placed, nails: [Nail]) -> Bool {
     at = nails[hook].at
     left_of_first = at.x - hook * hanger.spacing - placed.corner.x
     right_of_last = frame.width - left_of_first - (hanger.hooks - 1) * hanger.spacing
-    0 <= right_of_last - left_of_first <= 1
-      and at.y - hanger.hook_length - hanger.wire_rise + hanger.drop
-        == placed.corner.y + frame.height
+    lift = at.y - hanger.hook_length - (placed.corner.y + frame.height - hanger.drop)
+    0 <= right_of_last - left_of_first <= 1 and lift == frame.wire_rise and match hanger.wire {
+      some(wire) => wire.settles_at(frame.weight, nails[nails.size - 1].at.x - nails[0].at.x, lift)
+      none => lift == 0
+    }
   }
 }
 
@@ -55,7 +58,7 @@ fn nail_for(wall: Wall, placed: Placed, hook: Int) -> Nail {
   frame = placed.frame
   at = Point {
     x: placed.corner.x + frame.nail_offset(hook),
-    y: placed.corner.y + frame.height - frame.hanger.nail_drop(),
+    y: placed.corner.y + frame.height - frame.nail_drop(),
   }
 
   fixing: Fixing = if wall.stud_at(at.x) is not none {

@@ -1,15 +1,18 @@
 import ./job { Frame, Hanger }
 import ./samples { at, bare_wall, cm, frame, obstacle }
+import ./wire { Wire }
 
 fn nails_of(wall: Wall, lone: Frame) -> List<Nail> {
   made = make(Job { units: :metric, wall, frames: [lone] }, 1, 5) else panic("there's room")
   made.hangings[0].nails
 }
 
+// The wire's ends are 130 cm up, and it's the one that wire.tests works out by hand.
 test "a nail allows for the wire's rise and the hook's length" {
-  hanger = Hanger { drop: 20 * cm, wire_rise: 12 * cm, hook_length: 2 * cm }
-  expect nails_of(bare_wall(300, 240), Frame { ..frame(40, 60), hanger })
-    == [Nail { at: at(150, 144), fixing: :nail }]
+  wire = Wire { length: 50 * cm, span: 40 * cm }
+  hanger = Hanger { drop: 20 * cm, wire, hook_length: 2 * cm }
+  expect nails_of(bare_wall(300, 240), frame(40, 60, 10, hanger))
+    == [Nail { at: Point { x: 150 * cm, y: 130 * cm + 150_864 + 2 * cm }, fixing: :anchor }]
 }
 
 test "a frame at the limit isn't over it" {
@@ -18,7 +21,7 @@ test "a frame at the limit isn't over it" {
 }
 
 test "each nail of a heavy frame that misses a stud gets an anchor" {
-  heavy = Frame { ..frame(80, 60, 12), hanger: Hanger { hooks: 3, spacing: 30 * cm, drop: 5 * cm } }
+  heavy = frame(80, 60, 12, hanger: Hanger { hooks: 3, spacing: 30 * cm, drop: 5 * cm })
   expect nails_of(Wall { ..bare_wall(300, 240), studs: [120 * cm] }, heavy) == [
     Nail { at: at(120, 145), fixing: :stud },
     Nail { at: at(150, 145), fixing: :anchor },

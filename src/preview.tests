@@ -14,7 +14,7 @@ test "the wall, an obstacle, a frame and its nail are drawn at the stated scale"
     obstacles: [obstacle(at(300, 0), 200, 80)],
   }
 
-  svg = drawn(wall, [Frame { ..frame(40, 60, 9), hanger: Hanger { drop: 10 * cm } }])
+  svg = drawn(wall, [frame(40, 60, 9, hanger: Hanger { drop: 10 * cm })])
   expect svg.contains(">Scale 1:20<")
     and svg.contains(`width="255mm" height="185mm" viewBox="0 0 255 185"`)
 
@@ -32,7 +32,7 @@ test "the wall, an obstacle, a frame and its nail are drawn at the stated scale"
 
 test "each frame is drawn once, with a mark for each hook, on a wall of any shape" {
   (width, height) = each((130, 130), (10_000, 70), (70, 10_000))
-  pair = Frame { ..frame(50, 40), hanger: Hanger { hooks: 2, spacing: 30 * cm, drop: cm } }
+  pair = frame(50, 40, hanger: Hanger { hooks: 2, spacing: 30 * cm, drop: cm })
   svg = drawn(bare_wall(width, height), [pair, frame(20, 30), frame(20, 30)])
   expect boxes(svg, "#3b3631").size == 3
   expect nail_marks(svg).size == 4 + Fixing.all.size  // The legend has one of each.
@@ -40,6 +40,6 @@ test "each frame is drawn once, with a mark for each hook, on a wall of any shap
 }
 
 test "a name can't break the drawing" {
-  svg = drawn(bare_wall(100, 100), [Frame { ..frame(80, 80), name: "Sand & <sea>" }])
+  svg = drawn(bare_wall(100, 100), [frame(80, 80, name: "Sand & <sea>")])
   expect svg.contains(">Sand &amp; &lt;sea&gt;<")
 }

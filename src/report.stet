@@ -58,7 +58,7 @@ fn nail_table(plan: Plan) -> Text {
 fn frame_cells(plan: Plan, number: Int, hanging: Hanging) -> List<Text> {
   rect = hanging.placed.rect()
   frame = hanging.placed.frame
-  rise = if frame.hanger.wire_rise == 0 { "-" } else { plan.units.number(frame.hanger.wire_rise) }
+  rise = if frame.wire_rise == 0 { "-" } else { plan.units.number(frame.wire_rise) }
   ["{number}", frame.name, plan.units.number(rect.x.low), plan.units.number(rect.y.high), rise]
 }
 

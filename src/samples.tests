@@ -18,14 +18,16 @@ pub fn bare_wall(width: Int, height: Int) -> Wall {
   }
 }
 
-pub fn frame(width: Int, height: Int, kilograms: Int = 1) -> Frame {
-  Frame {
-    name: "{width}x{height}",
-    width: width * cm,
-    height: height * cm,
-    weight: kilograms * kg,
-    hanger: Hanger { drop: cm / 2 },
-  }
+pub fn frame(
+  width: Int,
+  height: Int,
+  kilograms: Int = 1,
+  hanger: Hanger = Hanger { drop: cm / 2 },
+  name: Str? = none,
+) -> Frame {
+  size = "{width}x{height}"
+  Frame.of(name else size, width * cm, height * cm, kilograms * kg, hanger)
+    else panic("its nail is hidden")
 }
 
 pub fn obstacle(corner: Point, width: Int, height: Int, clearance: Int = 0) -> Obstacle {

@@ -34,9 +34,9 @@ test "following the sheets puts in exactly the plan's nails" (
   units: Units,
   seed: u8,
 ) {
-  frames = sizes.map(((width, height, hooks)) => Frame {
-    ..frame(width, height, height / 7),
-    hanger: Hanger { hooks, spacing: width * cm / 3, drop: height * cm / 9 },
+  frames = sizes.map(((width, height, hooks)) => {
+    hanger = Hanger { hooks, spacing: width * cm / 3, drop: height * cm / 9 }
+    frame(width, height, height / 7, hanger)
   })
 
   wall = Wall { ..bare_wall(500, 300), studs: [200 * cm, 240 * cm, 280 * cm] }
@@ -48,7 +48,7 @@ test "following the sheets puts in exactly the plan's nails" (
 }
 
 test "a sheet is true to size, and says where to join its pieces" {
-  pair = Frame { ..frame(50, 40), hanger: Hanger { hooks: 2, spacing: 30 * cm, drop: cm } }
+  pair = frame(50, 40, hanger: Hanger { hooks: 2, spacing: 30 * cm, drop: cm })
   made = plan.make(Job { units: :metric, wall: bare_wall(300, 240), frames: [pair] }, 1, 1)
     else panic("there's room")
   [first, second] = draw(made) else panic("two sheets")

@@ -2,7 +2,7 @@
 //
 // The slack alone gives a triangle, or a trapezoid over several hooks. The wire also stretches, by
 // more the flatter it runs, so even one with no slack rises a long way.
-import ./units { Length, Weight, kg }
+import ./units { Length, Weight, kg, max_length }
 
 // The pull that would double the wire's length if it stayed elastic, so 10 kg adds 0.25%.
 const stiffness = 4000 * kg
@@ -20,12 +20,19 @@ fn Wire.bears(self, weight: Weight, spread: Length, rise: Int) -> Bool {
   2.0 * tension * F64(rise) / leg >= F64(weight)
 }
 
+// The wire bears the load at this rise, and doesn't a micrometer lower.
+pub spec fn Wire.settles_at(self, weight: Weight, spread: Int, rise: Int) -> Bool {
+  0 <= spread < @span
+    and 0 < rise <= max_length
+    and @bears(weight, spread, rise)
+    and (rise == 1 or not @bears(weight, spread, rise - 1))
+}
+
 // Returns how far above its ends the wire settles, or none if that's more than `most`.
 pub fn Wire.rise(self, weight: Weight, spread: Length, most: Length) -> Length? {
   require spread < @span, weight > 0
   claim (result is none) == (most == 0 or not @bears(weight, spread, most))
-  claim if result is some(rise) { 0 < rise <= most and @bears(weight, spread, rise) }
-  claim if result is some(rise) and rise > 1 { not @bears(weight, spread, rise - 1) }
+  claim if result is some(rise) { rise <= most and @settles_at(weight, spread, rise) }
 
   if most == 0 or not @bears(weight, spread, most) { return none }
 

@@ -1,4 +1,4 @@
-import ./units { max_length, mm }
+import ./units { mm }
 
 fn rise_of(length_mm: Int, span_mm: Int, weight: Weight, spread_mm: Int = 0) -> Int {
   wire = Wire { length: length_mm * mm, span: span_mm * mm }
