@@ -7,7 +7,20 @@ import ./wire { Wire }
 
 const gallery_eye_level = 57 * inch
 
+spec fn names_of(all: [Section], kind: Str) -> [Text] {
+  all.filter(section => section.kind == kind).map(section => section.name)
+}
+
 pub fn parse(text: Str) -> Job {
+  // No frame or obstacle in the file is skipped or read twice.
+  claim if succeeds {
+    result.frames.map(frame => frame.name) == names_of(sections.parse(text), "frame")
+      and result.wall.obstacles.map(obstacle => obstacle.name)
+        == names_of(sections.parse(text), "obstacle")
+  }
+
+  claim if succeeds { result.frames.size > 0 }
+
   all = sections.parse(text)
   [wall_section] = all.filter(section => section.kind == "wall")
     else fail Mistake { line: none, message: "there has to be exactly one [wall]" }
@@ -16,7 +29,10 @@ pub fn parse(text: Str) -> Job {
   })
 
   var wall = Form { section: wall_section, units }.wall(), frames = List<Frame>()
-  for section in all {
+  for at, section in all {
+    invariant frames.map(frame => frame.name) == names_of(all[..at], "frame")
+    invariant wall.obstacles.map(obstacle => obstacle.name) == names_of(all[..at], "obstacle")
+
     form = Form { section, units }
     match section.kind {
       "wall" => {}
@@ -37,6 +53,8 @@ pub fn parse(text: Str) -> Job {
 type Form { section: read Section, units: Units }
 
 fn Form.wall(self) -> Wall {
+  claim if succeeds { result.obstacles.is_empty() }
+
   @section.allow_only(["units", "size", "gap", "weight limit", "eye level", "center", "studs"])
   (width, height) = @size()
   eye = Point { x: @length_or("center", width / 2), y: @length_or("eye level", gallery_eye_level) }
@@ -95,6 +113,8 @@ fn read_studs(text: Str, units: Units) -> (List<Length>, Length?)? {
 }
 
 fn Form.obstacle(self, wall: Wall) -> Obstacle {
+  claim if succeeds { result.name == @section.name }
+
   @section.allow_only(["size", "left", "bottom", "clearance"])
   (width, height) = @size()
   corner = Point { x: @length("left"), y: @length("bottom") }
@@ -111,6 +131,8 @@ fn Form.obstacle(self, wall: Wall) -> Obstacle {
 }
 
 fn Form.frame(self) -> Frame {
+  claim if succeeds { result.name == @section.name }
+
   @section.allow_only([
     "size", "weight", "drop", "hooks", "hook spacing", "hook length", "wire length", "wire span",
   ])

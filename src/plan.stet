@@ -86,7 +86,9 @@ fn left_to_right(layout: Layout) -> List<Placed> {
   claim is_permutation(result.map(each => each.frame), layout.frames())
   claim every each in result { suits(layout.wall, each) }
   claim every i in 0..result.size {
-    every j in 0..i { are_apart(result[i], result[j], layout.wall.gap) }
+    every j in 0..i {
+      are_apart(result[i], result[j], layout.wall.gap) and result[j].corner.x <= result[i].corner.x
+    }
   }
 
   layout.placed.sorted_by(each => (each.corner.x, -each.corner.y))
@@ -100,7 +102,7 @@ pub fn make(job: Job, seed: Int, tries: Size) -> Plan? {
   }
 
   claim if result is some(plan) {
-    plan.wall == job.wall
+    (plan.units, plan.wall, plan.seed) == (job.units, job.wall, seed)
       and is_permutation(plan.hangings.map(each => each.placed.frame), job.frames)
   }
 
@@ -114,6 +116,7 @@ pub fn make(job: Job, seed: Int, tries: Size) -> Plan? {
     every i in 0..plan.hangings.size {
       every j in 0..i {
         are_apart(plan.hangings[i].placed, plan.hangings[j].placed, job.wall.gap)
+          and plan.hangings[j].placed.corner.x <= plan.hangings[i].placed.corner.x
       }
     }
   }

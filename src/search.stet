@@ -23,6 +23,10 @@ pub fn best_layout(job: Job, seed: Int, tries: Size) -> Layout? {
     best.wall == job.wall and is_permutation(best.frames(), job.frames)
   }
 
+  claim if result is some(best) {
+    any index in 0..tries { attempt(job, seed, index) == best }
+  }
+
   claim every index in 0..tries {
     if attempt(job, seed, index) is some(other) {
       result is some(best) and imbalance(best) <= imbalance(other)
