@@ -13,10 +13,20 @@ pub data Wire { length: Length, span: Length } where 0 < span <= length
 // Whether the wire bears `weight` when it's lifted by `rise`, over hooks whose outer two are
 // `spread` apart. It slides over the hooks, so its tension is the same all along.
 fn Wire.bears(self, weight: Weight, spread: Length, rise: Int) -> Bool {
+  // A slack wire holds nothing up: its path is as long as it is, to within a micrometer.
+  spec is_hung = weight > 0 and spread < @span and 0 < rise <= max_length
+  spec sloping = (F64(@span - spread) * F64(@span - spread) + 4.0 * F64(rise) * F64(rise)).sqrt()
+  claim if result and is_hung { sloping + F64(spread) + 1.0 >= F64(@length) }
+
   run = F64(@span - spread) / 2.0
   leg = (run * run + F64(rise) * F64(rise)).sqrt()
   stretch = 2.0 * leg + F64(spread) - F64(@length)
   tension = F64(stiffness) * stretch / F64(@length)
+  prove if is_hung { 0.4 <= run <= 6e7 }
+  prove if is_hung { 1.0 <= leg <= 2e8 }
+  prove if is_hung { sloping + 0.25 >= 2.0 * leg }
+  prove if is_hung and stretch <= -0.25 { tension <= -1.0 }
+  prove if is_hung and tension <= -1.0 { 2.0 * tension * F64(rise) / leg < 0.5 }
   2.0 * tension * F64(rise) / leg >= F64(weight)
 }
 
