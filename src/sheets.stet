@@ -66,10 +66,12 @@ table instruction(fixing: Fixing) -> Str {
 fn draw_mark(mark: Mark, piece: Piece, showing: Area) -> List<Html> {
   x = showing.left + mark.nail.at.x - piece.corner.x
   y = showing.top + showing.height - (mark.nail.at.y - piece.corner.y)
+
+  // A mark can be at the very edge, where a label that overhung would lose its frame's number.
   (align, label_x): (paper.Align, Int) = if x - showing.left < widest_label / 2 {
-    (:start, x - 4 * mm)
+    (:start, max(x - 4 * mm, showing.left + mm))
   } else if showing.left + showing.width - x < widest_label / 2 {
-    (:end, x + 4 * mm)
+    (:end, min(x + 4 * mm, showing.left + showing.width - mm))
   } else {
     (:middle, x)
   }

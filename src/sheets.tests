@@ -1,10 +1,13 @@
 import ./geometry { Point }
 import ./job { Frame, Hanger, Job, Wall }
-import ./plan { Nail }
+import ./layout { Placed }
+import ./plan { Hanging, Nail }
 import ./samples { bare_wall, cm, frame }
-import ./svg_reading { between, boxes, nail_marks }
+import ./svg_reading { between, boxes, nail_marks, strokes }
+import ./tape_measure { measure_with_unit }
+import ./taping { Hole, tape_up_and_nail }
 
-// Does what the photographer does: tapes each piece where its heading says, and nails each mark.
+// Tapes each piece where its own heading says, as she would if another were torn, and nails it.
 fn follow(sheet: Str, units: Units) -> List<Nail> {
   headings = sheet.lines().filter(line => line.contains("Bottom edge"))
   var nails = List<Nail>()
@@ -45,6 +48,57 @@ test "following the sheets puts in exactly the plan's nails" (
       .flat_map(sheet => follow(sheet, units))
       .sorted_by(nail => (nail.at.x, nail.at.y))
     == made.hangings.flat_map(each => each.nails).sorted_by(nail => (nail.at.x, nail.at.y))
+  expect tape_up_and_nail(draw(made)) == holes_in(made)
+}
+
+fn holes_in(made: Plan) -> List<Hole> {
+  var holes = List<Hole>()
+  for index, hanging in made.hangings {
+    for nail in hanging.nails {
+      holes.push(Hole { nail, number: index + 1, name: hanging.placed.frame.name })
+    }
+  }
+
+  holes
+}
+
+// The sheets only use a plan's nails and names, so this puts a frame's one nail at each point.
+fn plan_with_nails(points: [Point], units: Units) -> Plan {
+  hangings = points.map(at => Hanging {
+    placed: Placed { frame: frame(1, 1), corner: at },
+    nails: [Nail { at, fixing: :nail }],
+  })
+
+  Plan { units, wall: bare_wall(500, 300), seed: 1, hangings }
+}
+
+test "a taped strip is exact for a nail at any distance from a join" {
+  second = Point { x: each(1200..=1240) * mm + 1, y: 1501 * mm }
+  made = plan_with_nails([Point { x: 1000 * mm, y: 1500 * mm }, second], each(Units.all))
+  expect tape_up_and_nail(draw(made)) == holes_in(made)
+}
+
+test "no error builds up along a strip of many pieces, some of them blank" {
+  points = List.filled_by(7, at => Point { x: at * 700_001, y: at * 20 * mm })
+  made = plan_with_nails(points, each(Units.all))
+  sheets = draw(made)
+  expect sheets.size >= 18 and sheets.all(sheet => sheet.contains(">Strip 1, "))
+  expect tape_up_and_nail(sheets) == holes_in(made)
+}
+
+test "nails too close for any join to miss are neither cut off nor covered" {
+  first = each(1000, 1003, 1006, 1009)
+  points = List.filled_by(24, at => Point { x: (first + at * 10) * mm, y: 1500 * mm })
+  made = plan_with_nails(points, each(Units.all))
+  expect tape_up_and_nail(draw(made)) == holes_in(made)
+}
+
+test "the measuring bar is as long as it says, in both units" {
+  [sheet] = draw(plan_with_nails([Point { x: 100 * cm, y: 150 * cm }], each(Units.all)))
+    else panic("one sheet")
+  [bar] =
+    strokes(sheet, paper.ink).filter(stroke => stroke.from.1 == stroke.to.1) else panic("one bar")
+  expect bar.to.0 - bar.from.0 == measure_with_unit(between(sheet, "has to measure ", ".<"))
 }
 
 test "a sheet is true to size, and says where to join its pieces" {

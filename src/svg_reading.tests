@@ -37,3 +37,24 @@ pub fn nail_marks(svg: Str) -> List<(Int, Int, Fixing)> {
     (micrometers(x), micrometers(y else ""), fixing)
   })
 }
+
+pub data Stroke { from: (Int, Int), to: (Int, Int) }
+
+pub fn strokes(svg: Str, color: Str) -> List<Stroke> {
+  found =
+    svg.lines().filter(line => line.starts_with("<line") and line.contains("stroke=\"{color}\""))
+  found.map(line => Stroke {
+    from: (attribute(line, "x1"), attribute(line, "y1")),
+    to: (attribute(line, "x2"), attribute(line, "y2")),
+  })
+}
+
+pub data Label { x: Int, y: Int, text: Text }
+
+pub fn labels(svg: Str) -> List<Label> {
+  svg.lines().filter(line => line.starts_with("<text")).map(line => Label {
+    x: attribute(line, "x"),
+    y: attribute(line, "y"),
+    text: between(line, ">", "</text>"),
+  })
+}
