@@ -1,3 +1,4 @@
+import ./sketches { Sketch }
 import ./units { kg, mm }
 
 const wall_lines = "[wall]\nunits = cm\nsize = 300 x 240\ngap = 5\nweight limit = 7\n"
@@ -49,6 +50,31 @@ test "a wire over two hooks rises less" {
     job_with(frame: "wire length = 45\nwire span = 40\nhooks = 2\nhook spacing = 20").frames[0]
   expect 75 * mm < frame.wire_rise < 77 * mm
   expect [frame.nail_offset(0), frame.nail_offset(1)] == [150 * mm, 350 * mm]
+}
+
+test "each frame gets its own measurements, and its own wire's rise" (sketch: Sketch) {
+  units = each(Units.all)
+  tick = sketches.tick(units)
+  frames = parse(sketch.job_file(units)).frames
+  expect frames.size == sketch.prints.size
+  for index, print in sketch.prints {
+    frame = frames[index]
+    expect (frame.width, frame.height) == (print.width * tick, print.height() * tick)
+    expect F64(frame.weight) == (F64(print.weight * kg) * sketches.weight_step(units)).round()
+    expect frame.hanger == Hanger {
+      hooks: print.hooks,
+      spacing: print.spacing() * tick,
+      drop: print.drop() * tick,
+      wire: print.slack.map(slack => Wire {
+        length: (print.span() + slack) * tick,
+        span: print.span() * tick,
+      }),
+      hook_length: print.hook_length * tick,
+    }
+
+    // The program rounds a rise up to the micrometer.
+    expect -0.1 < F64(frame.wire_rise) - print.rise(units) * F64(tick) < 1.1
+  }
 }
 
 table WallMistake | lines: Str                                     | message: Str {
