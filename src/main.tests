@@ -1,6 +1,9 @@
 // These tests run the real main on a simulated machine.
 import sim
 import server/scenarios { CommandResult, check_concurrent, read_file, run_command, write_file }
+import ./agreement
+import ./sketches { Sketch }
+import ./units { Units }
 
 const hall = """
   [wall]
@@ -59,6 +62,34 @@ test "an anchor that's just beside a stud gets a warning" with scenarios {
   with_tool(() => {
     write_file("close", hall.replace("studs = 130", "studs = 131, 171"))
     expect run_command("close out").stdout.contains("The one at 169 cm is close to a stud's edge")
+  })
+}
+
+fn saved_sheets() -> List<Text> {
+  var saved = List<Text>()
+  while read_file("out/sheet-{(saved.size + 1).zero_pad(2)}.svg") is some(sheet) {
+    saved.push(sheet)
+  }
+
+  saved
+}
+
+test "the table, the preview and the sheets agree on which frame goes where" (
+  sketch: Sketch,
+  units: Units,
+  seed: u8,
+) with scenarios {
+  with_tool(() => {
+    write_file("job", sketch.job_file(units))
+    result = run_command("job out --tries 2 --seed {seed}")
+    expect result.exit_code == 0
+
+    group = agreement.hang_by_sheets(sketch, units, saved_sheets())
+    agreement.expect_gaps_kept(group, sketch, units)
+    agreement.expect_safe_fixings(group, sketch, units)
+    agreement.expect_table_shows(group, units, result.stdout)
+    agreement.expect_anchor_warnings(group, result.stdout)
+    agreement.expect_preview_shows(group, read_file("out/preview.svg") else panic("a preview"))
   })
 }
 
