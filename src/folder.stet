@@ -14,11 +14,41 @@ pub fn is_drawing(name: Str) -> Bool {
   number >= 1 and name == sheet_name(number)
 }
 
+// Whatever one run saves, the next one knows to remove.
+pub proof fn every_sheet_is_a_drawing(number: Int) {
+  require number >= 1
+  claim is_drawing(sheet_name(number)) and is_drawing(preview_name)
+}
+
+fn remove_from(folder: Path, name: Str) {
+  proved require is_drawing(name)
+  claim if succeeds { io.remove returned _ }
+
+  io.remove("{folder}/{name}")
+}
+
 pub fn save(folder: Path, preview: Str, sheets: [Text]) {
+  claim never uses io.remove except [remove_from]
+
+  // Nothing is saved until every drawing that was found in the locked folder has been removed.
+  claim before io.list_names(_) { io.lock returned _ }
+  claim before io.save(_, _, _) {
+    any io.list_names(listed) returned names {
+      listed == folder and every name in names {
+        if is_drawing(name) { remove_from(folder, name) returned _ }
+      }
+    }
+  }
+
   io.make_folders(folder)
   _lock = io.lock("{folder}/")
-  for name in io.list_names(folder) {
-    if is_drawing(name) { io.remove("{folder}/{name}") }
+  found = io.list_names(folder)
+  for at, name in found {
+    invariant every done in found[..at] {
+      if is_drawing(done) { remove_from(folder, done) returned _ }
+    }
+
+    if is_drawing(name) { remove_from(folder, name) }
   }
 
   io.save("{folder}/{preview_name}", preview)

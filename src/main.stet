@@ -47,6 +47,25 @@ fn why_no_room(job: Job, tries: Tries) -> Text {
 }
 
 fn run(options: Options) {
+  claim never uses files except [files.read, folder.save]
+
+  // Both kinds of drawing are of one plan, for this job and the seed and tries that were asked for.
+  claim before folder.save(_, picture, pages) {
+    any read_job(_) returned asked {
+      plan.make(asked, options.seed, options.tries) is some(best)
+        and picture == preview.draw(best)
+        and pages == sheets.draw(best)
+    }
+  }
+
+  // So is the table, and it's only printed once they're saved.
+  claim before io.write_stdout(printed) {
+    folder.save returned _ and any read_job(_) returned asked {
+      plan.make(asked, options.seed, options.tries) is some(best)
+        and printed.starts_with(report.text(best))
+    }
+  }
+
   job = read_job(options.job)
   made = plan.make(job, options.seed, options.tries)
     else fail Failure { trouble: :no_room, message: why_no_room(job, options.tries) }
