@@ -1,7 +1,7 @@
 import ./job { Frame, Hanger, Job, Wall }
 import ./plan
 import ./samples { at, bare_wall, cm, frame, obstacle }
-import ./svg_reading { boxes, nail_marks }
+import ./svg_reading { boxes, labels, nail_marks, strokes }
 
 fn drawn(wall: Wall, frames: [Frame]) -> Text {
   draw(plan.make(Job { units: :metric, wall, frames }, 1, 3) else panic("there's room"))
@@ -37,6 +37,41 @@ test "each frame is drawn once, with a mark for each hook, on a wall of any shap
   expect boxes(svg, "#3b3631").size == 3
   expect nail_marks(svg).size == 4 + Fixing.all.size  // The legend has one of each.
   expect nail_marks(svg).all(((x, y, _)) => 0 < x < page_width and 0 < y < page_height)
+}
+
+test "studs, a switch and the guide lines are drawn where they are" {
+  wall = Wall {
+    ..bare_wall(400, 300),
+    eye: at(100, 200),
+    studs: [240 * cm],
+    obstacles: [obstacle(at(300, 120), 8, 12)],
+  }
+
+  svg = drawn(wall, [frame(40, 60)])
+  [whole] = boxes(svg, "#f7f3ec") else panic("one wall")
+  (x, y) = (whole.left, whole.top)
+
+  // At 1:20, a stud of 1 1/2 inches is 1.905 mm wide.
+  expect boxes(svg, "#ece3d2")
+    == [Area { left: x + 120 * mm - 953, top: y, width: 1905, height: 150 * mm }]
+  expect boxes(svg, "#d5d7db")
+    == [Area { left: x + 150 * mm, top: y + 84 * mm, width: 4 * mm, height: 6 * mm }]
+  expect labels(svg)
+    .any(name => name.text == "Thing" and name.x == x + 152 * mm and name.y > y + 90 * mm)
+
+  [level, center, _legend] = strokes(svg, "#2f6fb3") else panic("three guide lines")
+  expect (level.from, level.to) == ((x, y + 50 * mm), (x + 200 * mm, y + 50 * mm))
+  expect (center.from, center.to) == ((x + 50 * mm, y + 150 * mm), (x + 50 * mm, y))
+}
+
+test "the legend says what each shape of mark means" {
+  svg = drawn(bare_wall(400, 300), [frame(40, 60)])
+  (fixing, words) =
+    each((Fixing.nail, "nail"), (Fixing.stud, "nail in a stud"), (Fixing.anchor, "needs an anchor"))
+  [key] = labels(svg).filter(each => each.text == words) else panic("one line in the legend")
+  expect nail_marks(svg).any(((x, y, shape)) => {
+    shape == fixing and 0 < key.x - x < 5 * mm and (key.y - y).abs() < 2 * mm
+  })
 }
 
 test "a name can't break the drawing" {

@@ -116,3 +116,9 @@ test "a sheet is true to size, and says where to join its pieces" {
   expect first.contains(">#1 50x40<") and second.contains(">#1 50x40<")
   expect first.contains(">over this<") and not second.contains(">over this<")
 }
+
+test "the sheets are numbered through all the strips, so that a missing one is noticed" {
+  points = List.filled_by(3, row => Point { x: 100 * cm, y: (100 + 50 * row) * cm })
+  expect draw(plan_with_nails(points, :metric)).map(sheet => "{between(sheet, ">Sheet ", ",")}")
+    == ["1 of 3", "2 of 3", "3 of 3"]
+}

@@ -1,5 +1,5 @@
 // Measures a finished drawing, as someone with a ruler would. Lengths come back in micrometers.
-import ./paper { Area }
+import ./paper { Align, Area }
 import ./plan { Fixing }
 
 pub fn between(text: Str, open: Str, close: Str) -> Str {
@@ -26,6 +26,11 @@ pub fn boxes(svg: Str, fill: Str) -> List<Area> {
 pub fn nail_marks(svg: Str) -> List<(Int, Int, Fixing)> {
   svg.lines().filter(line => line.starts_with("<g transform")).map(line => {
     (x, y) = between(line, "translate(", ")").cut(' ')
+
+    // The nail goes through the cross, so that has to be centered on the mark's position.
+    arm = between(line, `d="M-`, " ")
+    expect line.contains("d=\"M-{arm} 0H{arm}M0 -{arm}V{arm}\"")
+
     fixing: Fixing = if line.contains("<circle") {
       :nail
     } else if line.contains("<rect") {
@@ -49,12 +54,13 @@ pub fn strokes(svg: Str, color: Str) -> List<Stroke> {
   })
 }
 
-pub data Label { x: Int, y: Int, text: Text }
+pub data Label { x: Int, y: Int, align: Align, text: Text }
 
 pub fn labels(svg: Str) -> List<Label> {
   svg.lines().filter(line => line.starts_with("<text")).map(line => Label {
     x: attribute(line, "x"),
     y: attribute(line, "y"),
+    align: Align.from_name(between(line, `text-anchor="`, `"`)) else panic("an alignment"),
     text: between(line, ">", "</text>"),
   })
 }

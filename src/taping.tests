@@ -98,6 +98,17 @@ fn Cutout.shows(self, x: Int, y: Int) -> Bool {
   @paper.left <= x < right and @paper.top <= y <= @paper.top + @paper.height
 }
 
+fn Cutout.shows_label(self, label: Label) -> Bool {
+  width = label.text.char_count() * 3 * mm / 2  // about that of an average letter
+  start = match label.align {
+    :start => label.x
+    :middle => label.x - width / 2
+    :end => label.x - width
+  }
+
+  @shows(start, label.y) and @shows(start + width, label.y)
+}
+
 table instruction(fixing: Fixing) -> Str {
   :nail   => "nail"
   :stud   => "into the STUD"
@@ -107,11 +118,10 @@ table instruction(fixing: Fixing) -> Str {
 // Labels are matched with a mark by where they are on the paper, and not by their order in the
 // file.
 fn Cutout.read_beside(self, x: Int, y: Int, nail: Nail) -> Hole {
-  near = @labels.filter(label => {
-    (label.x - x).abs() <= 5 * mm and 0 < y - label.y <= 12 * mm and @shows(label.x, label.y)
-  })
+  near = @labels.filter(label => { (label.x - x).abs() <= 5 * mm and 0 < y - label.y <= 12 * mm })
 
   [frame, advice] = near.sorted_by(label => label.y) else panic("two lines above each mark")
+  expect @shows_label(frame) and @shows_label(advice)
   expect advice.text == instruction(nail.fixing)
   Hole {
     nail,
