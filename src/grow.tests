@@ -66,3 +66,22 @@ test "on an open wall, each frame is exactly one gap from an earlier one" (
     })
   }
 }
+
+type Cell = Int where 0 <= it <= 30
+type Cells = Int where 1 <= it <= 12
+type Clearance = Int where 0 <= it <= 8
+
+// Every measurement is in whole centimeters, so trying each of those leaves out no place that fits.
+test "a frame is said to fit nowhere only if that's so" (
+  things: [(Cell, Cell, Cells, Cells, Clearance); 3],
+  width: Cells,
+  height: Cells,
+) {
+  obstacles =
+    things.map(((x, y, across, up, clearance)) => obstacle(at(x, y), across, up, clearance))
+  wall = Wall { ..bare_wall(32, 40), obstacles }
+  lone = frame(width, height)
+  empty = Layout.new(wall)
+  corners = List.filled_by(32 * 40, cell => at(cell % 32, cell / 32))
+  expect fits_alone(wall, lone) == corners.any(corner => empty.has_room(lone, corner))
+}

@@ -60,7 +60,7 @@ test "each frame gets its own measurements, and its own wire's rise" (sketch: Sk
   for index, print in sketch.prints {
     frame = frames[index]
     expect (frame.width, frame.height) == (print.width * tick, print.height() * tick)
-    expect F64(frame.weight) == (F64(print.weight * kg) * sketches.weight_step(units)).round()
+    expect frame.weight == print.weight * sketches.weight_step(units)
     expect frame.hanger == Hanger {
       hooks: print.hooks,
       spacing: print.spacing() * tick,
@@ -74,6 +74,32 @@ test "each frame gets its own measurements, and its own wire's rise" (sketch: Sk
 
     // The program rounds a rise up to the micrometer.
     expect -0.1 < F64(frame.wire_rise) - print.rise(units) * F64(tick) < 1.1
+  }
+}
+
+test "the wall gets its own measurements" (sketch: Sketch, units: Units) {
+  tick = sketches.tick(units)
+  job = parse(sketch.job_file(units))
+  (width, height) = sketches.wall_size
+  studs = List.filled_by(width + 1, x => x).filter(x => {
+    sketch.stud is some(stud) and (x - stud) % sketches.stud_spacing == 0
+  })
+
+  switch = Rect.at(
+    Point { x: sketch.switch.0 * tick, y: sketch.switch.1 * tick },
+    sketches.switch_size.0 * tick,
+    sketches.switch_size.1 * tick,
+  )
+
+  expect job.units == units
+  expect job.wall == Wall {
+    width: width * tick,
+    height: height * tick,
+    eye: Point { x: sketch.eye.0 * tick, y: sketch.eye.1 * tick },
+    gap: sketch.gap * tick,
+    weight_limit: sketch.weight_limit * sketches.weight_step(units),
+    studs: studs.map(x => Length(x * tick)),
+    obstacles: [Obstacle { name: "Switch", rect: switch, clearance: 0 }],
   }
 }
 

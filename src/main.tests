@@ -58,6 +58,30 @@ test "the plan says when the wall keeps the group from eye level" with scenarios
   })
 }
 
+test "the plan says which way the group is pushed" with scenarios {
+  (left, bottom, size, words) = each(
+    // for its stud
+    (0, 175, "300 x 65", "10 cm below eye level, and 1 cm left of the center line"),
+    (0, 0, "140 x 240", "at eye level, and 20 cm right of the center line"),
+    (160, 0, "140 x 240", "at eye level, and 20 cm left of the center line"),
+  )
+
+  with_tool(() => {
+    write_file("job", hall + "[obstacle Cupboard]\nleft = {left}\nbottom = {bottom}\nsize = {size}")
+    expect run_command("job out --tries 5").stdout.contains("The group balances {words}.")
+  })
+}
+
+// The stud's edge is 1.905 cm from its middle, and an anchor needs 1.27 cm more.
+test "the warning stops half an inch from a stud's edge" with scenarios {
+  (stud, is_close) = each(("172.1749", true), ("172.175", false))
+  with_tool(() => {
+    write_file("job", hall.replace("studs = 130", "studs = 131, {stud}"))
+    printed = run_command("job out --tries 5").stdout
+    expect printed.contains("needs 1 anchor") and printed.contains("close to a stud") == is_close
+  })
+}
+
 test "an anchor that's just beside a stud gets a warning" with scenarios {
   with_tool(() => {
     write_file("close", hall.replace("studs = 130", "studs = 131, 171"))

@@ -40,10 +40,10 @@ pub table tick(units: Units) -> Int {
   :metric   => 3000
 }
 
-// A step of weight in kilograms.
-pub table weight_step(units: Units) -> F64 {
-  :imperial => 0.226796
-  :metric   => 0.25
+// A step of weight in milligrams.
+pub table weight_step(units: Units) -> Int {
+  :imperial => 226_796
+  :metric   => 250_000
 }
 
 pub fn name_of(index: Int) -> Text { "Print {"ABCDEF"[index..index + 1]}" }
@@ -79,11 +79,11 @@ pub fn Print.rise(self, units: Units) -> F64 {
 }
 
 fn Print.energy(self, units: Units, slack: Int, rise: F64) -> F64 {
+  kilograms = F64(@weight * weight_step(units)) / 1e6
   at_rest = F64(@span() + slack)
   level = (@hooks - 1) * @spacing()
   path = F64(level) + (F64(@span() - level).powi(2) + 4.0 * rise.powi(2)).sqrt()
-  4000.0 * max(path - at_rest, 0.0).powi(2) / (2.0 * at_rest)
-    - F64(@weight) * weight_step(units) * rise
+  4000.0 * max(path - at_rest, 0.0).powi(2) / (2.0 * at_rest) - kilograms * rise
 }
 
 pub fn Sketch.job_file(self, units: Units) -> Text {
