@@ -35,6 +35,7 @@ pub fn best_layout(job: Job, seed: Int, tries: Size) -> Layout? {
 
   var best: Layout? = none
   for index in 0..tries {
+    // Whichever attempt is kept, it hangs this job's frames on its wall.
     invariant if best is some(kept) {
       kept.wall == job.wall and is_permutation(kept.frames(), job.frames)
     }

@@ -112,6 +112,8 @@ fn marks_of(plan: Plan) -> List<Mark> {
   var marks = List<Mark>()
   for index, hanging in plan.hangings {
     invariant every mark in marks { mark.number <= index and names_its_frame(mark, plan) }
+
+    // Each earlier frame has all of its marks, and no later one uses its number.
     invariant every done in 0..index {
       nails_numbered(marks, done + 1) == plan.hangings[done].nails
     }

@@ -22,6 +22,8 @@ fn Wire.bears(self, weight: Weight, spread: Length, rise: Int) -> Bool {
   leg = (run * run + F64(rise) * F64(rise)).sqrt()
   stretch = 2.0 * leg + F64(spread) - F64(@length)
   tension = F64(stiffness) * stretch / F64(@length)
+
+  // Rounding costs far less than the micrometer, and a wire that's slack by more has no tension.
   prove if is_hung { 0.4 <= run <= 6e7 }
   prove if is_hung { 1.0 <= leg <= 2e8 }
   prove if is_hung { sloping + 0.25 >= 2.0 * leg }
