@@ -19,6 +19,8 @@
 5. No nail shows, and none goes into a switch or the furniture.
 6. I get the best balanced of the arrangements that were tried, and the same one for the same seed.
 7. The paper strips are true to size, and never mixed with sheets from an earlier plan.
+8. Pieces taped at their joins put each mark on its nail, and the table, the preview and the sheets
+   give each frame the same number and place.
 
 ## Other rules
 - Heavy frames are steered to studs as each arrangement is built, but the winner is chosen on balance
@@ -33,5 +35,7 @@
 - An obstacle may run past the wall's right end or top, but has to start on the wall.
 - Lengths go up to 100 m, weights to 1,000 kg, hooks to 10 and `--tries` to a million.
 - Printed lengths are rounded to 1/16 inch or 1 mm. The marks on the sheets aren't rounded.
+- Printed weights are rounded to a tenth, so a frame that's barely over the limit can seem to equal it.
+- A mark's label stays on the uncovered part of its piece. Those of nails that are close may overlap.
 - An unknown or repeated setting is refused. `#` starts a comment, except on a heading's line.
 - In the folder, only `preview.svg` and `sheet-NN.svg` are removed. A refused job removes nothing.

@@ -62,22 +62,44 @@ finger by its wire, give the distance from there to the top as `drop`, and leave
 
 ## What's proved, and what's tested
 
-Proved, for every job once it has been read, and for the plan that all the outputs are made from:
-- Every frame is in the plan exactly once, with one nail for each hanging point.
+Proved of the plan, for every job once its measurements have been read:
+- Every frame is in the plan exactly once, with one nail for each hanging point. They run from left
+  to right.
 - Frames are on the wall, at least the gap from its edges, each other and every obstacle.
 - Each nail of a frame over the limit is within 1/2 inch of a stud's middle, or flagged for an anchor.
-- The nails are centered on their frame, at the height that its drop, wire rise and hook call for.
-  Each is behind its frame, and none is inside an obstacle.
-- No arrangement that was tried has a better balance score, and if any had room, there's a plan.
-- Each nail that's given to the strips is on exactly one piece, within the part that stays uncovered.
+- The nails are centered on their frame, at the height that its drop, hook and wire call for. The rise
+  is the micrometer at which the formula says that this frame's wire takes this frame's weight, over
+  these nails. The formula never lets a slack wire bear anything.
+- Each nail is behind its frame, or at worst on its edge, and none is inside an obstacle.
+- The plan is one of the arrangements that were tried, and none of them has a better balance score.
+  If any had room, there's a plan.
+
+Proved of the strips, up to the point where their pieces are drawn:
+- Each hanging point has exactly one mark, at its nail, with its own frame's number and name.
+- Each mark is on the part of its piece that stays uncovered, and there's at least 1 cm to tape.
+- A strip's pieces are numbered in order and level, and each begins at the join of the one before.
+  Their corners are at whole centimeters or half inches.
+
+Proved of the command:
+- Once the file is split into sections, each frame's and obstacle's name is in the job, once for each
+  of its sections.
+- The table, the preview and the sheets are made from one plan, with the seed and tries that you gave.
+  The table is printed only after the drawings are saved.
+- No drawing is saved until the step that removes an old one has succeeded for each that's in the
+  folder. That step is only ever given a drawing's name.
 
 Only tested:
-- Reading the job file, and that the printed table, the preview and the sheets show the plan. One
-  test follows the sheets as you would, and has to end up with exactly the plan's nails.
-- The wire's rise, against figures worked by hand and a second model. What's proved of it is only
-  that the search stops at the micrometer where the formula says that the wire takes the load.
+- Splitting the job file, and reading its measurements.
+- That what's drawn and printed shows the plan. One test runs the command on generated jobs, in inches
+  and in cm. It tapes the sheets together at their drawn joins, reads the number beside each mark, and
+  hangs each frame on those nails. The table and the preview have to show it where it lands.
+- The rest of the wire's formula, against figures worked by hand and a second model. How stiff a real
+  wire is hasn't been measured.
 - That the score measures balance, that gaps come out even, that heavy frames seek studs, and that a
   seed repeats. The search can miss a fit on a very crowded wall.
-- That drawings from two plans are never mixed, even after a failure or with two runs at once.
+- That the right files are removed and saved, so that drawings from two plans are never mixed, even
+  after a failure or with two runs at once.
+- That a sound job is accepted, and that a run finishes. The proofs are about the runs that do.
 
-Overflow and indexes are checked as the program runs.
+Overflow and indexes are checked as the program runs. So is each frame as it's read, to see that its
+nails would be behind it, and the proofs rely on that.
