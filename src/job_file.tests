@@ -33,6 +33,11 @@ test "studs are listed, or repeat both ways from one" {
     == [300 * mm, 1200 * mm, 2100 * mm, 3000 * mm]
 }
 
+test "a stud with a decimal comma is refused, and not read as two studs" {
+  expect mistake_in(wall: "studs = {each("120,50", "90,5, 150,5")}")
+    .starts_with(`line 6: "studs" has to be like`)
+}
+
 test "an obstacle is placed by its lower left corner" {
   job = job_with(wall: "[obstacle Sofa]\nleft = 40\nbottom = 1\nsize = 200x80\nclearance = 15")
   rect = Rect.at(Point { x: 400 * mm, y: 10 * mm }, 2000 * mm, 800 * mm)
