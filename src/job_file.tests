@@ -108,6 +108,21 @@ test "the wall gets its own measurements" (sketch: Sketch, units: Units) {
   }
 }
 
+type Tenths = Int where 0 <= it <= 3000
+type StudList = List<Tenths> where 1 <= it.size <= 4
+
+test "a decimal comma is refused in any measurement of any job" (sketch: Sketch, studs: StudList) {
+  listed = studs.map(tenths => "{tenths / 10}.{tenths % 10}").join(", ")
+  text =
+    Sketch { ..sketch, stud: none }.job_file(:metric).replace("[wall]", "[wall]\nstuds = {listed}")
+  expect parse(text).wall.studs == studs.map(tenths => Length(tenths * mm))
+  for at, byte in text.bytes {
+    if byte == '.' {
+      expect parse("{text[..at]},{text[at + 1..]}") fails Mistake { .. }
+    }
+  }
+}
+
 table WallMistake | lines: Str                                     | message: Str {
   center          | "center = 301"                                 | `6: "center" is past the end`
   eye             | "eye level = 241"                              | `6: "eye level" is above the top`
