@@ -48,7 +48,7 @@ Measure from the wall's left end, and up from the floor. Add a section for each 
 |-|-|-|
 | wall | `gap` | The space between frames, and the least from obstacles and the wall's edges |
 | | `weight limit` | A heavier frame needs studs or anchors |
-| | `studs` | Optional. Their middles, as `12, 28, 50` or `12 every 16` |
+| | `studs` | Optional. Their middles, as `12 every 16`, or `12, 28, 50` with a space after each comma |
 | | `eye level`, `center` | Optional. The point to balance about: 57 in (144.8 cm) up, and the wall's middle |
 | obstacle | `left`, `bottom` | Its lower left corner |
 | | `clearance` | Optional. More room than the gap, as above a sofa |

@@ -81,8 +81,8 @@ fn Form.wall(self) -> Wall {
 fn Form.studs(self, wall_width: Length) -> List<Length> {
   if not @section.has("studs") { return [] }
 
-  (listed, spacing) =
-    @section.get("studs", "like 12, 28, 50 or 12 every 16", text => { read_studs(text, @units) })
+  expected = "like 12 every 16, or like 12, 28.5, 50 with a space after each comma"
+  (listed, spacing) = @section.get("studs", expected, text => read_studs(text, @units))
 
   if listed.any(stud => stud > wall_width) {
     fail @section.mistake("studs", "has one that's past the end of the wall")
@@ -107,8 +107,9 @@ fn read_studs(text: Str, units: Units) -> (List<Length>, Length?)? {
     return ([try units.read_length(first)], try units.read_length(spacing))
   }
 
+  // Without its space, a comma could be a decimal one, as in "120,5".
   var listed = List<Length>()
-  for stud in text.split(',') { listed.push(try units.read_length(stud)) }
+  for stud in text.split_text(", ") { listed.push(try units.read_length(stud)) }
   (listed, none)
 }
 
