@@ -1,5 +1,5 @@
 import ./job { Frame, Wall }
-import ./samples { at, bare_wall, frame, obstacle }
+import ./samples { at, bare_wall, cm, frame, obstacle }
 
 fn best_of(wall: Wall, frames: [Frame], seed: Int = 1, tries: Size = 100) -> Layout {
   best_layout(Job { units: :metric, wall, frames }, seed, tries) else panic("there's room")
@@ -32,6 +32,13 @@ test "a pair flanks a window that's at the eye" {
   wall = Wall { ..bare_wall(400, 260), obstacles: [obstacle(at(150, 70), 100, 120)] }
   middles = best_of(wall, List.filled(2, frame(30, 50))).rects().map(rect => rect.middle())
   expect middles.sorted_by(middle => middle.x) == [at(130, 130), at(270, 130)]
+}
+
+test "heavy frames that only fit between the studs are hung there" {
+  wall = Wall { ..bare_wall(140, 120), studs: [10 * cm, 50 * cm, 90 * cm, 130 * cm] }
+  layout = best_of(wall, List.filled(2, frame(60, 90, 9)))
+  expect layout.wall == wall
+  expect layout.placed.map(each => each.corner.x).sorted() == [75 * cm / 10, 725 * cm / 10]
 }
 
 test "there's no layout if a frame can't fit" {
