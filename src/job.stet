@@ -13,6 +13,8 @@ const anchor_room = inch / 2
 
 pub data Job { units: Units, wall: Wall, frames: List<Frame> }
 
+pub fn Job.without_studs(self) -> Job { Job { ..self, wall: @wall.without_studs() } }
+
 pub data Wall {
   width: Length,
   height: Length,
@@ -85,6 +87,8 @@ pub fn Frame.size(self, axis: Axis) -> Int {
 pub fn Frame.nail_offset(self, hook: Int) -> Int {
   (@width - @hanger.spread()) / 2 + hook * @hanger.spacing
 }
+
+pub fn Wall.without_studs(self) -> Wall { Wall { ..self, studs: [] } }
 
 pub fn Wall.is_heavy(self, frame: Frame) -> Bool { frame.weight > @weight_limit }
 

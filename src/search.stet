@@ -33,6 +33,11 @@ pub fn best_layout(job: Job, seed: Int, tries: Size) -> Layout? {
     }
   }
 
+  // A frame can always have anchors, so knowing where the studs are never costs a fit.
+  claim every index in 0..tries {
+    if attempt(job.without_studs(), seed, index) is not none { result is not none }
+  }
+
   var best: Layout? = none
   for index in 0..tries {
     // Whichever attempt is kept, it hangs this job's frames on its wall.
