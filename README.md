@@ -72,7 +72,7 @@ Proved of the plan, for every job once its measurements have been read:
   these nails. The formula never lets a slack wire bear anything.
 - Each nail is behind its frame, or at worst on its edge, and none is inside an obstacle.
 - The plan is one of the arrangements that were tried, and none of them has a better balance score.
-  If any had room, there's a plan.
+  If any had room, there's a plan. If there'd be a plan without your list of studs, there's one with it.
 
 Proved of the strips, up to the point where their pieces are drawn:
 - Each hanging point has exactly one mark, at its nail, with its own frame's number and name.

@@ -1,6 +1,7 @@
 // Frames on a wall. A Layout can only be changed here, in ways that keep every gap.
 import ./geometry { Point, Rect }
 import ./job { Frame, Obstacle, Wall }
+import ./units { Length }
 
 // `corner` is the frame's lower left.
 pub data Placed { frame: Frame, corner: Point }
@@ -75,6 +76,12 @@ pub fn Layout.shift(edit self, by: Point) -> Bool {
   if not moved.all(each => is_open_wall(@wall, each.rect())) { return false }
   @placed = moved
   true
+}
+
+pub fn Layout.with_studs(self, studs: [Length]) -> Layout {
+  claim result.wall == Wall { ..@wall, studs } and result.placed == @placed
+
+  Layout { wall: Wall { ..@wall, studs }, placed: @placed }
 }
 
 pub fn Layout.frames(self) -> List<Frame> { @placed.map(each => each.frame) }

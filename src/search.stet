@@ -18,7 +18,7 @@ pub fn attempt(job: Job, seed: Int, index: Int) -> Layout? {
 pub fn imbalance(layout: Layout) -> Int { balance.imbalance(layout.rects(), layout.wall.eye) }
 
 // Returns none only if no attempt found room for every frame.
-pub fn best_layout(job: Job, seed: Int, tries: Size) -> Layout? {
+fn best_attempt(job: Job, seed: Int, tries: Size) -> Layout? {
   claim if result is some(best) {
     best.wall == job.wall and is_permutation(best.frames(), job.frames)
   }
@@ -31,11 +31,6 @@ pub fn best_layout(job: Job, seed: Int, tries: Size) -> Layout? {
     if attempt(job, seed, index) is some(other) {
       result is some(best) and imbalance(best) <= imbalance(other)
     }
-  }
-
-  // A frame can always have anchors, so knowing where the studs are never costs a fit.
-  claim every index in 0..tries {
-    if attempt(job.without_studs(), seed, index) is not none { result is not none }
   }
 
   var best: Layout? = none
@@ -51,4 +46,26 @@ pub fn best_layout(job: Job, seed: Int, tries: Size) -> Layout? {
   }
 
   best
+}
+
+// Studs draw heavy frames to them, which can leave no room for the rest. If that spoils every
+// attempt, they're all made again without regard to studs.
+pub fn best_layout(job: Job, seed: Int, tries: Size) -> Layout? {
+  claim if result is some(best) {
+    best.wall == job.wall and is_permutation(best.frames(), job.frames)
+  }
+
+  claim match best_attempt(job, seed, tries) {
+    some(best) => result == best
+    none => result?.placed == best_attempt(job.without_studs(), seed, tries)?.placed
+  }
+
+  // A frame can always have anchors, so knowing where the studs are never costs a fit.
+  claim every index in 0..tries {
+    if attempt(job.without_studs(), seed, index) is not none { result is not none }
+  }
+
+  if best_attempt(job, seed, tries) is some(best) { return best }
+  if job.wall.studs.is_empty() { return none }
+  (try best_attempt(job.without_studs(), seed, tries)).with_studs(job.wall.studs)
 }
