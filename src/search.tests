@@ -34,6 +34,14 @@ test "a pair flanks a window that's at the eye" {
   expect middles.sorted_by(middle => middle.x) == [at(130, 130), at(270, 130)]
 }
 
+test "a frame below a television stays one gap from it" {
+  (television, console) = (obstacle(at(140, 112), 120, 70), obstacle(at(125, 0), 150, 60))
+  wall = Wall { ..bare_wall(400, 260), obstacles: [television, console] }
+  rects = best_of(wall, [frame(60, 90), frame(30, 30), frame(12, 18)]).rects()
+  expect rects.filter(rect => 140 * cm < rect.x.middle() < 260 * cm).map(rect => rect.y.high)
+    == [107 * cm]
+}
+
 test "heavy frames that only fit between the studs are hung there" {
   wall = Wall { ..bare_wall(140, 120), studs: [10 * cm, 50 * cm, 90 * cm, 130 * cm] }
   layout = best_of(wall, List.filled(2, frame(60, 90, 9)))
