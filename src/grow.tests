@@ -1,5 +1,6 @@
 import ./job { Hanger }
 import ./samples { at, bare_wall, cm, frame, obstacle }
+import ./units { Length }
 
 type Seed = Int where 0 <= it < 1000
 type Side = Int where 10 <= it <= 60
@@ -49,6 +50,13 @@ test "frames go on both sides of a door if they have to" (seed: Seed) {
   expect arranged(wall, [frame(40, 40), frame(40, 40)], seed) is not none
 }
 
+fn face_each_other(a: Rect, b: Rect, gap: Int) -> Bool {
+  is_level = a.y.low < b.y.high and b.y.low < a.y.high
+  is_stacked = a.x.low < b.x.high and b.x.low < a.x.high
+  (is_level and [a.x.low - b.x.high, b.x.low - a.x.high].has(gap))
+    or (is_stacked and [a.y.low - b.y.high, b.y.low - a.y.high].has(gap))
+}
+
 test "on an open wall, each frame is exactly one gap from an earlier one" (
   sizes: [(Side, Side); 7],
   seed: Seed,
@@ -57,13 +65,36 @@ test "on an open wall, each frame is exactly one gap from an earlier one" (
     else panic("there's room")
   rects = layout.rects()
   for i in 1..7 {
-    a = rects[i]
-    expect rects[..i].any(b => {
-      is_level = a.y.low < b.y.high and b.y.low < a.y.high
-      is_stacked = a.x.low < b.x.high and b.x.low < a.x.high
-      (is_level and [a.x.low - b.x.high, b.x.low - a.x.high].has(5 * cm))
-        or (is_stacked and [a.y.low - b.y.high, b.y.low - a.y.high].has(5 * cm))
-    })
+    expect rects[..i].any(earlier => face_each_other(rects[i], earlier, 5 * cm))
+  }
+}
+
+type Reach = Int where 1 <= it <= 80
+type Kilograms = Int where 1 <= it <= 14
+type Group = List<(Side, Side, Kilograms)> where 1 <= it.size <= 6
+
+test "around a centerpiece, each frame is exactly one gap from it or from an earlier frame" (
+  group: Group,
+  reach: [Reach; 4],
+  clearance: Clearance,
+  stud: Side?,
+  seed: Seed,
+) {
+  [left, right, below, above] = reach
+  centerpiece = obstacle(at(450 - left, 450 - below), left + right, below + above, clearance)
+  studs = if stud is some(first) {
+    List.filled_by(20, n => Length((first + 40 * n) * cm))
+  } else {
+    []
+  }
+
+  wall = Wall { ..bare_wall(900, 900), obstacles: [centerpiece], studs }
+  layout = arranged(wall, group.map(((w, h, kilograms)) => frame(w, h, kilograms)), seed)
+    else panic("there's room")
+  rects = layout.rects()
+  for i, rect in rects {
+    expect face_each_other(rect, centerpiece.rect, max(clearance, 5) * cm)
+      or rects[..i].any(earlier => face_each_other(rect, earlier, 5 * cm))
   }
 }
 
