@@ -33,6 +33,7 @@
 - Each frame is exactly one gap from a neighbor, unless there was no room beside the group. Other
   spaces can be wider, since sizes differ. Two frames that meet at a corner keep the gap on one axis.
 - An obstacle that covers the eye point, such as a television, counts as a neighbor to group around.
+  A frame that's beside it stays there, even if moving the group would balance better.
 - Frames are never turned. They're numbered from left to right, and two may share a name.
 - An obstacle may run past the wall's right end or top, but has to start on the wall.
 - Lengths go up to 100 m, weights to 1,000 kg, hooks to 10 and `--tries` to a million.

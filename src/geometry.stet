@@ -43,6 +43,10 @@ pub fn Rect.at(corner: Point, width: Int, height: Int) -> Rect {
   Rect { x: Span.starting(corner.x, width), y: Span.starting(corner.y, height) }
 }
 
+pub fn Rect.plus(self, by: Point) -> Rect {
+  Rect.at(Point { x: @x.low + by.x, y: @y.low + by.y }, @x.size(), @y.size())
+}
+
 pub fn Rect.middle(self) -> Point { Point { x: @x.middle(), y: @y.middle() } }
 
 pub fn Rect.has(self, point: Point) -> Bool {

@@ -150,10 +150,23 @@ fn slide(edit layout: Layout, axis: Axis) {
   var remaining = layout.wall.eye.on(axis) - Mass.of(layout.rects()).center().on(axis)
   var step = remaining
   while step != 0 and remaining != 0 {
-    if step.abs() <= remaining.abs() and layout.shift(Point.along(axis, step, 0)) {
+    if step.abs() <= remaining.abs() and shift(edit layout, Point.along(axis, step, 0)) {
       remaining -= step
     } else {
       step /= 2
     }
   }
+}
+
+// Moves the group unless something is in the way, or a frame would leave a centerpiece's side.
+// Returns whether it moved.
+fn shift(edit layout: Layout, by: Point) -> Bool {
+  claim layout.wall == old layout.wall and layout.frames() == (old layout).frames()
+
+  opens_a_gap = spots.centerpieces(layout.wall).any(centerpiece => {
+    layout.rects()
+      .any(rect => centerpiece.is_beside(rect) and not centerpiece.is_beside(rect.plus(by)))
+  })
+
+  not opens_a_gap and layout.shift(by)
 }

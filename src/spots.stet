@@ -1,6 +1,6 @@
 // The places where a frame is worth trying. They're only proposals, and may not have room.
 import ./geometry { Axis, Point, Rect, Span }
-import ./job { Frame }
+import ./job { Frame, Wall }
 import ./layout { Layout }
 
 // Something that frames keep `margin` away from.
@@ -9,19 +9,38 @@ pub data Neighbor { rect: Rect, margin: Int }
 // `blockers` are all that's on the wall. New frames line up beside the `companions`.
 pub data Surroundings { room: Rect, blockers: List<Neighbor>, companions: List<Neighbor> }
 
+fn obstacles_on(wall: Wall) -> List<Neighbor> {
+  wall.obstacles.map(each => Neighbor { rect: each.rect, margin: wall.margin(each) })
+}
+
+// A television or a window that covers the eye point is the group's centerpiece.
+pub fn centerpieces(wall: Wall) -> List<Neighbor> {
+  obstacles_on(wall).filter(each => each.rect.has(wall.eye))
+}
+
 pub fn Surroundings.of(layout: Layout) -> Surroundings {
   wall = layout.wall
   frames = layout.placed.map(each => Neighbor { rect: each.rect(), margin: wall.gap })
-  obstacles = wall.obstacles.map(each => Neighbor { rect: each.rect, margin: wall.margin(each) })
-
-  // A television or a window that covers the eye point is the group's centerpiece.
-  centerpieces = obstacles.filter(each => each.rect.has(wall.eye))
   room = Rect {
     x: Span { low: wall.gap, high: wall.width - wall.gap },
     y: Span { low: wall.gap, high: wall.height - wall.gap },
   }
 
-  Surroundings { room, blockers: frames + obstacles, companions: frames + centerpieces }
+  Surroundings {
+    room,
+    blockers: frames + obstacles_on(wall),
+    companions: frames + centerpieces(wall),
+  }
+}
+
+fn share_a_good_part(a: Span, b: Span) -> Bool { 3 * a.overlap(b) >= min(a.size(), b.size()) }
+
+// Whether `rect` is exactly its margin away, along a good part of an edge.
+pub fn Neighbor.is_beside(self, rect: Rect) -> Bool {
+  Axis.all.any(across => {
+    rect.on(across).distance(@rect.on(across)) == @margin
+      and share_a_good_part(rect.on(across.other()), @rect.on(across.other()))
+  })
 }
 
 // The two places along an axis where something of this size is exactly its margin away.
@@ -53,8 +72,9 @@ pub fn Surroundings.beside_group(self, frame: Frame, lefts: [Int]) -> List<Point
         starts.extend([edge.low, edge.middle() - size / 2, edge.high - size])
         if along is :x { starts.extend(lefts) }
         for start in starts {
-          shared = edge.overlap(Span.starting(start, size))
-          if 3 * shared >= min(size, edge.size()) { corners.push(Point.along(along, start, fixed)) }
+          if share_a_good_part(edge, Span.starting(start, size)) {
+            corners.push(Point.along(along, start, fixed))
+          }
         }
       }
     }
