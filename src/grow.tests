@@ -29,6 +29,13 @@ test "a lone frame moves to a stud only if it's heavy and the stud is near" (see
   expect first_rect(wall, [frame(40, 60, kilograms)], seed).x.middle() == middle * cm
 }
 
+test "over furniture too, a lone heavy frame moves to a stud only if it's near" (seed: Seed) {
+  (stud, middle) = each((164, 150), (153, 153))
+  sideboard = obstacle(at(50, 0), 200, 115, clearance: 15)
+  wall = Wall { ..bare_wall(300, 240), studs: [stud * cm], obstacles: [sideboard] }
+  expect first_rect(wall, [frame(40, 60, 8)], seed).middle() == at(middle, 160)
+}
+
 test "in a group, a heavy frame finds studs for both of its hooks" (seed: Seed) {
   wall = Wall { ..bare_wall(400, 240), studs: [135 * cm, 175 * cm, 215 * cm, 255 * cm] }
   heavy = frame(60, 60, 12, hanger: Hanger { hooks: 2, spacing: 40 * cm, drop: cm })
