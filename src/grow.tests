@@ -105,6 +105,26 @@ test "around a centerpiece, each frame is exactly one gap from it or from an ear
   }
 }
 
+type Place = Int where 0 <= it <= 200
+type Hooks = Int where 1 <= it <= 3
+
+test "whatever is in the way, studs move a lone frame 5 cm at most, and only onto a stud" (
+  things: [(Place, Place, Place, Place); 2],
+  width: Side,
+  hooks: Hooks,
+  stud: Side,
+  seed: Seed,
+) {
+  obstacles = things.map(((x, y, across, up)) => obstacle(at(x, y), across + 1, up + 1))
+  plain = Wall { ..bare_wall(500, 300), eye: at(150, 120), obstacles }
+  wall = Wall { ..plain, studs: List.filled_by(11, n => Length((stud + 40 * n) * cm)) }
+  heavy = frame(width, 40, 8, hanger: Hanger { hooks, spacing: width * cm / 3, drop: cm })
+  (moved, unmoved) = (first_rect(wall, [heavy], seed), first_rect(plain, [heavy], seed))
+  expect moved.y == unmoved.y and (moved.x.low - unmoved.x.low).abs() <= 5 * cm
+  nails = List.filled_by(hooks, hook => moved.x.low + heavy.nail_offset(hook))
+  expect moved == unmoved or nails.any(x => wall.studs.any(middle => middle == x))
+}
+
 type Cell = Int where 0 <= it <= 30
 type Cells = Int where 1 <= it <= 12
 type Clearance = Int where 0 <= it <= 8
