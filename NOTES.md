@@ -27,7 +27,7 @@
   alone. So it may need an anchor that another seed avoids, or sit a little off center to use a stud.
 - If going to studs leaves no room in any try, the tries are made again without regard to studs, and
   the heavy frames get anchors wherever they miss one.
-- A lone heavy frame moves at most about 5 cm to reach a stud. In a larger group it moves further.
+- A lone heavy frame moves at most 5 cm sideways to reach a stud. In a larger group it moves further.
 - A frame that weighs exactly the limit isn't over it. The limit is for the frame, not for each nail.
 - An anchor less than 1/2 inch from a stud's edge gets a warning. Studs are 1 1/2 inches wide.
 - Each frame is exactly one gap from a neighbor, unless there was no room beside the group. Other

@@ -3,7 +3,7 @@ import random { Rng }
 import ./balance { Mass, distance }
 import ./geometry { Axis, Point, Rect }
 import ./job { Frame, Wall, stud_width }
-import ./layout { Layout }
+import ./layout { Layout, Placed }
 import ./spots { Surroundings }
 import ./units { mm }
 
@@ -22,6 +22,21 @@ data Taste {
 
 // Returns none if the frames didn't all fit this time.
 pub fn arrange(wall: Wall, frames: [Frame], edit rng: Rng) -> Layout? {
+  require frames.size > 0
+  claim if result is some(layout) {
+    layout.wall == wall and is_permutation(layout.frames(), frames)
+  }
+
+  if frames.size > 1 { return grow_about_eye(wall, frames, edit rng) }
+
+  // A lone frame shows any offset, so it finds its place before it looks for a stud.
+  centered = try grow_about_eye(wall.without_studs(), frames, edit rng)
+  var layout = centered.with_studs(wall.studs)
+  nudge_onto_stud(edit layout)
+  layout
+}
+
+fn grow_about_eye(wall: Wall, frames: [Frame], edit rng: Rng) -> Layout? {
   require frames.size > 0
   claim if result is some(layout) {
     layout.wall == wall and is_permutation(layout.frames(), frames)
@@ -155,6 +170,20 @@ fn slide(edit layout: Layout, axis: Axis) {
     } else {
       step /= 2
     }
+  }
+}
+
+// Moves a lone frame sideways to the best stud that's worth the detour, if there's room.
+fn nudge_onto_stud(edit layout: Layout) {
+  claim layout.wall == old layout.wall and layout.frames() == (old layout).frames()
+
+  [Placed { frame, corner }] = layout.placed else panic("a lone frame")
+  lefts = ([corner.x] + stud_lefts(layout.wall, frame)).sorted_by(left => {
+    F64((left - corner.x).abs()) - F64(least_stud_detour) * stud_grip(layout.wall, frame, left)
+  })
+
+  for left in lefts {
+    if shift(edit layout, Point { x: left - corner.x, y: 0 }) { return }
   }
 }
 

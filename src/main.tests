@@ -60,8 +60,7 @@ test "the plan says when the wall keeps the group from eye level" with scenarios
 
 test "the plan says which way the group is pushed" with scenarios {
   (left, bottom, size, words) = each(
-    // Here the frame also moves 1 cm, to put a nail in the middle of the stud.
-    (0, 175, "300 x 65", "10 cm below eye level, and 1 cm left of the center line"),
+    (0, 175, "300 x 65", "10 cm below eye level, and on the center line"),
     (0, 0, "140 x 240", "at eye level, and 20 cm right of the center line"),
     (160, 0, "140 x 240", "at eye level, and 20 cm left of the center line"),
   )
