@@ -63,9 +63,9 @@ fn holes_in(made: Plan) -> List<Hole> {
 }
 
 // The sheets only use a plan's nails and names, so this puts a frame's one nail at each point.
-fn plan_with_nails(points: [Point], units: Units) -> Plan {
+fn plan_with_nails(points: [Point], units: Units, name: Str? = none) -> Plan {
   hangings = points.map(at => Hanging {
-    placed: Placed { frame: frame(1, 1), corner: at },
+    placed: Placed { frame: frame(1, 1, name: name), corner: at },
     nails: [Nail { at, fixing: :nail }],
   })
 
@@ -91,6 +91,13 @@ test "nails too close for any join to miss are neither cut off nor covered" {
   points = List.filled_by(24, at => Point { x: (first + at * 10) * mm, y: 1500 * mm })
   made = plan_with_nails(points, each(Units.all))
   expect tape_up_and_nail(draw(made)) == holes_in(made)
+}
+
+test "a name in capitals doesn't push its frame's number off the paper" {
+  nail = Point { x: 60 * inch - inch / 8, y: 77 * inch }
+  made = plan_with_nails([nail], :imperial, "MOUNT WASHINGTON MEADOW AT DAWN")
+  [hole] = tape_up_and_nail(draw(made)) else panic("one hole")
+  expect hole.number == 1 and hole.name.starts_with("MOUNT WASHING")
 }
 
 test "the measuring bar is as long as it says, in both units" {

@@ -54,12 +54,35 @@ pub fn strokes(svg: Str, color: Str) -> List<Stroke> {
   })
 }
 
-pub data Label { x: Int, y: Int, align: Align, text: Text }
+pub data Label { x: Int, y: Int, height: Int, align: Align, text: Text }
+
+// The widths of Helvetica's and Arial's characters from " " to "~", in thousandths of their height.
+const ascii_widths: [Int; 95] = [
+  278, 278, 355, 556, 556, 889, 667, 191, 333, 333, 389, 584, 278, 333, 278, 278, 556, 556, 556,
+  556, 556, 556, 556, 556, 556, 556, 278, 278, 584, 584, 584, 556, 1015, 667, 667, 722, 722, 667,
+  611, 778, 722, 278, 500, 667, 556, 833, 722, 778, 667, 778, 722, 667, 611, 722, 667, 944, 667,
+  667, 611, 278, 278, 278, 469, 556, 333, 556, 556, 500, 556, 556, 278, 556, 556, 222, 222, 500,
+  222, 833, 556, 556, 556, 556, 333, 500, 278, 556, 500, 722, 500, 500, 500, 334, 260, 334, 584,
+]
+
+// The paper that its letters take up. Any other character is taken to be square, as "…" is.
+pub fn Label.area(self) -> Area {
+  thousandths = @text.char_list().sum(c => ascii_widths.get(Int(c) - Int(' ')) else 1000)
+  width = thousandths * @height / 1000
+  left = match @align {
+    :start => @x
+    :middle => @x - width / 2
+    :end => @x - width
+  }
+
+  Area { left, top: @y - @height * 3 / 4, width, height: @height }
+}
 
 pub fn labels(svg: Str) -> List<Label> {
   svg.lines().filter(line => line.starts_with("<text")).map(line => Label {
     x: attribute(line, "x"),
     y: attribute(line, "y"),
+    height: attribute(line, "font-size"),
     align: Align.from_name(between(line, `text-anchor="`, `"`)) else panic("an alignment"),
     text: between(line, ">", "</text>"),
   })

@@ -99,14 +99,8 @@ fn Cutout.shows(self, x: Int, y: Int) -> Bool {
 }
 
 fn Cutout.shows_label(self, label: Label) -> Bool {
-  width = label.text.char_count() * 3 * mm / 2  // about that of an average letter
-  start = match label.align {
-    :start => label.x
-    :middle => label.x - width / 2
-    :end => label.x - width
-  }
-
-  @shows(start, label.y) and @shows(start + width, label.y)
+  area = label.area()
+  @shows(area.left, area.top) and @shows(area.left + area.width, area.top + area.height)
 }
 
 table instruction(fixing: Fixing) -> Str {
