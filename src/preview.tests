@@ -1,6 +1,6 @@
 import ./job { Frame, Hanger, Job, Wall }
 import ./plan
-import ./samples { at, bare_wall, cm, frame, obstacle }
+import ./samples { Letter, NameLength, at, bare_wall, cm, frame, name_of, obstacle }
 import ./svg_reading { boxes, labels, nail_marks, strokes }
 
 fn drawn(wall: Wall, frames: [Frame]) -> Text {
@@ -77,4 +77,19 @@ test "the legend says what each shape of mark means" {
 test "a name can't break the drawing" {
   svg = drawn(bare_wall(100, 100), [frame(80, 80, name: "Sand & <sea>")])
   expect svg.contains(">Sand &amp; &lt;sea&gt;<")
+}
+
+type Side = Int where 20 <= it <= 120
+
+test "whatever a frame is called, its name stays inside it" (
+  letters: [Letter; 3],
+  length: NameLength,
+  width: Side,
+) {
+  svg = drawn(bare_wall(400, 300), [frame(width, 60, name: name_of(letters, length))])
+  [area] = boxes(svg, "#3b3631") else panic("one frame")
+  [_number, name] = labels(svg).filter(each => area.top < each.y < area.top + area.height)
+    else panic("a number and a name")
+  ink = name.area()
+  expect area.left <= ink.left and ink.left + ink.width <= area.left + area.width
 }

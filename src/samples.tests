@@ -37,3 +37,17 @@ pub fn obstacle(corner: Point, width: Int, height: Int, clearance: Int = 0) -> O
     clearance: clearance * cm,
   }
 }
+
+pub type Letter = Int where 32 <= it <= 126
+pub type NameLength = Int where 1 <= it <= 40
+
+// The characters that markup escapes are swapped for others, so that a label reads as it prints.
+pub fn name_of(letters: [Letter; 3], length: NameLength) -> Text {
+  var name = ""
+  for at in 0..length {
+    letter = Char(u8(letters[at % 3]))
+    name.push_char(if letter is '&' | '<' | '>' | '"' | '\'' { '山' } else { letter })
+  }
+
+  name
+}

@@ -2,7 +2,7 @@ import ./geometry { Point }
 import ./job { Frame, Hanger, Job, Wall }
 import ./layout { Placed }
 import ./plan { Hanging, Nail }
-import ./samples { bare_wall, cm, frame }
+import ./samples { Letter, NameLength, bare_wall, cm, frame, name_of }
 import ./svg_reading { between, boxes, nail_marks, strokes }
 import ./tape_measure { measure_with_unit }
 import ./taping { Hole, tape_up_and_nail }
@@ -98,6 +98,21 @@ test "a name in capitals doesn't push its frame's number off the paper" {
   made = plan_with_nails([nail], :imperial, "MOUNT WASHINGTON MEADOW AT DAWN")
   [hole] = tape_up_and_nail(draw(made)) else panic("one hole")
   expect hole.number == 1 and hole.name.starts_with("MOUNT WASHING")
+}
+
+type Across = Int where 0 <= it <= 300
+
+test "whatever a frame is called, its label is whole and uncovered" (
+  letters: [Letter; 3],
+  length: NameLength,
+  first: Across,
+  apart: Across,
+  units: Units,
+) {
+  points = [first, first + 100 + apart].map(x => Point { x: x * mm, y: 1500 * mm })
+  made = plan_with_nails(points, units, name_of(letters, length))
+  expect tape_up_and_nail(draw(made)).map(hole => (hole.number, hole.nail.at))
+    == [(1, points[0]), (2, points[1])]
 }
 
 test "the measuring bar is as long as it says, in both units" {
