@@ -39,6 +39,7 @@
 - Lengths go up to 100 m, weights to 1,000 kg, hooks to 10 and `--tries` to a million.
 - Printed lengths are rounded to 1/16 inch or 1 mm. The marks on the sheets aren't rounded.
 - Printed weights are rounded to a tenth, so a frame that's barely over the limit can seem to equal it.
+- A name that's too long for its place in a drawing is shortened. The table has it in full.
 - A mark's label stays on the uncovered part of its piece. Those of nails that are close may overlap.
 - A decimal comma is refused in every measurement.
 - An unknown or repeated setting is refused. `#` starts a comment, except on a heading's line.

@@ -68,9 +68,33 @@ pub fn label(
     """
 }
 
-// Shortens a text to about this width, in letters of this height.
+// How wide a character can be in the page's fonts, as a percentage of its height.
+fn char_room(c: Char) -> Int {
+  match c {
+    ' ' | '.' | ',' | '-' | 'f' | 'i' | 'j' | 'l' | 'r' | 't' | 'I' => 34
+    'm' | 'w' | 'M' | 'W' => 95
+    '#' | '0'..='9' | 'a'..='z' => 56
+    'A'..='Z' => 78
+    else => [0, 102, 130][unicode.char_width(c)]
+  }
+}
+
+// The width that's enough for a text, in letters of this height.
+pub fn room_for(text: Str, height: Int) -> Int {
+  (text.char_list().sum(c => char_room(c)) * height).ceil_div(100)
+}
+
+// Shortens a text until it fits this width, in letters of this height.
 pub fn shorten(text: Str, width: Int, height: Int) -> Text {
-  unicode.truncate(text, width * 9 / (height * 5))
+  if room_for(text, height) <= width { return text }
+
+  var kept = ""
+  for letter in unicode.graphemes(text) {
+    if room_for("{kept}{letter}…", height) > width { break }
+    kept.add(letter)
+  }
+
+  "{kept}…"
 }
 
 pub table color(fixing: Fixing) -> Str {
