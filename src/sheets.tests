@@ -3,7 +3,7 @@ import ./job { Frame, Hanger, Job, Wall }
 import ./layout { Placed }
 import ./plan { Hanging, Nail }
 import ./samples { Letter, NameLength, bare_wall, cm, frame, name_of }
-import ./svg_reading { between, boxes, nail_marks, strokes }
+import ./svg_reading { between, boxes, labels, nail_marks, strokes }
 import ./tape_measure { measure_with_unit }
 import ./taping { Hole, tape_up_and_nail }
 
@@ -113,6 +113,29 @@ test "whatever a frame is called, its label is whole and uncovered" (
   made = plan_with_nails(points, units, name_of(letters, length))
   expect tape_up_and_nail(draw(made)).map(hole => (hole.number, hole.nail.at))
     == [(1, points[0]), (2, points[1])]
+}
+
+fn overlap(a: Area, b: Area) -> Bool {
+  a.left < b.left + b.width
+    and b.left < a.left + a.width
+    and a.top < b.top + b.height
+    and b.top < a.top + a.height
+}
+
+fn expect_nothing_overprinted(sheet: Str) {
+  marks = nail_marks(sheet).map(((x, y, _)) => {
+    Area { left: x - 9 * mm / 2, top: y - 9 * mm / 2, width: 9 * mm, height: 9 * mm }
+  })
+
+  inked = marks + labels(sheet).map(each => each.area())
+  for index, area in inked { expect not inked[..index].any(other => overlap(area, other)) }
+}
+
+test "the labels of two frames' neighboring hooks can both be read" {
+  points = [111, 149, 153, 191].map(x => Point { x: x * cm, y: 165 * cm })
+  sheets = draw(plan_with_nails(points, :metric, "Salt marsh in late October"))
+  for sheet in sheets { expect_nothing_overprinted(sheet) }
+  expect tape_up_and_nail(sheets).map(hole => hole.number) == [1, 2, 3, 4]
 }
 
 test "the measuring bar is as long as it says, in both units" {
