@@ -63,10 +63,15 @@ fn holes_in(made: Plan) -> List<Hole> {
 }
 
 // The sheets only use a plan's nails and names, so this puts a frame's one nail at each point.
-fn plan_with_nails(points: [Point], units: Units, name: Str? = none) -> Plan {
+fn plan_with_nails(
+  points: [Point],
+  units: Units,
+  name: Str? = none,
+  fixing: Fixing = :nail,
+) -> Plan {
   hangings = points.map(at => Hanging {
     placed: Placed { frame: frame(1, 1, name: name), corner: at },
-    nails: [Nail { at, fixing: :nail }],
+    nails: [Nail { at, fixing }],
   })
 
   Plan { units, wall: bare_wall(500, 300), seed: 1, hangings }
@@ -136,6 +141,28 @@ test "the labels of two frames' neighboring hooks can both be read" {
   sheets = draw(plan_with_nails(points, :metric, "Salt marsh in late October"))
   for sheet in sheets { expect_nothing_overprinted(sheet) }
   expect tape_up_and_nail(sheets).map(hole => hole.number) == [1, 2, 3, 4]
+}
+
+type Step = Int where 25 <= it <= 70
+type Lift = Int where 0 <= it <= 30
+
+test "nothing is overprinted if nails are 2.5 cm or more apart" (
+  steps: [(Step, Lift); 8],
+  letters: [Letter; 3],
+  length: NameLength,
+  fixing: Fixing,
+  units: Units,
+) {
+  var points = List<Point>(), x = 0
+  for (step, lift) in steps {
+    x += step
+    points.push(Point { x: x * mm, y: (1500 + lift) * mm })
+  }
+
+  sheets = draw(plan_with_nails(points, units, name_of(letters, length), fixing))
+  for sheet in sheets { expect_nothing_overprinted(sheet) }
+  expect tape_up_and_nail(sheets).map(hole => (hole.number, hole.nail.at))
+    == List.filled_by(points.size, index => (index + 1, points[index]))
 }
 
 test "the measuring bar is as long as it says, in both units" {
