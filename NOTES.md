@@ -40,7 +40,8 @@
 - Printed lengths are rounded to 1/16 inch or 1 mm. The marks on the sheets aren't rounded.
 - Printed weights are rounded to a tenth, so a frame that's barely over the limit can seem to equal it.
 - A name that's too long for its place in a drawing is shortened. The table has it in full.
-- A mark's label stays on the uncovered part of its piece. Those of nails that are close may overlap.
+- A mark's label stays on the uncovered part of its piece. It's shortened to keep clear of its
+  neighbors, but those of nails less than 2.5 cm apart may overlap.
 - A decimal comma is refused in every measurement.
 - An unknown or repeated setting is refused. `#` starts a comment, except on a heading's line.
 - In the folder, only `preview.svg` and `sheet-NN.svg` are removed. A refused job removes nothing.

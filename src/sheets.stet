@@ -1,5 +1,6 @@
 // The paper strips at full size, one piece to a sheet.
 import markup
+import ./geometry { Span }
 import ./paper { Area, Pen, box, label, line, margin, page_height, page_width, shorten }
 import ./plan { Fixing, Plan }
 import ./strips { Mark, Piece, piece_height, piece_width }
@@ -10,6 +11,12 @@ const thin_line = Pen { color: paper.ink }
 const level_line = Pen { color: "#2f6fb3" }
 const letters = 3 * mm
 const widest_label = 44 * mm
+
+// With less than this, a label could lose its frame's number, so it overlaps its neighbor instead.
+const narrowest_label = 16 * mm
+
+// From the bottom of a mark to the top of its label.
+const labeled_mark_height = 18 * mm
 
 pub fn draw(plan: Plan) -> List<Text> {
   pieces = strips.pieces_for(plan)
@@ -66,27 +73,51 @@ table instruction(fixing: Fixing) -> Str {
 fn draw_mark(mark: Mark, piece: Piece, showing: Area) -> List<Html> {
   x = showing.left + mark.nail.at.x - piece.corner.x
   y = showing.top + showing.height - (mark.nail.at.y - piece.corner.y)
+  Slot { align, offset, width } = label_slot(mark, piece, showing.width)
+  frame = shorten("#{mark.number} {mark.name}", width, letters)
 
-  // A mark can be at the very edge, where a label that overhung would lose its frame's number.
-  (align, label_x): (paper.Align, Int) = if x - showing.left < widest_label / 2 {
-    (:start, max(x - 4 * mm, showing.left + mm))
-  } else if showing.left + showing.width - x < widest_label / 2 {
-    (:end, min(x + 4 * mm, showing.left + showing.width - mm))
-  } else {
-    (:middle, x)
-  }
-
+  // An instruction that's short of room gets smaller letters, since none of it can be left out.
   fixing = mark.nail.fixing
+  advice = instruction(fixing)
+  advice_height = min(letters, letters * width / paper.room_for(advice, letters))
   [
     paper.nail_mark((x, y), 3 * mm, fixing),
-    label(
-      shorten("#{mark.number} {mark.name}", widest_label, letters),
-      (label_x, y - 10 * mm),
-      letters,
-      align,
-    ),
-    label(instruction(fixing), (label_x, y - 6 * mm), letters, align, paper.color(fixing)),
+    label(frame, (x + offset, y - 10 * mm), letters, align),
+    label(advice, (x + offset, y - 6 * mm), advice_height, align, paper.color(fixing)),
   ]
+}
+
+// Where a mark's label goes. `offset` is how far right of the nail it's aligned.
+data Slot { align: paper.Align, offset: Int, width: Int }
+
+// A label stays on the uncovered paper, and on its own side of halfway to each nail beside it.
+fn label_slot(mark: Mark, piece: Piece, uncovered: Int) -> Slot {
+  at = mark.nail.at
+  on_paper = Span.starting(piece.corner.x - at.x + mm, uncovered - 2 * mm)
+  var own = copy on_paper
+  for other in piece.marks {
+    if (other.nail.at.y - at.y).abs() >= labeled_mark_height { continue }
+
+    across = other.nail.at.x - at.x
+    if across < 0 { own.low = max(own.low, (across + mm) / 2) }
+    if across > 0 { own.high = min(own.high, (across - mm) / 2) }
+  }
+
+  slot = widest_slot(own)
+  if slot.width >= narrowest_label { return slot }
+  Slot { ..widest_slot(on_paper), width: narrowest_label }
+}
+
+// `room` is measured from the nail. The label is centered unless it can be wider to one side.
+fn widest_slot(room: Span) -> Slot {
+  (start, end) = (max(room.low, -4 * mm), min(room.high, 4 * mm))
+  slots = [
+    Slot { align: :middle, offset: 0, width: min(2 * min(-room.low, room.high), widest_label) },
+    Slot { align: :start, offset: start, width: min(room.high - start, widest_label) },
+    Slot { align: :end, offset: end, width: min(end - room.low, widest_label) },
+  ]
+
+  slots.sorted_by(slot => -slot.width)[0]
 }
 
 // A printer that shrinks the page would move every nail, so each sheet has a bar to measure.
