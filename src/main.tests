@@ -51,6 +51,14 @@ test "the plan gives each nail, and warns of anchors" with scenarios {
   })
 }
 
+test "a frame that's barely over the limit is said to weigh more than it" with scenarios {
+  with_tool(() => {
+    write_file("job", hall.replace("weight = 10", "weight = 7.04"))
+    expect run_command("job out --tries 5").stdout
+      .contains("at 7.04 kg, it's over the limit of 7 kg")
+  })
+}
+
 test "the plan says when the wall keeps the group from eye level" with scenarios {
   with_tool(() => {
     write_file("high", hall + "[obstacle Sideboard]\nleft = 0\nbottom = 0\nsize = 300 x 125")
