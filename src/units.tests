@@ -30,6 +30,21 @@ test "weights keep their unit" {
   expect Units.metric.show_weight(7 * kg) == "7 kg"
 }
 
+test "a weight that's shown reads back exactly, so no two look alike" (
+  units: Units,
+  weight: Weight,
+) {
+  expect units.read_weight(units.show_weight(weight).cut(' ').0) == weight
+}
+
+type Thousandths = Int where 0 <= it <= 999_999
+
+test "a weight is shown as it was written" (units: Units, amount: Thousandths) {
+  written = "{amount / 1000}.{(amount % 1000).zero_pad(3)}".without_trailing_zeros()
+  weight = units.read_weight(written) else panic("a weight")
+  expect units.show_weight(weight) == "{written} {units.weight_name}"
+}
+
 test "a length that's shown reads back to within half a tick" (units: Units, length: Length) {
   // Rounding up to a sixteenth can pass the limit.
   if length > max_length - mm { return }
