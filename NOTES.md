@@ -38,7 +38,7 @@
 - An obstacle may run past the wall's right end or top, but has to start on the wall.
 - Lengths go up to 100 m, weights to 1,000 kg, hooks to 10 and `--tries` to a million.
 - Printed lengths are rounded to 1/16 inch or 1 mm. The marks on the sheets aren't rounded.
-- Printed weights are rounded to a tenth, so a frame that's barely over the limit can seem to equal it.
+- Printed weights are decimals, and exact to the milligram.
 - A name that's too long for its place in a drawing is shortened. The table has it in full.
 - A mark's label stays on the uncovered part of its piece. It's shortened to keep clear of its
   neighbors, but those of nails less than 2.5 cm apart may overlap.

@@ -71,8 +71,18 @@ pub fn Units.number(self, length: Int) -> Text {
 
 pub fn Units.show(self, length: Int) -> Text { "{@number(length)} {@length_name}" }
 
+type Millionths = Decimal(6)
+
+// Writes a weight in the fewest places that mean it exactly, so two that differ never look alike.
 pub fn Units.show_weight(self, weight: Weight) -> Text {
-  "{tenths((weight * 10 + @weight / 2) / @weight)} {@weight_name}"
+  exact = Millionths.from_ratio(weight, @weight, :half_up) else panic("a weight within the limit")
+  for places in 0..=Millionths.places {
+    rounded = exact.round(places, :half_up) else panic("a weight within the limit")
+    number = rounded.text().without_trailing_zeros()
+    if @read_weight(number) == weight { return "{number} {@weight_name}" }
+  }
+
+  panic("a millionth of either unit is at most a milligram")
 }
 
 fn mixed_fraction(sixteenths: Int) -> Text {
