@@ -11,6 +11,12 @@ test "settings belong to the heading above them" {
   expect sections[1].get("hook length", "a number", text => text.to_int()) == 3
 }
 
+test "a pasted no-break space is a space, at the ends of a line too" {
+  sections = parse("\u{a0}# Hall\n\u{a0}[frame\u{a0}Pier]\u{a0}\n\u{a0}drop = 3\u{a0}")
+  expect sections.map(section => "{section.kind}/{section.name}") == ["frame/Pier"]
+  expect sections[0].get("drop", "a number", text => text.to_int()) == 3
+}
+
 test "a mistake in the syntax names its line" {
   expect mistake_in("gap = 2") == "line 1: expected a heading, such as [wall]"
   expect mistake_in("\n[wall") == "line 2: a heading ends with ]"
