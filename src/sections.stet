@@ -1,4 +1,5 @@
 // The job file's syntax: headings such as "[frame Harbor]", each with "name = value" lines below.
+import unicode
 
 pub data Mistake { line: Int?, message: Text }
 
@@ -21,7 +22,7 @@ pub fn parse(text: Str) -> List<Section> {
   var sections = List<Section>()
   for index, raw in text.trim_prefix("\u{feff}").lines() {
     line = index + 1
-    content = raw.replace("\t", " ").trim().replace("\u{a0}", " ")
+    content = unicode.trim(raw).replace("\t", " ").replace("\u{a0}", " ")
     if content.is_blank() or content.starts_with("#") { continue }
     if content.chars.any(c => c.is_unsafe_to_print()) {
       fail Mistake { line, message: "there's a control character here" }
