@@ -17,6 +17,7 @@ The folder gets `preview.svg`, and `sheet-01.svg` onward. Each run replaces the 
 2. Cut along the dashes, and tape each strip's pieces together with the blue line straight.
 3. Tape the strip up level, at the height and distance that its first piece gives.
 4. Nail through each cross. A square means a stud, and a diamond means that it needs an anchor.
+5. Take the strip down before you put up the next, since one strip can hide another's marks.
 
 It exits with 1 if it finds no room for the frames, with 2 for a mistake in the job or the command,
 and with 3 if it can't save or print.
@@ -57,8 +58,9 @@ Measure from the wall's left end, and up from the floor. Add a section for each 
 | | `hooks`, `hook spacing` | Optional. How many hanging points (1), and how far from each to the next |
 | | `hook length` | Optional. If you use a picture hook, from its nail down to where the load rests |
 
-A wire's stretch is estimated for braided steel. For cord, or to be exact, hang the frame from a
-finger by its wire, give the distance from there to the top as `drop`, and leave the wire out.
+A wire's stretch is estimated for braided steel. For cord, or to be exact, hang the frame by its
+wire from a finger for each hook, spaced as the hooks will be. Give the distance from there to the top
+as `drop`, and leave the wire out.
 
 ## What's proved, and what's tested
 
