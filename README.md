@@ -78,7 +78,7 @@ Proved of the plan, for every job once its measurements have been read:
 
 Proved of the strips, up to the point where their pieces are drawn:
 - Each hanging point has exactly one mark, at its nail, with its own frame's number and name.
-- Each mark is on the part of its piece that stays uncovered, and there's at least 1 cm to tape.
+- No mark is under the next piece of its own strip, and there's at least 1 cm to tape.
 - A strip's pieces are numbered in order and level, and each begins at the join of the one before.
   Their corners are at whole centimeters or half inches.
 
@@ -95,10 +95,11 @@ Only tested:
 - That what's drawn and printed shows the plan. One test runs the command on generated jobs, in inches
   and in cm. It tapes the sheets together at their drawn joins, reads the number beside each mark, and
   hangs each frame on those nails. The table and the preview have to show it where it lands.
+- That labels stay on the paper and clear of each other, by the widths of Helvetica's letters.
 - The rest of the wire's formula, against figures worked by hand and a second model. How stiff a real
   wire is hasn't been measured.
-- That the score measures balance, that gaps come out even, that heavy frames seek studs, and that a
-  seed repeats. The search can miss a fit on a very crowded wall.
+- That the score measures balance, that gaps come out even, that heavy frames seek studs, how far a
+  lone one moves, and that a seed repeats. The search can miss a fit on a very crowded wall.
 - That the right files are removed and saved, so that drawings from two plans are never mixed, even
   after a failure or with two runs at once.
 - That a sound job is accepted, and that a run finishes. The proofs are about the runs that do.
