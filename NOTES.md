@@ -1,22 +1,7 @@
 # Notes
 
 ## Open questions about the spec
-- **What is "best balanced"?** The spec gives no measure. Here it's how far the pictures' center of
-  area and the middle of their outline are from eye level on the center line, plus how scattered
-  they are. Weight plays no part, since nobody can see it. Nothing but the score keeps a frame from
-  the floor: with a television at the eye and nothing under it, a large frame can hang below it, 15 cm
-  up. Should there be a lowest height? For now, an obstacle along the floor sets one.
-- **How far does a wire stretch under load?** The spec gives no wire. Here every wire is braided
-  steel that lengthens by 0.25% under a pull of 10 kg. That's an estimate, not a measurement.
-- **May a nail show above its frame?** Here it may not, and such a frame is refused, because a nail
-  outside its frame could land in a switch or behind a neighbor. A nail right on the frame's top edge
-  is accepted, though half of its head would show. Should there be a margin?
-- **Is a heavy frame "on a stud" if only one of its nails is?** Here each nail is judged alone: the
-  one in the stud is marked so, and the others are flagged for anchors.
-- **Should a plan with fewer anchors beat a better balanced one?** Here it doesn't. In the example, Old
-  pier gets two anchors 1/4 inch from the edges of studs, which only the table warns of, not the sheets.
-- **Do you tape up all the strips at once?** Here they go up one at a time, since they can overlap and
-  hide each other's marks. Putting them all up would need strips that are trimmed to miss each other.
+None.
 
 ## Rules that must always hold
 1. Every frame that I list is hung exactly once, with one nail mark for each hanging point.
@@ -28,8 +13,15 @@
 7. The paper strips are true to size, and never mixed with sheets from an earlier plan.
 8. Pieces taped at their joins put each mark on its nail, and the table, the preview and the sheets
    give each frame the same number and place.
+9. Every drawing of a plan bears the same code, and I can still read it on each piece once the strip
+   is cut and taped.
+10. The sheets and the table warn of the same anchors.
 
 ## Other rules
+- Balance is how far the pictures' center of area and the middle of their outline are from eye level
+  on the center line, plus how scattered they are. Weight plays no part, and there's no lowest height.
+- Every wire is taken to be braided steel that lengthens by 0.25% under a pull of 10 kg.
+- Each nail of a heavy frame is judged alone: one in a stud is marked so, and the others get anchors.
 - Heavy frames are steered to studs as each arrangement is built, but the winner is chosen on balance
   alone. So it may need an anchor that another seed avoids, or sit a little off center to use a stud.
 - If going to studs leaves no room in any try, the tries are made again without regard to studs, and
