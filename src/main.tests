@@ -136,6 +136,95 @@ test "a job that can't be read exits with 2" with scenarios {
   })
 }
 
+// The frame's next setting is on line 9.
+const pier_in_inches = """
+  [wall]
+  units = in
+  size = 120 x 96
+  gap = 2
+  weight limit = 15
+  [frame Pier]
+  size = 16 x 20
+  weight = 5
+
+  """
+
+// The frame's next setting is on line 10.
+const pier_in_cm = """
+  [wall]
+  units = cm
+  size = 300 x 250
+  eye level = 150
+  gap = 5
+  weight limit = 7
+  [frame Pier]
+  size = 40 x 50
+  weight = 2
+
+  """
+
+test "a frame whose nail would show exits with 2, and gives the line to change" with scenarios {
+  (start, hanger, setting) = each(
+    (pier_in_inches, "drop = 1\nhook length = 1", `10: "hook length"`),
+    (pier_in_cm, "drop = 0.29", `10: "drop"`),
+    (
+      pier_in_inches,
+      "drop = 4 9/16\nwire span = 13\nwire length = 15\nhook length = 3/4",
+      `11: "wire length"`,
+    ),
+    (pier_in_inches, "drop = 2\nhooks = 2\nhook spacing = 15 7/8", `11: "hook spacing"`),
+  )
+
+  with_tool(() => {
+    write_file("job", start + hanger)
+    result = run_command("job out --tries 5")
+    expect result.exit_code == 2 and result.stdout == "" and read_file("out/preview.svg") is none
+    expect result.stderr.starts_with("nailplan: job: line {setting}")
+    expect result.stderr.contains("the nail would show")
+  })
+}
+
+test "a nail that's exactly 3 mm inside its frame is accepted" with scenarios {
+  with_tool(() => {
+    write_file("job", pier_in_cm + "drop = 0.3")
+    expect run_command("job out") == CommandResult {
+      stdout: """
+        1 frame in a group 40 x 50 cm (seed 1).
+        The group balances at eye level, and on the center line.
+        Measure in cm, from the wall's left end and up from the floor.
+
+        #  Frame  Left edge  Top edge  Wire rise  Nail across  Nail up  Fixing
+        1  Pier   130        175       -          150          174.7    nail
+
+        Saved the preview and 1 sheet of strips.
+
+        """,
+    }
+  })
+}
+
+test "a loaded wire may bring its nail to 1/8 inch from the top" with scenarios {
+  with_tool(() => {
+    write_file(
+      "job",
+      pier_in_inches + "drop = 4 5/8\nwire span = 13\nwire length = 15\nhook length = 3/4",
+    )
+    expect run_command("job out") == CommandResult {
+      stdout: """
+        1 frame in a group 16 x 20 in (seed 1).
+        The group balances at eye level, and on the center line.
+        Measure in inches, from the wall's left end and up from the floor.
+
+        #  Frame  Left edge  Top edge  Wire rise  Nail across  Nail up  Fixing
+        1  Pier   52         67        3 3/4      60           66 7/8   nail
+
+        Saved the preview and 1 sheet of strips.
+
+        """,
+    }
+  })
+}
+
 test "frames that don't fit exit with 1, and say why" with scenarios {
   with_tool(() => {
     write_file("huge", hall + "[frame Mural]\nsize = 291 x 50\nweight = 1\ndrop = 1")
