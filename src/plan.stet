@@ -3,7 +3,7 @@ import ./geometry { Point }
 import ./job { Job, Wall }
 import ./layout { Layout, Placed, are_apart, suits }
 import ./search
-import ./units { Units, inch }
+import ./units { Units, inch, mm }
 
 pub type Fixing = nail | stud | anchor
 
@@ -36,9 +36,10 @@ pub spec fn hangs_true(placed: Placed, nails: [Nail]) -> Bool {
   }
 }
 
+// The frame covers the nail's whole head.
 pub spec fn is_hidden(placed: Placed, nail: Nail) -> Bool {
-  placed.corner.x <= nail.at.x <= placed.corner.x + placed.frame.width
-    and placed.corner.y <= nail.at.y <= placed.corner.y + placed.frame.height
+  3 * mm <= nail.at.x - placed.corner.x <= placed.frame.width - 3 * mm
+    and 3 * mm <= nail.at.y - placed.corner.y <= placed.frame.height - 3 * mm
 }
 
 // Whatever is over the limit has a stud or an anchor, and nothing gets an anchor without need.
