@@ -8,7 +8,8 @@ None.
 2. Frames stay on the wall, and keep my gap from each other and from everything in the way.
 3. Each nail of a frame over my weight limit is in a stud, or is flagged as needing an anchor.
 4. A frame hung on its marks lands where the preview shows it, once its wire has taken the load.
-5. No nail shows, and none goes into a switch or the furniture.
+5. Every nail is at least 3 mm inside each edge of its frame, and none goes into a switch or the
+   furniture.
 6. I get the best balanced of the arrangements that were tried, and the same one for the same seed.
 7. The paper strips are true to size, and never mixed with sheets from an earlier plan.
 8. Pieces taped at their joins put each mark on its nail, and the table, the preview and the sheets
@@ -41,6 +42,8 @@ None.
 - A name that's too long for its place in a drawing is shortened. The table has it in full.
 - A mark's label stays on the uncovered part of its piece. It's shortened to keep clear of its
   neighbors, but those of nails less than 2.5 cm apart may overlap.
+- A wire that would lift its nail into view is reported at `wire length`, or at `drop` if even a wire
+  with no slack would.
 - A decimal comma is refused in every measurement.
 - An unknown or repeated setting is refused. `#` starts a comment, except on a heading's line.
 - In the folder, only `preview.svg` and `sheet-NN.svg` are removed. A refused job removes nothing.

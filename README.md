@@ -58,6 +58,11 @@ Measure from the wall's left end, and up from the floor. Add a section for each 
 | | `hooks`, `hook spacing` | Optional. How many hanging points (1), and how far from each to the next |
 | | `hook length` | Optional. If you use a picture hook, from its nail down to where the load rests |
 
+A frame is refused if a nail would be less than 3 mm inside any of its edges with the wire loaded,
+since the nail's head would show. 1/8 inch is enough.
+
+There's no setting for a lowest height. To keep frames up, add an obstacle along the floor.
+
 A wire's stretch is estimated for braided steel. For cord, or to be exact, hang the frame by its
 wire from a finger for each hook, spaced as the hooks will be. Give the distance from there to the top
 as `drop`, and leave the wire out.
@@ -72,7 +77,7 @@ Proved of the plan, for every job once its measurements have been read:
 - The nails are centered on their frame, at the height that its drop, hook and wire call for. The rise
   is the micrometer at which the formula says that this frame's wire takes this frame's weight, over
   these nails. The formula never lets a slack wire bear anything.
-- Each nail is behind its frame, or at worst on its edge, and none is inside an obstacle.
+- Each nail is at least 3 mm inside each edge of its frame, and none is inside an obstacle.
 - The plan is one of the arrangements that were tried, and none of them has a better balance score.
   If any had room, there's a plan. If there'd be a plan without your list of studs, there's one with it.
 
@@ -105,4 +110,4 @@ Only tested:
 - That a sound job is accepted, and that a run finishes. The proofs are about the runs that do.
 
 Overflow and indexes are checked as the program runs. So is each frame as it's read, to see that its
-nails would be behind it, and the proofs rely on that.
+nails would be 3 mm inside it, and the proofs rely on that.

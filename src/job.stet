@@ -1,6 +1,6 @@
 // A hanging job: the wall, the things in the way, and the frames.
 import ./geometry { Axis, Point, Rect }
-import ./units { Length, Units, Weight, inch }
+import ./units { Length, Units, Weight, inch, mm }
 import ./wire { Wire }
 
 pub const stud_width = 3 * inch / 2
@@ -10,6 +10,9 @@ const stud_reach = inch / 2
 
 // An anchor needs about this much hollow wall on each side.
 const anchor_room = inch / 2
+
+// A nail's head is hidden if the nail is this far inside each edge of its frame.
+pub const nail_cover = 3 * mm
 
 pub data Job { units: Units, wall: Wall, frames: List<Frame> }
 
@@ -48,31 +51,34 @@ pub type Frame {
   pub readonly weight: Weight,
   pub readonly hanger: Hanger,
   pub readonly wire_rise: Length,  // under load
-} where hanger.spread() < width, wire_rise + hanger.hook_length <= hanger.drop < height
+}
+  where hanger.spread() <= width - 2 * nail_cover,
+    hanger.drop < height,
+    nail_cover <= hanger.drop - wire_rise - hanger.hook_length <= height - nail_cover
   // The rise is that of this frame's own wire, under its own weight and over its own hooks.
   claim match @hanger.wire {
     some(wire) => wire.settles_at(@weight, (@hanger.hooks - 1) * @hanger.spacing, @wire_rise)
     none => @wire_rise == 0
   }
 
-// Returns none if the wire would rise until its nail showed above the frame.
-pub fn Frame.of(
-  name: Str,
-  width: Length,
-  height: Length,
-  weight: Weight,
-  hanger: Hanger,
-) -> Frame? {
-  claim if result is some(frame) {
-    frame.name == name
-      and (frame.width, frame.height, frame.weight, frame.hanger) == (width, height, weight, hanger)
+pub type NailShows = above | below
+
+// Fails if the nails would show at the frame's top or bottom, once any wire has taken the load.
+pub fn Frame.of(name: Str, width: Length, height: Length, weight: Weight, hanger: Hanger) -> Frame {
+  claim if succeeds {
+    result.name == name
+      and (result.width, result.height, result.weight, result.hanger)
+        == (width, height, weight, hanger)
   }
 
+  headroom = hanger.drop - hanger.hook_length
   wire_rise = match hanger.wire {
-    some(wire) => try wire.rise(weight, hanger.spread(), hanger.drop - hanger.hook_length)
+    some(wire) => wire.rise(weight, hanger.spread(), headroom) else fail NailShows.above
     none => 0
   }
 
+  if headroom - wire_rise < nail_cover { fail NailShows.above }
+  if headroom - wire_rise > height - nail_cover { fail NailShows.below }
   Frame { name, width, height, weight, hanger, wire_rise }
 }
 

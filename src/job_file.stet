@@ -1,8 +1,8 @@
 // Reads a job file, and refuses measurements that can't be right.
 import ./geometry { Point, Rect }
-import ./job { Frame, Hanger, HookCount, Job, Obstacle, Wall, stud_width }
+import ./job { Frame, Hanger, HookCount, Job, Obstacle, Wall, nail_cover, stud_width }
 import ./sections { Mistake, Section }
-import ./units { Length, Units, Weight, inch }
+import ./units { Length, Units, Weight, inch, mm }
 import ./wire { Wire }
 
 const gallery_eye_level = 57 * inch
@@ -138,29 +138,54 @@ fn Form.frame(self) -> Frame {
     "size", "weight", "drop", "hooks", "hook spacing", "hook length", "wire length", "wire span",
   ])
   (width, height) = @size()
+  if min(width, height) < 2 * nail_cover { fail @nail_shows("size", "is too small") }
+
   weight = @weight("weight")
   if weight == 0 { fail @section.mistake("weight", "has to be more than 0") }
 
   (hooks, spacing) = @hooks()
   spread = (hooks - 1) * spacing
-  if spread >= width {
-    fail @section.mistake("hook spacing", "puts hooks outside the frame")
+  if spread > width - 2 * nail_cover {
+    fail @nail_shows("hook spacing", "puts hooks outside the frame, or too near its sides")
   }
 
   drop = @length("drop")
+  if drop < nail_cover { fail @nail_shows("drop", "is too small") }
   if drop >= height {
-    fail @section.mistake("drop", "has to be less than the frame's height")
+    fail @section.mistake(
+      "drop",
+      "has to be less than the frame's height, or the hanger or the nail would show",
+    )
   }
 
   hook_length = @length_or("hook length", 0)
-  if hook_length > drop {
-    fail @section.mistake("hook length", "would put the nail above the frame")
+  if hook_length > drop - nail_cover {
+    fail @nail_shows("hook length", "would put the nail above the frame, or too near its top")
   }
 
   hanger = Hanger { hooks, spacing, drop, wire: @wire(width, spread), hook_length }
-  Frame.of(@name(), width, height, weight, hanger) else fail @section.mistake(
-    "wire length",
-    "lets the wire rise until its nail shows above the frame: shorten it, or fix its ends lower",
+  name = @name()
+  Frame.of(name, width, height, weight, hanger) catch shows {
+    fail match shows {
+      :above if could_shorten_wire(hanger, weight) =>
+        @nail_shows("wire length", "lets the wire rise too far (shorten it, or fix its ends lower)")
+      :above => @nail_shows("drop", "is too small, even for a wire with no slack")
+      :below => @nail_shows("drop", "is too near the frame's bottom")
+    }
+  }
+}
+
+// Whether the nails would be low enough if the wire had no slack.
+fn could_shorten_wire(hanger: Hanger, weight: Weight) -> Bool {
+  wire = hanger.wire else return false
+  taut = Wire { length: wire.span, span: wire.span }
+  taut.rise(weight, hanger.spread(), hanger.drop - hanger.hook_length - nail_cover) is not none
+}
+
+fn Form.nail_shows(self, key: Str, problem: Str) -> Mistake {
+  @section.mistake(
+    key,
+    "{problem}: the nail would show unless it's {nail_cover / mm} mm inside each edge",
   )
 }
 

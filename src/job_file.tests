@@ -165,6 +165,40 @@ test "impossible measurements are refused, with their line" {
   }
 }
 
+// The frame's size is on line 7, and its drop on line 9.
+table ShownNail | size: Str    | hanger: Str                                   | setting: Str {
+  narrow        | "0.5999 x 9" | "drop = 1"                                    | `7: "size"`
+  short         | "9 x 0.5999" | "drop = 0.3"                                  | `7: "size"`
+  near_top      | "9 x 9"      | "drop = 0.2999"                               | `9: "drop"`
+  near_bottom   | "9 x 9"      | "drop = 8.7001"                               | `9: "drop"`
+  past_bottom   | "9 x 9"      | "drop = 10"                                   | `9: "drop"`
+  hook_near_top | "9 x 9"      | "drop = 2\nhook length = 1.7001"              | `10: "hook length"`
+  hook_past_top | "9 x 9"      | "drop = 2\nhook length = 3"                   | `10: "hook length"`
+  near_sides    | "9 x 9"      | "drop = 1\nhooks = 2\nhook spacing = 8.4001"  | `11: "hook spacing"`
+  past_sides    | "9 x 9"      | "drop = 1\nhooks = 2\nhook spacing = 10"      | `11: "hook spacing"`
+  slack_wire    | "9 x 9"      | "drop = 1\nwire span = 8\nwire length = 9"    | `11: "wire length"`
+  taut_wire     | "9 x 9"      | "drop = 0.5\nwire span = 8\nwire length = 8"  | `9: "drop"`
+  low_wire      | "9 x 9"      | "drop = 8.99\nwire span = 8\nwire length = 8" | `9: "drop"`
+}
+
+test "a nail that would show at any edge is blamed on a setting that can mend it" {
+  case = each(ShownNail.all)
+  message = mistake_in(wall: "[frame A]\nsize = {case.size}\nweight = 1\n{case.hanger}")
+  expect message.starts_with("line {case.setting}") and message.contains("the nail would show")
+}
+
+test "a nail may be exactly 3 mm inside any edge" {
+  lines = each(
+    "size = 0.6 x 0.6\ndrop = 0.3",
+    "size = 9 x 9\ndrop = 8.7",
+    "size = 9 x 9\ndrop = 8.9\nhook length = 0.2",
+    "size = 9 x 9\ndrop = 2\nhook length = 1.7",
+    "size = 9 x 9\ndrop = 1\nhooks = 3\nhook spacing = 4.2",
+  )
+
+  expect mistake_in(wall: "[frame A]\nweight = 1\n{lines}") == "no mistake"
+}
+
 test "a job has one wall and at least one frame" {
   expect parse(each(frame_lines, "[wall]\n[wall]")) fails Mistake {
     line: none,

@@ -298,6 +298,7 @@ test "whatever fails, drawings from two plans are never mixed" with scenarios {
 table Extreme | cm: Str {
   least       | "0.0001"
   tiny        | "0.0003"
+  least_frame | "0.6"
   small       | "1"
   usual       | "40"
   huge        | "9999"
@@ -320,11 +321,17 @@ test "extreme measurements give a plan or a refusal, and never a crash" (
     studs = 0
     """
   for (width, height) in sizes {
-    text.add("\n[frame A]\nsize = {width.cm} x {height.cm}\nweight = 1000\ndrop = 0")
+    text.add("\n[frame A]\nsize = {width.cm} x {height.cm}\nweight = 1000\ndrop = 0.3")
   }
 
   job = job_file.parse(text) catch mistake {
-    expect mistake.message.starts_with(`"eye level" is above`)
+    if eye is some(level) and Int(level) > Int(wall[1]) {
+      expect mistake.message.starts_with(`"eye level" is above`)
+    } else {
+      expect sizes.any(((width, height)) => width is :least | :tiny or height is :least | :tiny)
+      expect mistake.message.starts_with(`"size" is too small`)
+    }
+
     return
   }
 

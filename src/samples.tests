@@ -26,8 +26,9 @@ pub fn frame(
   name: Str? = none,
 ) -> Frame {
   size = "{width}x{height}"
-  Frame.of(name else size, width * cm, height * cm, kilograms * kg, hanger)
-    else panic("its nail is hidden")
+  Frame.of(name else size, width * cm, height * cm, kilograms * kg, hanger) catch _ {
+    panic("its nail is hidden")
+  }
 }
 
 pub fn obstacle(corner: Point, width: Int, height: Int, clearance: Int = 0) -> Obstacle {

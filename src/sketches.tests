@@ -4,6 +4,7 @@
 import ./units { Units }
 
 type Small = Int where 0 <= it <= 12
+type Cover = Int where 1 <= it <= 12  // With less than a tick, a nail would show.
 type Side = Int where 50 <= it <= 200
 type Place = Int where 300 <= it <= 800
 type Load = Int where 1 <= it <= 60
@@ -23,7 +24,7 @@ pub data Sketch {
 pub data Print {
   width: Side,
   below_hanger: Side,  // from its hooks, or its wire's ends, down to its bottom
-  above_nail: Small,   // about how far below its top the nails go
+  above_nail: Cover,   // about how far below its top the nails go
   weight: Load,
   hooks: Hooks,
   hook_length: Small,
