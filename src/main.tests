@@ -264,6 +264,15 @@ test "a refused job leaves the last drawings alone" with scenarios {
   })
 }
 
+test "a job file that the preview would replace is refused, and kept" with scenarios {
+  with_tool(() => {
+    write_file("out/preview.svg", pier_in_inches + "drop = 2\n")
+    result = run_command("out/preview.svg out")
+    expect read_file("out/preview.svg") == pier_in_inches + "drop = 2\n"
+    expect result.exit_code == 2 and result.stdout == "" and result.stderr.contains("rename")
+  })
+}
+
 test "a folder that can't be made exits with 3, and prints no plan" with scenarios {
   with_tool(() => {
     result = run_command("hall hall --tries 5")
