@@ -273,6 +273,35 @@ test "a job file that the preview would replace is refused, and kept" with scena
   })
 }
 
+table JobName   | file: Str         | is_refused: Bool {
+  preview       | "preview.svg"     | true
+  saved_sheet   | "sheet-01.svg"    | true
+  removed_sheet | "sheet-100.svg"   | true
+  unpadded      | "sheet-1.svg"     | false
+  sheet_zero    | "sheet-00.svg"    | false
+  prefixed      | "my-preview.svg"  | false
+  suffixed      | "preview.svg.txt" | false
+}
+
+test "a job file survives whatever it's called and wherever it is" with scenarios {
+  name = each(JobName.all)
+  (place, spelling) =
+    each(("out/", "out/"), ("out/", "./out/../out//"), ("", ""), ("preview.svg/", "preview.svg/"))
+
+  with_tool(() => {
+    write_file("out/sheet-07.svg", "old")
+    write_file("{place}{name.file}", hall)
+    result = run_command("{spelling}{name.file} out --tries 1")
+    expect read_file("{place}{name.file}") == hall
+    if name.is_refused {
+      expect result.exit_code == 2 and result.stdout == "" and result.stderr.contains("rename")
+      expect read_file("out/sheet-07.svg") == "old" and read_file("out/sheet-02.svg") is none
+    } else {
+      expect result.exit_code == 0
+    }
+  })
+}
+
 test "a folder that can't be made exits with 3, and prints no plan" with scenarios {
   with_tool(() => {
     result = run_command("hall hall --tries 5")
