@@ -11,7 +11,10 @@ and full-size paper strips to tape up.
 It builds `--tries` arrangements (1,000 by default) and keeps the best balanced. If you don't like
 that one, try another `--seed`. Twenty-five frames take about a second, and a hundred about twenty.
 
-The folder gets `preview.svg`, and `sheet-01.svg` onward. Each run replaces the last one's.
+The folder gets `preview.svg`, and `sheet-01.svg` onward. Each run replaces the last one's. So a job
+file with one of those names is refused, whatever folder it's in. Only the name that you type is
+checked, letter for letter. Links aren't followed, so a job that's a link to `FOLDER/preview.svg` would
+still be lost, and so would `FOLDER/Preview.svg` on a disk that ignores capitals.
 
 1. Print the sheets landscape at 100%, on Letter or A4, and check the measuring bar on each.
 2. Cut along the dashes, and tape each strip's pieces together with the blue line straight.

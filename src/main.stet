@@ -32,6 +32,13 @@ table Trouble | exit_code: u8 {
 data Failure { trouble: Trouble, message: Text }
 
 fn read_job(file: cli.File) -> Job {
+  if folder.is_drawing(file.text().cut_last('/').1 else file.text()) {
+    fail Failure {
+      trouble: :bad_input,
+      message: "{file.text()}: this job file has a drawing's name, so saving could destroy it: rename it",
+    }
+  }
+
   text = io.read_text(file.path()) catch e { fail Failure { trouble: :bad_input, message: "{e}" } }
   job_file.parse(text) catch mistake {
     fail Failure { trouble: :bad_input, message: "{file.text()}: {mistake.text()}" }
