@@ -42,6 +42,7 @@ None.
 - A name that's too long for its place in a drawing is shortened. The table has it in full.
 - A mark's label stays on the uncovered part of its piece. It's shortened to keep clear of its
   neighbors, but those of nails less than 2.5 cm apart may overlap.
+- "may hit wood" is a third line of its mark's label, and that label has slightly smaller letters.
 - A wire that would lift its nail into view is reported at `wire length`, or at `drop` if even a wire
   with no slack would.
 - A decimal comma is refused in every measurement.

@@ -19,7 +19,8 @@ still be lost, and so would `FOLDER/Preview.svg` on a disk that ignores capitals
 1. Print the sheets landscape at 100%, on Letter or A4, and check the measuring bar on each.
 2. Cut along the dashes, and tape each strip's pieces together with the blue line straight.
 3. Tape the strip up level, at the height and distance that its first piece gives.
-4. Nail through each cross. A square means a stud, and a diamond means that it needs an anchor.
+4. Nail through each cross. A square means a stud, and a diamond means that it needs an anchor. An
+   anchor that's close to a stud's edge also says "may hit wood".
 5. Take the strip down before you put up the next, since one strip can hide another's marks.
 
 It exits with 1 if it finds no room for the frames, with 2 for a mistake in the job or the command,
@@ -77,6 +78,7 @@ Proved of the plan, for every job once its measurements have been read:
   to right.
 - Frames are on the wall, at least the gap from its edges, each other and every obstacle.
 - Each nail of a frame over the limit is within 1/2 inch of a stud's middle, or flagged for an anchor.
+  Exactly the anchors less than 1/2 inch from a stud's edge are flagged "may hit wood".
 - The nails are centered on their frame, at the height that its drop, hook and wire call for. The rise
   is the micrometer at which the formula says that this frame's wire takes this frame's weight, over
   these nails. The formula never lets a slack wire bear anything.
@@ -102,7 +104,8 @@ Only tested:
 - Splitting the job file, and reading its measurements.
 - That what's drawn and printed shows the plan. One test runs the command on generated jobs, in inches
   and in cm. It tapes the sheets together at their drawn joins, reads the number beside each mark, and
-  hangs each frame on those nails. The table and the preview have to show it where it lands.
+  hangs each frame on those nails. The table and the preview have to show it where it lands, and the
+  table has to warn of the same anchors as the sheets.
 - That labels stay on the paper and clear of each other, by the widths of Helvetica's letters.
 - The rest of the wire's formula, against figures worked by hand and a second model. How stiff a real
   wire is hasn't been measured.

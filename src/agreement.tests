@@ -6,7 +6,7 @@ import ./paper { Area }
 import ./plan { Fixing, Nail }
 import ./sketches { Print, Sketch, name_of }
 import ./svg_reading { between, boxes, labels, nail_marks }
-import ./tape_measure { measure }
+import ./tape_measure { measure, measure_with_unit }
 import ./taping { tape_up_and_nail }
 import ./units { Units, mm }
 
@@ -134,6 +134,27 @@ pub fn expect_anchor_warnings(group: [Hung], printed: Str) {
 
   warnings = printed.lines().filter(line => line.starts_with("Frame "))
   expect warnings.map(line => "{line.cut_text(" anchor").0}") == expected
+}
+
+pub fn expect_wood_warnings(group: [Hung], units: Units, printed: Str) {
+  var in_table = List<(Int, Int)>(), number = 0
+  for line in printed.lines() {
+    if line.starts_with("Frame ") {
+      number = between(line, "Frame ", ",").to_int() else panic("a number")
+    }
+
+    if line.ends_with("may hit wood.") {
+      in_table.push((number, measure_with_unit(between(line, "The one at ", " is close"))))
+    }
+  }
+
+  on_sheets = group.flat_map(
+    hung => hung.nails.filter(nail => nail.may_hit_wood).map(nail => (hung.number, nail.at.x))
+  )
+  expect on_sheets.size == in_table.size
+  for index, (frame, across) in on_sheets {
+    expect in_table[index].0 == frame and is_near(in_table[index].1, across, table_tolerance(units))
+  }
 }
 
 fn covers(area: Area, x: Int, y: Int) -> Bool {

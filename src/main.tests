@@ -3,7 +3,8 @@ import sim
 import server/scenarios { CommandResult, check_concurrent, read_file, run_command, write_file }
 import ./agreement
 import ./sketches { Sketch }
-import ./units { Units }
+import ./taping { tape_up_and_nail }
+import ./units { Units, inch }
 
 const hall = """
   [wall]
@@ -105,6 +106,36 @@ fn saved_sheets() -> List<Text> {
   saved
 }
 
+test "an anchor that may hit wood says so on its sheet, and the stud beside it doesn't"
+    with scenarios {
+  heavy =
+    pier_in_inches.replace("[frame", "studs = 53, 68\n[frame").replace("weight = 5", "weight = 20")
+  with_tool(() => {
+    write_file("job", heavy + "drop = 2\nhooks = 2\nhook spacing = 14\n")
+    expect run_command("job out") == CommandResult {
+      stdout: """
+        1 frame in a group 16 x 20 in (seed 1).
+        The group balances at eye level, and on the center line.
+        Measure in inches, from the wall's left end and up from the floor.
+
+        #  Frame  Left edge  Top edge  Wire rise  Nail across  Nail up  Fixing
+        1  Pier   52         67        -          53           65       stud
+                                                  67           65       ANCHOR
+
+        Frame 1, Pier, needs 1 anchor: at 20 lb, it's over the limit of 15 lb.
+          The one at 67 in is close to a stud's edge, and may hit wood.
+
+        Saved the preview and 2 sheets of strips.
+
+        """,
+    }
+
+    [stud, anchor] = tape_up_and_nail(saved_sheets()) else panic("two holes")
+    expect stud.nail.at.x == 53 * inch and not stud.nail.may_hit_wood
+    expect anchor.nail.at.x == 67 * inch and anchor.nail.may_hit_wood
+  })
+}
+
 test "the table, the preview and the sheets agree on which frame goes where" (
   sketch: Sketch,
   units: Units,
@@ -120,6 +151,7 @@ test "the table, the preview and the sheets agree on which frame goes where" (
     agreement.expect_safe_fixings(group, sketch, units)
     agreement.expect_table_shows(group, units, result.stdout)
     agreement.expect_anchor_warnings(group, result.stdout)
+    agreement.expect_wood_warnings(group, units, result.stdout)
     agreement.expect_preview_shows(group, read_file("out/preview.svg") else panic("a preview"))
   })
 }

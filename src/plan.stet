@@ -7,7 +7,8 @@ import ./units { Units, inch, mm }
 
 pub type Fixing = nail | stud | anchor
 
-pub data Nail { at: Point, fixing: Fixing }
+// `may_hit_wood` is for an anchor that's close to a stud's edge.
+pub data Nail { at: Point, fixing: Fixing, may_hit_wood: Bool = false }
 
 pub data Hanging { placed: Placed, nails: List<Nail> }
 
@@ -49,9 +50,18 @@ pub spec fn is_fixed_safely(wall: Wall, placed: Placed, nail: Nail) -> Bool {
       == (placed.frame.weight > wall.weight_limit and not is_in_stud(wall, nail))
 }
 
+// A stud reaches 3/4 inch from its middle, and an anchor needs another 1/2 inch of hollow wall.
+pub spec fn warns_rightly(wall: Wall, nail: Nail) -> Bool {
+  nail.may_hit_wood
+    == (nail.fixing is :anchor
+      and any stud in wall.studs { stud - 5 * inch / 4 < nail.at.x < stud + 5 * inch / 4 })
+}
+
 pub spec fn is_well_hung(wall: Wall, hanging: Hanging) -> Bool {
   hangs_true(hanging.placed, hanging.nails) and every nail in hanging.nails {
-    is_hidden(hanging.placed, nail) and is_fixed_safely(wall, hanging.placed, nail)
+    is_hidden(hanging.placed, nail)
+      and is_fixed_safely(wall, hanging.placed, nail)
+      and warns_rightly(wall, nail)
   }
 }
 
@@ -70,7 +80,7 @@ fn nail_for(wall: Wall, placed: Placed, hook: Int) -> Nail {
     :nail
   }
 
-  Nail { at, fixing }
+  Nail { at, fixing, may_hit_wood: fixing is :anchor and wall.is_near_stud(at.x) }
 }
 
 fn hang(wall: Wall, placed: Placed) -> Hanging {

@@ -73,7 +73,7 @@ fn anchor_warnings(plan: Plan) -> List<Text> {
     lines.add("at {plan.units.show_weight(frame.weight)}, it's over the limit of ")
     lines.add("{plan.units.show_weight(plan.wall.weight_limit)}.\n")
     for nail in hanging.nails {
-      if nail.fixing is :anchor and plan.wall.is_near_stud(nail.at.x) {
+      if nail.may_hit_wood {
         lines.add(
           "  The one at {plan.units.show(nail.at.x)} is close to a stud's edge, and may hit wood.\n"
         )

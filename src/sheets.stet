@@ -74,17 +74,32 @@ fn draw_mark(mark: Mark, piece: Piece, showing: Area) -> List<Html> {
   x = showing.left + mark.nail.at.x - piece.corner.x
   y = showing.top + showing.height - (mark.nail.at.y - piece.corner.y)
   Slot { align, offset, width } = label_slot(mark, piece, showing.width)
-  frame = shorten("#{mark.number} {mark.name}", width, letters)
-
-  // An instruction that's short of room gets smaller letters, since none of it can be left out.
   fixing = mark.nail.fixing
-  advice = instruction(fixing)
-  advice_height = min(letters, letters * width / paper.room_for(advice, letters))
-  [
+  var advice: List<Text> = [instruction(fixing)]
+  if mark.nail.may_hit_wood { advice.push("may hit wood") }
+
+  // A label with a warning is set smaller, so that its three lines fit in labeled_mark_height too.
+  (height, line_step) = if mark.nail.may_hit_wood {
+    (25 * mm / 10, 26 * mm / 10)
+  } else {
+    (letters, 4 * mm)
+  }
+
+  top_line = y - 6 * mm - advice.size * line_step
+  frame = shorten("#{mark.number} {mark.name}", width, height)
+  var parts: List<Html> = [
     paper.nail_mark((x, y), 3 * mm, fixing),
-    label(frame, (x + offset, y - 10 * mm), letters, align),
-    label(advice, (x + offset, y - 6 * mm), advice_height, align, paper.color(fixing)),
+    label(frame, (x + offset, top_line), height, align),
   ]
+
+  for row, words in advice {
+    // Advice that's short of room gets smaller letters, since none of it can be left out.
+    fitted = min(height, height * width / paper.room_for(words, height))
+    at = (x + offset, top_line + (row + 1) * line_step)
+    parts.push(label(words, at, fitted, align, paper.color(fixing)))
+  }
+
+  parts
 }
 
 // Where a mark's label goes. `offset` is how far right of the nail it's aligned.

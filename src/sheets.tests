@@ -21,6 +21,8 @@ fn follow(sheet: Str, units: Units) -> List<Nail> {
         nails.push(Nail {
           at: Point { x: left + x - area.left, y: bottom + area.top + area.height - y },
           fixing,
+          may_hit_wood: labels(sheet)
+            .any(each => each.text == "may hit wood" and each.is_above(x, y)),
         })
       }
     }
@@ -68,10 +70,11 @@ fn plan_with_nails(
   units: Units,
   name: Str? = none,
   fixing: Fixing = :nail,
+  near_wood: [Point] = [],
 ) -> Plan {
   hangings = points.map(at => Hanging {
     placed: Placed { frame: frame(1, 1, name: name), corner: at },
-    nails: [Nail { at, fixing }],
+    nails: [Nail { at, fixing, may_hit_wood: near_wood.has(at) }],
   })
 
   Plan { units, wall: bare_wall(500, 300), seed: 1, hangings }
@@ -163,6 +166,26 @@ test "nothing is overprinted if nails are 2.5 cm or more apart" (
   for sheet in sheets { expect_nothing_overprinted(sheet) }
   expect tape_up_and_nail(sheets).map(hole => (hole.number, hole.nail.at))
     == List.filled_by(points.size, index => (index + 1, points[index]))
+}
+
+test "a warning is read at its own anchor, and overprints nothing" (
+  steps: [(Step, Lift, Bool); 8],
+  letters: [Letter; 3],
+  length: NameLength,
+  units: Units,
+) {
+  var points = List<Point>(), near_wood = List<Point>(), x = 0
+  for (step, lift, is_near_wood) in steps {
+    x += step
+    point = Point { x: x * mm, y: (1500 + lift) * mm }
+    points.push(point)
+    if is_near_wood { near_wood.push(point) }
+  }
+
+  sheets = draw(plan_with_nails(points, units, name_of(letters, length), :anchor, near_wood))
+  for sheet in sheets { expect_nothing_overprinted(sheet) }
+  expect tape_up_and_nail(sheets).filter(hole => hole.nail.may_hit_wood).map(hole => hole.nail.at)
+    == near_wood
 }
 
 test "the measuring bar is as long as it says, in both units" {

@@ -1,6 +1,7 @@
 // Measures a finished drawing, as someone with a ruler would. Lengths come back in micrometers.
 import ./paper { Align, Area }
 import ./plan { Fixing }
+import ./units { mm }
 
 pub fn between(text: Str, open: Str, close: Str) -> Str {
   (text.cut_text(open).1 else panic("expected {open}")).cut_text(close).0
@@ -55,6 +56,11 @@ pub fn strokes(svg: Str, color: Str) -> List<Stroke> {
 }
 
 pub data Label { x: Int, y: Int, height: Int, align: Align, text: Text }
+
+// Whether it would be read as belonging to a mark at this point.
+pub fn Label.is_above(self, x: Int, y: Int) -> Bool {
+  (@x - x).abs() <= 5 * mm and 0 < y - @y <= 12 * mm
+}
 
 // The widths of Helvetica's and Arial's characters from " " to "~", in thousandths of their height.
 const ascii_widths: [Int; 95] = [

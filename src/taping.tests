@@ -66,7 +66,7 @@ fn tape_strip(edit pile: List<Cutout>, strip: Int) -> List<Hole> {
     for (x, y, fixing) in piece.marks {
       expect piece.shows(x, y)
       at = Point { x: left + x - piece.paper.left, y: level + piece.blue_line - y }
-      holes.push(piece.read_beside(x, y, Nail { at, fixing }))
+      holes.push(piece.read_beside(x, y, at, fixing))
     }
 
     join = piece.join else break
@@ -111,14 +111,19 @@ table instruction(fixing: Fixing) -> Str {
 
 // Labels are matched with a mark by where they are on the paper, and not by their order in the
 // file.
-fn Cutout.read_beside(self, x: Int, y: Int, nail: Nail) -> Hole {
-  near = @labels.filter(label => { (label.x - x).abs() <= 5 * mm and 0 < y - label.y <= 12 * mm })
+fn Cutout.read_beside(self, x: Int, y: Int, at: Point, fixing: Fixing) -> Hole {
+  lines = @labels.filter(label => label.is_above(x, y)).sorted_by(label => label.y)
+  [frame, advice, ..] = lines else panic("two lines or more above each mark")
+  expect lines.all(label => @shows_label(label))
+  expect advice.text == instruction(fixing)
 
-  [frame, advice] = near.sorted_by(label => label.y) else panic("two lines above each mark")
-  expect @shows_label(frame) and @shows_label(advice)
-  expect advice.text == instruction(nail.fixing)
+  may_hit_wood = lines.size > 2
+  if may_hit_wood {
+    expect lines[2..].map(label => label.text) == ["may hit wood"]
+  }
+
   Hole {
-    nail,
+    nail: Nail { at, fixing, may_hit_wood },
     number: between(frame.text, "#", " ").to_int() else panic("a frame's number"),
     name: frame.text.cut(' ').1 else panic("a frame's name"),
   }
