@@ -101,6 +101,23 @@ test "nails too close for any join to miss are neither cut off nor covered" {
   expect tape_up_and_nail(draw(made)) == holes_in(made)
 }
 
+// A row of `before` nails, a space, and a row that's longer than a piece. No join fits between the
+// nails of a row, so the piece that reaches the space is cut short there.
+fn crowded_rows(start: Point, before: Int, space: Int) -> List<Point> {
+  List.filled_by(before + 24, index => {
+    start.plus(Point { x: index * cm + if index < before { 0 } else { space }, y: 0 })
+  })
+}
+
+test "a label is uncovered on a piece that shows only half an inch" {
+  made = plan_with_nails(
+    crowded_rows(Point { x: 3 * mm, y: 150 * cm }, 1, cm),
+    :imperial,
+    fixing: :anchor,
+  )
+  expect tape_up_and_nail(draw(made)) == holes_in(made)
+}
+
 test "a name in capitals doesn't push its frame's number off the paper" {
   nail = Point { x: 60 * inch - inch / 8, y: 77 * inch }
   made = plan_with_nails([nail], :imperial, "MOUNT WASHINGTON MEADOW AT DAWN")
