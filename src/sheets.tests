@@ -118,6 +118,28 @@ test "a label is uncovered on a piece that shows only half an inch" {
   expect tape_up_and_nail(draw(made)) == holes_in(made)
 }
 
+type FromCorner = Int where 3 <= it <= 40
+type RowSize = Int where 0 <= it <= 27
+type Space = Int where 6 <= it <= 20
+
+// Its pieces can be of any length, and its nails can be right by the floor and the wall's end.
+data Crowd { start: (FromCorner, FromCorner), before: RowSize, space: Space, units: Units }
+
+fn Crowd.points(self) -> List<Point> {
+  crowded_rows(Point { x: @start.0 * mm, y: @start.1 * mm }, @before, @space * mm)
+}
+
+test "however short a piece is, its labels are uncovered" (crowd: Crowd, may_hit_wood: Bool) {
+  points = crowd.points()
+  made = plan_with_nails(
+    points,
+    crowd.units,
+    fixing: :anchor,
+    near_wood: if may_hit_wood { points } else { [] },
+  )
+  expect tape_up_and_nail(draw(made)) == holes_in(made)
+}
+
 test "a name in capitals doesn't push its frame's number off the paper" {
   nail = Point { x: 60 * inch - inch / 8, y: 77 * inch }
   made = plan_with_nails([nail], :imperial, "MOUNT WASHINGTON MEADOW AT DAWN")
