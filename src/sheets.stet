@@ -85,18 +85,15 @@ fn draw_mark(mark: Mark, piece: Piece, showing: Area) -> List<Html> {
     (letters, 4 * mm)
   }
 
-  top_line = y - 6 * mm - advice.size * line_step
-  frame = shorten("#{mark.number} {mark.name}", width, height)
-  var parts: List<Html> = [
-    paper.nail_mark((x, y), 3 * mm, fixing),
-    label(frame, (x + offset, top_line), height, align),
-  ]
-
-  for row, words in advice {
-    // Advice that's short of room gets smaller letters, since none of it can be left out.
+  frame = shorten("#{mark.number} {mark.name}", max(width, narrowest_label), height)
+  var parts: List<Html> = [paper.nail_mark((x, y), 3 * mm, fixing)]
+  for row, words in [frame] + advice {
+    // A line that's still short of room gets smaller letters, since no more can be left out.
     fitted = min(height, height * width / paper.room_for(words, height))
-    at = (x + offset, top_line + (row + 1) * line_step)
-    parts.push(label(words, at, fitted, align, paper.color(fixing)))
+    at = (x + offset, y - 6 * mm - (advice.size - row) * line_step)
+    parts.push(
+      label(words, at, fitted, align, if row == 0 { paper.ink } else { paper.color(fixing) })
+    )
   }
 
   parts
@@ -120,7 +117,9 @@ fn label_slot(mark: Mark, piece: Piece, uncovered: Int) -> Slot {
 
   slot = widest_slot(own)
   if slot.width >= narrowest_label { return slot }
-  Slot { ..widest_slot(on_paper), width: narrowest_label }
+
+  overlapping = widest_slot(on_paper)
+  Slot { ..overlapping, width: min(overlapping.width, narrowest_label) }
 }
 
 // `room` is measured from the nail. The label is centered unless it can be wider to one side.
