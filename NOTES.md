@@ -43,6 +43,8 @@ None.
 - A mark's label stays on the uncovered part of its piece. It's shortened to keep clear of its
   neighbors, but those of nails less than 2.5 cm apart may overlap.
 - "may hit wood" is a third line of its mark's label, and that label has slightly smaller letters.
+- A plan's code uses 0 to 9 and A to F. It's under each piece's heading, or runs up along the join if
+  the piece is too short for that.
 - A wire that would lift its nail into view is reported at `wire length`, or at `drop` if even a wire
   with no slack would.
 - A decimal comma is refused in every measurement.

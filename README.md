@@ -16,7 +16,8 @@ file with one of those names is refused, whatever folder it's in. Only the name 
 checked, letter for letter. Links aren't followed, so a job that's a link to `FOLDER/preview.svg` would
 still be lost, and so would `FOLDER/Preview.svg` on a disk that ignores capitals.
 
-1. Print the sheets landscape at 100%, on Letter or A4, and check the measuring bar on each.
+1. Print the sheets landscape at 100%, on Letter or A4, and check the measuring bar on each. Check
+   that they all bear the preview's code, such as "Plan 3F09C2". It changes when any drawing does.
 2. Cut along the dashes, and tape each strip's pieces together with the blue line straight.
 3. Tape the strip up level, at the height and distance that its first piece gives.
 4. Nail through each cross. A square means a stud, and a diamond means that it needs an anchor. An
@@ -107,7 +108,9 @@ Only tested:
   hangs each frame on those nails. The table and the preview have to show it where it lands, and the
   table has to warn of the same anchors as the sheets.
 - That labels stay on the paper and clear of each other, by the widths of Helvetica's letters.
-- The rest of the wire's formula, against figures worked by hand and a second model. How stiff a real
+- That the plan's code can be read on every taped piece, and changes just when a drawing does. Two
+  different plans share a code once in 16 million times.
+'s formula, against figures worked by hand and a second model. How stiff a real
   wire is hasn't been measured.
 - That the score measures balance, that gaps come out even, that heavy frames seek studs, how far a
   lone one moves, and that a seed repeats. The search can miss a fit on a very crowded wall.

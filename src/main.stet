@@ -2,14 +2,13 @@
 import cli
 import io
 import system
+import ./drawings
 import ./folder
 import ./grow
 import ./job { Job }
 import ./job_file
 import ./plan
-import ./preview
 import ./report
-import ./sheets
 
 type Tries = Int where 1 <= it <= 1_000_000
 
@@ -60,8 +59,8 @@ fn run(options: Options) {
   claim before folder.save(_, picture, pages) {
     any read_job(_) returned asked {
       plan.make(asked, options.seed, options.tries) is some(best)
-        and picture == preview.draw(best)
-        and pages == sheets.draw(best)
+        and picture == drawings.draw(best).preview
+        and pages == drawings.draw(best).sheets
     }
   }
 
@@ -76,10 +75,10 @@ fn run(options: Options) {
   job = read_job(options.job)
   made = plan.make(job, options.seed, options.tries)
     else fail Failure { trouble: :no_room, message: why_no_room(job, options.tries) }
-  drawn_sheets = sheets.draw(made)
-  saved = "Saved the preview and {drawn_sheets.size.with_noun("sheet", "sheets")} of strips."
+  drawn = drawings.draw(made)
+  saved = "Saved the preview and {drawn.sheets.size.with_noun("sheet", "sheets")} of strips."
   {
-    folder.save(options.folder.path(), preview.draw(made), drawn_sheets)
+    folder.save(options.folder.path(), drawn.preview, drawn.sheets)
     io.write_stdout("{report.text(made)}\n{saved}\n")
   } catch e {
     fail Failure { trouble: :lost_output, message: "{e}" }

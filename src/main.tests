@@ -3,7 +3,8 @@ import sim
 import server/scenarios { CommandResult, check_concurrent, read_file, run_command, write_file }
 import ./agreement
 import ./sketches { Sketch }
-import ./taping { tape_up_and_nail }
+import ./svg_reading { labels }
+import ./taping { tape_up_and_nail, uncovered_labels }
 import ./units { Units, inch }
 
 const hall = """
@@ -106,6 +107,49 @@ fn saved_sheets() -> List<Text> {
   saved
 }
 
+// Returns the preview's code, which has to show on every piece too once the strips are taped.
+fn saved_code() -> Text {
+  picture = read_file("out/preview.svg") else panic("a preview")
+  [caption] = labels(picture).filter(each => each.text.starts_with("Plan ")) else panic("one code")
+  for sheet in saved_sheets() {
+    expect uncovered_labels(sheet).any(each => each.text == caption.text)
+  }
+
+  code = caption.text.trim_prefix("Plan ")
+  expect code.size == 6 and code.bytes.all(byte => byte.is_digit() or byte.is_letter())
+  code
+}
+
+// Returns the code, and all the drawings with the code taken out.
+fn code_and_paper(job: Str, options: Str) -> (Text, Text) {
+  write_file("job", job)
+  expect run_command("job out {options}").exit_code == 0
+  code = saved_code()
+  picture = read_file("out/preview.svg") else panic("a preview")
+  (code, (picture + saved_sheets().join("")).replace("Plan {code}", ""))
+}
+
+table Edit     | from: Str     | to: Str           | options: Str         | shows: Bool {
+  comment      | "gap = 5"     | "gap = 5  # or 6" | "--tries 1"          | false
+  weight_limit | "limit = 7"   | "limit = 8"       | "--tries 1"          | false
+  more_tries   | "Pier"        | "Pier"            | "--tries 2"          | false
+  seed         | "Pier"        | "Pier"            | "--tries 1 --seed 2" | true
+  name         | "Pier"        | "Pear"            | "--tries 1"          | true
+  wire         | "length = 48" | "length = 49"     | "--tries 1"          | true
+  sheets_only  | "drop = 20"   | "drop = 20.0001"  | "--tries 1"          | true
+  preview_only | "studs = 130" | "studs = 10, 130" | "--tries 1"          | true
+}
+
+test "the code changes exactly when something else on the paper does" with scenarios {
+  change = each(Edit.all)
+  with_tool(() => {
+    (old_code, old_paper) = code_and_paper(hall, "--tries 1")
+    (new_code, new_paper) = code_and_paper(hall.replace(change.from, change.to), change.options)
+    expect (new_paper != old_paper) == change.shows
+    expect (new_code != old_code) == change.shows
+  })
+}
+
 test "an anchor that may hit wood says so on its sheet, and the stud beside it doesn't"
     with scenarios {
   heavy =
@@ -145,6 +189,7 @@ test "the table, the preview and the sheets agree on which frame goes where" (
     write_file("job", sketch.job_file(units))
     result = run_command("job out --tries 2 --seed {seed}")
     expect result.exit_code == 0
+    expect not result.stdout.contains(saved_code())
 
     group = agreement.hang_by_sheets(sketch, units, saved_sheets())
     agreement.expect_gaps_kept(group, sketch, units)
@@ -407,6 +452,7 @@ test "extreme measurements give a plan or a refusal, and never a crash" (
 
   made = plan.make(job, 1, 3) else return
   expect report.text(made).starts_with("2 frames")
-  expect preview.draw(made).ends_with("</svg>\n")
-  expect sheets.draw(made).size >= 1
+  drawn = drawings.draw(made)
+  expect drawn.preview.ends_with("</svg>\n")
+  expect drawn.sheets.size >= 1
 }

@@ -68,6 +68,15 @@ pub fn label(
     """
 }
 
+// A label that reads upward from `at`.
+pub fn turned_label(text: Str, at: (Int, Int), height: Int) -> Html {
+  (x, y) = (size(at.0), size(at.1))
+  """
+    <text x="{x}" y="{y}" font-size="{size(height)}" text-anchor="start" fill="{ink}" transform="rotate(-90 {x} {y})">{text}</text>
+
+    """
+}
+
 // How wide a character can be in the page's fonts, as a percentage of its height.
 fn char_room(c: Char) -> Int {
   match c {

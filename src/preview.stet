@@ -34,13 +34,14 @@ fn View.box(self, rect: Rect) -> Area {
   Area { left, top, width: rect.x.size() / @scale, height: rect.y.size() / @scale }
 }
 
-pub fn draw(plan: Plan) -> Text {
+pub fn draw(plan: Plan, code: Str) -> Text {
   wall = plan.wall
   whole = Rect.at(Point { x: 0, y: 0 }, wall.width, wall.height)
   view = View.of(wall.width, wall.height)
   title = "Wall {plan.units.number(wall.width)} x {plan.units.show(wall.height)}, gap {plan.units.show(wall.gap)}, seed {plan.seed}"
   var parts: List<Html> = [
     label(title, (border, 9 * mm), 4 * mm),
+    label("Plan {code}", (page_width - border - 32 * mm, 9 * mm), 4 * mm, :end),
     label("Scale 1:{view.scale}", (page_width - border, 9 * mm), 4 * mm, :end),
     box(view.box(whole), "#f7f3ec"),
   ]

@@ -18,14 +18,17 @@ const narrowest_label = 16 * mm
 // From the bottom of a mark to the top of its label.
 const labeled_mark_height = 18 * mm
 
-pub fn draw(plan: Plan) -> List<Text> {
+// The room for "Plan" and any code.
+const code_width = 24 * mm
+
+pub fn draw(plan: Plan, code: Str) -> List<Text> {
   pieces = strips.pieces_for(plan)
   var sheets = List<Text>()
   for index, piece in pieces {
     title = "Sheet {index + 1} of {pieces.size}, seed {plan.seed}"
     part_count = pieces.count(other => other.strip == piece.strip)
     sheets.push(
-      paper.page(title, draw_piece(piece, part_count, plan.units) + footer(title, plan.units))
+      paper.page(title, draw_piece(piece, part_count, plan.units, code) + footer(title, plan.units))
     )
   }
 
@@ -33,7 +36,7 @@ pub fn draw(plan: Plan) -> List<Text> {
 }
 
 // Every piece says where it goes, so one that's blank or torn can be left out.
-fn draw_piece(piece: Piece, part_count: Int, units: Units) -> List<Html> {
+fn draw_piece(piece: Piece, part_count: Int, units: Units, code: Str) -> List<Html> {
   area = Area { left: margin, top: margin, width: piece_width, height: piece_height }
   floor = area.top + area.height
   place = "Bottom edge {units.show(piece.corner.y)} up from the floor. Left edge {units.show(piece.corner.x)} from the wall's left end."
@@ -59,8 +62,26 @@ fn draw_piece(piece: Piece, part_count: Int, units: Units) -> List<Html> {
   }
 
   showing = Area { ..area, width: if is_last { area.width } else { piece.length } }
-  for mark in piece.marks { parts.extend(draw_mark(mark, piece, showing)) }
+  (caption, for_labels) = draw_caption(code, showing)
+  parts.extend(caption)
+  for mark in piece.marks { parts.extend(draw_mark(mark, piece, for_labels)) }
   parts
+}
+
+// `showing` is the part of the piece that the next one leaves uncovered. Returns the caption, and
+// what's left of that part for the marks' labels.
+fn draw_caption(code: Str, showing: Area) -> (List<Html>, Area) {
+  if 3 * mm + code_width + mm <= showing.width {
+    (x, y) = (showing.left + 3 * mm, showing.top + 10 * mm)
+    return ([label("Plan {code}", (x, y), letters)], showing)
+  }
+
+  // A piece is only cut this short to keep its join clear of the marks, so there's room along that.
+  (x, y) = (showing.left + showing.width - mm, showing.top + showing.height - 6 * mm)
+  (
+    [paper.turned_label("Plan {code}", (x, y), letters)],
+    Area { ..showing, width: showing.width - letters },
+  )
 }
 
 table instruction(fixing: Fixing) -> Str {
@@ -69,11 +90,11 @@ table instruction(fixing: Fixing) -> Str {
   :anchor => "use an ANCHOR"
 }
 
-// `showing` is the part of the piece that the next one leaves uncovered.
-fn draw_mark(mark: Mark, piece: Piece, showing: Area) -> List<Html> {
-  x = showing.left + mark.nail.at.x - piece.corner.x
-  y = showing.top + showing.height - (mark.nail.at.y - piece.corner.y)
-  Slot { align, offset, width } = label_slot(mark, piece, showing.width)
+// `room` is the piece, as far to the right as a label may go.
+fn draw_mark(mark: Mark, piece: Piece, room: Area) -> List<Html> {
+  x = room.left + mark.nail.at.x - piece.corner.x
+  y = room.top + room.height - (mark.nail.at.y - piece.corner.y)
+  Slot { align, offset, width } = label_slot(mark, piece, room.width)
   fixing = mark.nail.fixing
   var advice: List<Text> = [instruction(fixing)]
   if mark.nail.may_hit_wood { advice.push("may hit wood") }

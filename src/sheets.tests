@@ -5,7 +5,10 @@ import ./plan { Hanging, Nail }
 import ./samples { Letter, NameLength, bare_wall, cm, frame, name_of }
 import ./svg_reading { between, boxes, labels, nail_marks, strokes }
 import ./tape_measure { measure_with_unit }
-import ./taping { Hole, tape_up_and_nail }
+import ./taping { Hole, tape_up_and_nail, uncovered_labels }
+
+// No code is wider than this one.
+fn drawn(made: Plan) -> List<Text> { draw(made, "DDDDDD") }
 
 // Tapes each piece where its own heading says, as she would if another were torn, and nails it.
 fn follow(sheet: Str, units: Units) -> List<Nail> {
@@ -46,11 +49,11 @@ test "following the sheets puts in exactly the plan's nails" (
 
   wall = Wall { ..bare_wall(500, 300), studs: [200 * cm, 240 * cm, 280 * cm] }
   made = plan.make(Job { units, wall, frames }, seed, 1) else panic("there's room")
-  expect draw(made)
+  expect drawn(made)
       .flat_map(sheet => follow(sheet, units))
       .sorted_by(nail => (nail.at.x, nail.at.y))
     == made.hangings.flat_map(each => each.nails).sorted_by(nail => (nail.at.x, nail.at.y))
-  expect tape_up_and_nail(draw(made)) == holes_in(made)
+  expect tape_up_and_nail(drawn(made)) == holes_in(made)
 }
 
 fn holes_in(made: Plan) -> List<Hole> {
@@ -83,13 +86,13 @@ fn plan_with_nails(
 test "a taped strip is exact for a nail at any distance from a join" {
   second = Point { x: each(1200..=1240) * mm + 1, y: 1501 * mm }
   made = plan_with_nails([Point { x: 1000 * mm, y: 1500 * mm }, second], each(Units.all))
-  expect tape_up_and_nail(draw(made)) == holes_in(made)
+  expect tape_up_and_nail(drawn(made)) == holes_in(made)
 }
 
 test "no error builds up along a strip of many pieces, some of them blank" {
   points = List.filled_by(7, at => Point { x: at * 700_001, y: at * 20 * mm })
   made = plan_with_nails(points, each(Units.all))
-  sheets = draw(made)
+  sheets = drawn(made)
   expect sheets.size >= 18 and sheets.all(sheet => sheet.contains(">Strip 1, "))
   expect tape_up_and_nail(sheets) == holes_in(made)
 }
@@ -98,7 +101,7 @@ test "nails too close for any join to miss are neither cut off nor covered" {
   first = each(1000, 1003, 1006, 1009)
   points = List.filled_by(24, at => Point { x: (first + at * 10) * mm, y: 1500 * mm })
   made = plan_with_nails(points, each(Units.all))
-  expect tape_up_and_nail(draw(made)) == holes_in(made)
+  expect tape_up_and_nail(drawn(made)) == holes_in(made)
 }
 
 // A row of `before` nails, a space, and a row that's longer than a piece. No join fits between the
@@ -115,7 +118,7 @@ test "a label is uncovered on a piece that shows only half an inch" {
     :imperial,
     fixing: :anchor,
   )
-  expect tape_up_and_nail(draw(made)) == holes_in(made)
+  expect tape_up_and_nail(drawn(made)) == holes_in(made)
 }
 
 type FromCorner = Int where 3 <= it <= 40
@@ -137,13 +140,13 @@ test "however short a piece is, its labels are uncovered" (crowd: Crowd, may_hit
     fixing: :anchor,
     near_wood: if may_hit_wood { points } else { [] },
   )
-  expect tape_up_and_nail(draw(made)) == holes_in(made)
+  expect tape_up_and_nail(drawn(made)) == holes_in(made)
 }
 
 test "a name in capitals doesn't push its frame's number off the paper" {
   nail = Point { x: 60 * inch - inch / 8, y: 77 * inch }
   made = plan_with_nails([nail], :imperial, "MOUNT WASHINGTON MEADOW AT DAWN")
-  [hole] = tape_up_and_nail(draw(made)) else panic("one hole")
+  [hole] = tape_up_and_nail(drawn(made)) else panic("one hole")
   expect hole.number == 1 and hole.name.starts_with("MOUNT WASHING")
 }
 
@@ -158,7 +161,7 @@ test "whatever a frame is called, its label is whole and uncovered" (
 ) {
   points = [first, first + 100 + apart].map(x => Point { x: x * mm, y: 1500 * mm })
   made = plan_with_nails(points, units, name_of(letters, length))
-  expect tape_up_and_nail(draw(made)).map(hole => (hole.number, hole.nail.at))
+  expect tape_up_and_nail(drawn(made)).map(hole => (hole.number, hole.nail.at))
     == [(1, points[0]), (2, points[1])]
 }
 
@@ -169,18 +172,45 @@ fn overlap(a: Area, b: Area) -> Bool {
     and b.top < a.top + a.height
 }
 
-fn expect_nothing_overprinted(sheet: Str) {
+fn inked_areas(sheet: Str) -> List<Area> {
   marks = nail_marks(sheet).map(((x, y, _)) => {
     Area { left: x - 9 * mm / 2, top: y - 9 * mm / 2, width: 9 * mm, height: 9 * mm }
   })
 
-  inked = marks + labels(sheet).map(each => each.area())
+  marks + labels(sheet).map(each => each.area())
+}
+
+fn expect_nothing_overprinted(sheet: Str) {
+  inked = inked_areas(sheet)
   for index, area in inked { expect not inked[..index].any(other => overlap(area, other)) }
+}
+
+fn expect_legible(words: Str, sheet: Str) {
+  [found] = uncovered_labels(sheet).filter(each => each.text == words) else panic("one {words}")
+  expect found.height >= 3 * mm
+  expect inked_areas(sheet).filter(area => overlap(area, found.area())) == [found.area()]
+}
+
+test "however short or crowded a piece is, its code can be read" (crowd: Crowd) {
+  for sheet in drawn(plan_with_nails(crowd.points(), crowd.units, fixing: :anchor)) {
+    expect_legible("Plan DDDDDD", sheet)
+  }
+}
+
+test "the highest mark's label is clear of the code, with or without a warning" {
+  points = [
+    Point { x: 100 * cm, y: 1512 * mm },
+    Point { x: 100 * cm, y: 150 * cm + strips.highest_mark },
+  ]
+  [sheet] = drawn(
+    plan_with_nails(points, :metric, fixing: :anchor, near_wood: points[..each(0, 2)])
+  ) else panic("one sheet")
+  expect_nothing_overprinted(sheet)
 }
 
 test "the labels of two frames' neighboring hooks can both be read" {
   points = [111, 149, 153, 191].map(x => Point { x: x * cm, y: 165 * cm })
-  sheets = draw(plan_with_nails(points, :metric, "Salt marsh in late October"))
+  sheets = drawn(plan_with_nails(points, :metric, "Salt marsh in late October"))
   for sheet in sheets { expect_nothing_overprinted(sheet) }
   expect tape_up_and_nail(sheets).map(hole => hole.number) == [1, 2, 3, 4]
 }
@@ -201,7 +231,7 @@ test "nothing is overprinted if nails are 2.5 cm or more apart" (
     points.push(Point { x: x * mm, y: (1500 + lift) * mm })
   }
 
-  sheets = draw(plan_with_nails(points, units, name_of(letters, length), fixing))
+  sheets = drawn(plan_with_nails(points, units, name_of(letters, length), fixing))
   for sheet in sheets { expect_nothing_overprinted(sheet) }
   expect tape_up_and_nail(sheets).map(hole => (hole.number, hole.nail.at))
     == List.filled_by(points.size, index => (index + 1, points[index]))
@@ -221,14 +251,14 @@ test "a warning is read at its own anchor, and overprints nothing" (
     if is_near_wood { near_wood.push(point) }
   }
 
-  sheets = draw(plan_with_nails(points, units, name_of(letters, length), :anchor, near_wood))
+  sheets = drawn(plan_with_nails(points, units, name_of(letters, length), :anchor, near_wood))
   for sheet in sheets { expect_nothing_overprinted(sheet) }
   expect tape_up_and_nail(sheets).filter(hole => hole.nail.may_hit_wood).map(hole => hole.nail.at)
     == near_wood
 }
 
 test "the measuring bar is as long as it says, in both units" {
-  [sheet] = draw(plan_with_nails([Point { x: 100 * cm, y: 150 * cm }], each(Units.all)))
+  [sheet] = drawn(plan_with_nails([Point { x: 100 * cm, y: 150 * cm }], each(Units.all)))
     else panic("one sheet")
   [bar] =
     strokes(sheet, paper.ink).filter(stroke => stroke.from.1 == stroke.to.1) else panic("one bar")
@@ -239,7 +269,7 @@ test "a sheet is true to size, and says where to join its pieces" {
   pair = frame(50, 40, hanger: Hanger { hooks: 2, spacing: 30 * cm, drop: cm })
   made = plan.make(Job { units: :metric, wall: bare_wall(300, 240), frames: [pair] }, 1, 1)
     else panic("there's room")
-  [first, second] = draw(made) else panic("two sheets")
+  [first, second] = drawn(made) else panic("two sheets")
   expect first.contains(`width="255mm" height="185mm" viewBox="0 0 255 185"`)
   expect first.contains("has to measure 10 cm.")
     and first.contains(`<line x1="3" y1="179" x2="103" y2="179"`)
@@ -253,6 +283,6 @@ test "a sheet is true to size, and says where to join its pieces" {
 
 test "the sheets are numbered through all the strips, so that a missing one is noticed" {
   points = List.filled_by(3, row => Point { x: 100 * cm, y: (100 + 50 * row) * cm })
-  expect draw(plan_with_nails(points, :metric)).map(sheet => "{between(sheet, ">Sheet ", ",")}")
+  expect drawn(plan_with_nails(points, :metric)).map(sheet => "{between(sheet, ">Sheet ", ",")}")
     == ["1 of 3", "2 of 3", "3 of 3"]
 }

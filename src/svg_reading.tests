@@ -55,7 +55,7 @@ pub fn strokes(svg: Str, color: Str) -> List<Stroke> {
   })
 }
 
-pub data Label { x: Int, y: Int, height: Int, align: Align, text: Text }
+pub data Label { x: Int, y: Int, height: Int, align: Align, is_turned: Bool, text: Text }
 
 // Whether it would be read as belonging to a mark at this point.
 pub fn Label.is_above(self, x: Int, y: Int) -> Bool {
@@ -75,13 +75,22 @@ const ascii_widths: [Int; 95] = [
 pub fn Label.area(self) -> Area {
   thousandths = @text.char_list().sum(c => ascii_widths.get(Int(c) - Int(' ')) else 1000)
   width = thousandths * @height / 1000
-  left = match @align {
-    :start => @x
-    :middle => @x - width / 2
-    :end => @x - width
+  lead = match @align {
+    :start => 0
+    :middle => width / 2
+    :end => width
   }
 
-  Area { left, top: @y - @height * 3 / 4, width, height: @height }
+  if @is_turned {
+    return Area {
+      left: @x - @height * 3 / 4,
+      top: @y + lead - width,
+      width: @height,
+      height: width,
+    }
+  }
+
+  Area { left: @x - lead, top: @y - @height * 3 / 4, width, height: @height }
 }
 
 pub fn labels(svg: Str) -> List<Label> {
@@ -90,6 +99,9 @@ pub fn labels(svg: Str) -> List<Label> {
     y: attribute(line, "y"),
     height: attribute(line, "font-size"),
     align: Align.from_name(between(line, `text-anchor="`, `"`)) else panic("an alignment"),
+    is_turned: line.contains(
+      "rotate(-90 {between(line, ` x="`, `"`)} {between(line, ` y="`, `"`)})"
+    ),
     text: between(line, ">", "</text>"),
   })
 }

@@ -30,6 +30,12 @@ pub fn tape_up_and_nail(sheets: [Text]) -> List<Hole> {
   holes.sorted_by(hole => (hole.number, hole.nail.at.x))
 }
 
+// The labels that are whole once the sheet is cut out, and the next piece is taped over it.
+pub fn uncovered_labels(sheet: Str) -> List<Label> {
+  piece = cut_out(sheet)
+  piece.labels.filter(label => piece.shows_label(label))
+}
+
 fn cut_out(sheet: Str) -> Cutout {
   [paper] = boxes(sheet, "none") else panic("one outline to cut along")
   [blue] = strokes(sheet, "#2f6fb3") else panic("one blue line")
