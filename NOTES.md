@@ -44,7 +44,7 @@ None.
   neighbors, but those of nails less than 2.5 cm apart may overlap.
 - "may hit wood" is a third line of its mark's label, and that label has slightly smaller letters.
 - A plan's code uses 0 to 9 and A to F. It's under each piece's heading, or runs up along the join if
-  the piece is too short for that.
+  the piece is too short for that. The reminder to take each strip down follows it on the same line.
 - A wire that would lift its nail into view is reported at `wire length`, or at `drop` if even a wire
   with no slack would.
 - A decimal comma is refused in every measurement.

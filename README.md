@@ -22,7 +22,8 @@ still be lost, and so would `FOLDER/Preview.svg` on a disk that ignores capitals
 3. Tape the strip up level, at the height and distance that its first piece gives.
 4. Nail through each cross. A square means a stud, and a diamond means that it needs an anchor. An
    anchor that's close to a stud's edge also says "may hit wood".
-5. Take the strip down before you put up the next, since one strip can hide another's marks.
+5. Take the strip down before you put up the next, since one strip can hide another's marks. If
+   there are several strips, the first piece of each says so, and how many.
 
 It exits with 1 if it finds no room for the frames, with 2 for a mistake in the job or the command,
 and with 3 if it can't save or print.

@@ -177,6 +177,9 @@ test "an anchor that may hit wood says so on its sheet, and the stud beside it d
     [stud, anchor] = tape_up_and_nail(saved_sheets()) else panic("two holes")
     expect stud.nail.at.x == 53 * inch and not stud.nail.may_hit_wood
     expect anchor.nail.at.x == 67 * inch and anchor.nail.may_hit_wood
+
+    // Its two sheets make one strip.
+    expect not saved_sheets().any(sheet => sheet.contains("down"))
   })
 }
 

@@ -27,8 +27,12 @@ pub fn draw(plan: Plan, code: Str) -> List<Text> {
   for index, piece in pieces {
     title = "Sheet {index + 1} of {pieces.size}, seed {plan.seed}"
     part_count = pieces.count(other => other.strip == piece.strip)
+    strip_count = pieces[pieces.size - 1].strip
     sheets.push(
-      paper.page(title, draw_piece(piece, part_count, plan.units, code) + footer(title, plan.units))
+      paper.page(
+        title,
+        draw_piece(piece, part_count, strip_count, plan.units, code) + footer(title, plan.units),
+      )
     )
   }
 
@@ -36,7 +40,13 @@ pub fn draw(plan: Plan, code: Str) -> List<Text> {
 }
 
 // Every piece says where it goes, so one that's blank or torn can be left out.
-fn draw_piece(piece: Piece, part_count: Int, units: Units, code: Str) -> List<Html> {
+fn draw_piece(
+  piece: Piece,
+  part_count: Int,
+  strip_count: Int,
+  units: Units,
+  code: Str,
+) -> List<Html> {
   area = Area { left: margin, top: margin, width: piece_width, height: piece_height }
   floor = area.top + area.height
   place = "Bottom edge {units.show(piece.corner.y)} up from the floor. Left edge {units.show(piece.corner.x)} from the wall's left end."
@@ -62,26 +72,37 @@ fn draw_piece(piece: Piece, part_count: Int, units: Units, code: Str) -> List<Ht
   }
 
   showing = Area { ..area, width: if is_last { area.width } else { piece.length } }
-  (caption, for_labels) = draw_caption(code, showing)
+  (caption, for_labels) = draw_caption(code, reminder_for(piece, strip_count), showing)
   parts.extend(caption)
   for mark in piece.marks { parts.extend(draw_mark(mark, piece, for_labels)) }
   parts
 }
 
+// One strip can hide another's marks.
+fn reminder_for(piece: Piece, strip_count: Int) -> Text? {
+  if piece.part > 1 or strip_count == 1 { return none }
+  "There are {strip_count} strips. Take each down before putting up the next."
+}
+
 // `showing` is the part of the piece that the next one leaves uncovered. Returns the caption, and
 // what's left of that part for the marks' labels.
-fn draw_caption(code: Str, showing: Area) -> (List<Html>, Area) {
-  if 3 * mm + code_width + mm <= showing.width {
+fn draw_caption(code: Str, reminder: Str?, showing: Area) -> (List<Html>, Area) {
+  // Each phrase comes with how far along the caption it starts.
+  var phrases: List<(Text, Int)> = [("Plan {code}", 0)], length = code_width
+  if reminder is some(words) {
+    phrases.push((words, length))
+    length += paper.room_for(words, letters)
+  }
+
+  if 3 * mm + length + mm <= showing.width {
     (x, y) = (showing.left + 3 * mm, showing.top + 10 * mm)
-    return ([label("Plan {code}", (x, y), letters)], showing)
+    return (phrases.map(((words, along)) => label(words, (x + along, y), letters)), showing)
   }
 
   // A piece is only cut this short to keep its join clear of the marks, so there's room along that.
   (x, y) = (showing.left + showing.width - mm, showing.top + showing.height - 6 * mm)
-  (
-    [paper.turned_label("Plan {code}", (x, y), letters)],
-    Area { ..showing, width: showing.width - letters },
-  )
+  turned = phrases.map(((words, along)) => paper.turned_label(words, (x, y - along), letters))
+  (turned, Area { ..showing, width: showing.width - letters })
 }
 
 table instruction(fixing: Fixing) -> Str {

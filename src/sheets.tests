@@ -197,6 +197,25 @@ test "however short or crowded a piece is, its code can be read" (crowd: Crowd) 
   }
 }
 
+test "the first piece of each of several strips says how many there are, and to take each down" {
+  points =
+    [(100, 100), (130, 100), (100, 150), (100, 200), (130, 200)].map(((x, y)) => samples.at(x, y))
+  sheets = drawn(plan_with_nails(points, each(Units.all)))
+  expect sheets.map(sheet => sheet.contains("Take each down")) == [true, false, true, true, false]
+  for first in [0, 2, 3] {
+    expect_legible("There are 3 strips. Take each down before putting up the next.", sheets[first])
+  }
+}
+
+test "however short or crowded a first piece is, its reminder can be read" (crowd: Crowd) {
+  points = crowd.points() + [samples.at(100, 200)]
+  made = plan_with_nails(points, crowd.units, fixing: :anchor, near_wood: points)
+  sheets = drawn(made)
+  expect_legible("There are 2 strips. Take each down before putting up the next.", sheets[0])
+  expect_legible("Plan DDDDDD", sheets[0])
+  expect tape_up_and_nail(sheets) == holes_in(made)
+}
+
 test "the highest mark's label is clear of the code, with or without a warning" {
   points = [
     Point { x: 100 * cm, y: 1512 * mm },
