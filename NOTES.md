@@ -45,6 +45,8 @@ None.
 - "may hit wood" is a third line of its mark's label, and that label has slightly smaller letters.
 - A plan's code uses 0 to 9 and A to F. It's under each piece's heading, or runs up along the join if
   the piece is too short for that. The reminder to take each strip down follows it on the same line.
+- On a piece that crowded nails have cut short, the next piece can cover part of the heading. Every
+  piece gives its own place on the wall.
 - A wire that would lift its nail into view is reported at `wire length`, or at `drop` if even a wire
   with no slack would.
 - A decimal comma is refused in every measurement.

@@ -111,7 +111,8 @@ Only tested:
 - That labels stay on the paper and clear of each other, by the widths of Helvetica's letters.
 - That the plan's code can be read on every taped piece, and changes just when a drawing does. Two
   different plans share a code once in 16 million times.
-'s formula, against figures worked by hand and a second model. How stiff a real
+- That a strip's first piece has its reminder, and that a job file with a drawing's name is refused.
+- The rest of the wire's formula, against figures worked by hand and a second model. How stiff a real
   wire is hasn't been measured.
 - That the score measures balance, that gaps come out even, that heavy frames seek studs, how far a
   lone one moves, and that a seed repeats. The search can miss a fit on a very crowded wall.
