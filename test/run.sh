@@ -9,3 +9,11 @@ cmp first second
 diff -r a b
 grep -q '^9 frames in a group' first
 test "$(grep -cE ' (nail|stud|ANCHOR)$' first)" = 11
+
+# Both of Old pier's anchors may hit wood.
+test "$(cat a/sheet-*.svg | grep -c '>may hit wood<')" = 2
+
+# Correcting the wire of Dunes moves its mark, so all 14 drawings get a new code.
+sed 's/^wire length = 12$/wire length = 13/' "$example" > corrected
+"$PROGRAM" corrected c > third
+test "$(cat a/*.svg c/*.svg | grep -oE '>Plan [0-9A-F]{6}<' | uniq -c | grep -c '^ *14 ')" = 2
