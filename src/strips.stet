@@ -92,7 +92,15 @@ pub fn pieces_for(plan: Plan) -> List<Piece> {
   claim every mark in marks_on(result) { names_its_frame(mark, plan) }
   claim can_be_taped_up(result, plan.units)
 
-  cut(marks_of(plan), plan.units)
+  marks = marks_of(plan)
+  pieces = cut(marks, plan.units)
+
+  // Without this step, the prover needs a long search to see that each frame keeps its nails.
+  prove every number: Int {
+    is_permutation(nails_numbered(marks_on(pieces), number), nails_numbered(marks, number))
+  }
+
+  pieces
 }
 
 // From the job all the way to the pieces, no hanging point goes without a mark, or gets two.
