@@ -17,6 +17,10 @@ None.
 9. Every drawing of a plan bears the same code, and I can still read it on each piece once the strip
    is cut and taped.
 10. The sheets and the table warn of the same anchors.
+11. Whatever I pin hangs exactly where I said.
+12. A set always hangs whole, in my order and shape, with nothing else inside its outline.
+
+Rules 1 to 10 cover pinned frames and the frames of a set too.
 
 ## Other rules
 - Balance is how far the pictures' center of area and the middle of their outline are from eye level
@@ -27,13 +31,21 @@ None.
   alone. So it may need an anchor that another seed avoids, or sit a little off center to use a stud.
 - If going to studs leaves no room in any try, the tries are made again without regard to studs, and
   the heavy frames get anchors wherever they miss one.
-- A lone heavy frame moves at most 5 cm sideways to reach a stud. In a larger group it moves further.
+- A lone heavy frame or set moves at most 5 cm sideways to reach a stud. In a larger group it moves
+  further. Each heavy frame of a set draws it toward a stud as hard as that frame alone would be drawn.
 - A frame that weighs exactly the limit isn't over it. The limit is for the frame, not for each nail.
 - An anchor less than 1/2 inch from a stud's edge gets a warning. Studs are 1 1/2 inches wide.
 - Each frame is exactly one gap from a neighbor, unless there was no room beside the group. Other
   spaces can be wider, since sizes differ. Two frames that meet at a corner keep the gap on one axis.
 - An obstacle that covers the eye point, such as a television, counts as a neighbor to group around.
   A frame that's beside it stays there, even if moving the group would balance better.
+- Once anything is pinned, the group is never slid toward the eye point. Only the choice of places
+  for the rest balances it.
+- A pin that's too close to something is reported at `left` or `top`, whichever needs the smaller
+  change to clear it on the wall. Of two pins that clash, the later in the file is reported.
+- A pinned set that's too large for the wall is a mistake in its pin, so it exits with 2 and not 1.
+- The preview draws a set's outline just outside its frames, so that it shows. "pinned" is a tag
+  inside the frame, or inside a set's largest frame, and it shrinks to fit.
 - Frames are never turned. They're numbered from left to right, and two may share a name.
 - An obstacle may run past the wall's right end or top, but has to start on the wall.
 - Lengths go up to 100 m, weights to 1,000 kg, hooks to 10 and `--tries` to a million.
@@ -50,5 +62,6 @@ None.
 - A wire that would lift its nail into view is reported at `wire length`, or at `drop` if even a wire
   with no slack would.
 - A decimal comma is refused in every measurement.
-- An unknown or repeated setting is refused. `#` starts a comment, except on a heading's line.
+- An unknown or repeated setting is refused. `#` starts a comment, except on a heading's line, or
+  where it's part of a declared set's name in `set = NAME`.
 - In the folder, only `preview.svg` and `sheet-NN.svg` are removed. A refused job removes nothing.
