@@ -63,3 +63,17 @@ pub fn Rect.on(self, axis: Axis) -> Span {
 pub fn Rect.is_clear_of(self, other: Rect, gap: Int) -> Bool {
   @x.distance(other.x) >= gap or @y.distance(other.y) >= gap
 }
+
+// A rectangle as the claims see it. They share no helper with the code that keeps them.
+pub spec data Edges { left: Int, right: Int, bottom: Int, top: Int }
+
+pub spec fn Edges.at(corner: Point, width: Int, height: Int) -> Edges {
+  Edges { left: corner.x, right: corner.x + width, bottom: corner.y, top: corner.y + height }
+}
+
+pub spec fn are_apart(a: Edges, b: Edges, gap: Int) -> Bool {
+  a.right + gap <= b.left
+    or b.right + gap <= a.left
+    or a.top + gap <= b.bottom
+    or b.top + gap <= a.bottom
+}

@@ -1,9 +1,10 @@
-// Builds one arrangement, by adding each frame where it best suits those that are already up.
+// Builds one arrangement, by adding each block where it best suits those that are already up.
 import random { Rng }
 import ./balance { Mass, distance }
+import ./block { Block, PlacedBlock }
 import ./geometry { Axis, Point, Rect }
 import ./job { Frame, Wall, stud_width }
-import ./layout { Layout, Placed }
+import ./layout { Layout }
 import ./spots { Surroundings }
 import ./units { mm }
 
@@ -13,7 +14,7 @@ const least_stud_detour = 50 * mm
 // What one arrangement aims for. Each draws its own, so that they differ.
 data Taste {
   focus: Point,       // The group grows around this.
-  start: Point,       // The first frame goes near this.
+  start: Point,       // The first block goes near this.
   upright_cost: F64,  // Higher makes a wider group.
   balance_cost: F64,
   whim: F64,         // the most that chance adds to a spot's cost
@@ -21,28 +22,28 @@ data Taste {
 }
 
 // Returns none if the frames didn't all fit this time.
-pub fn arrange(wall: Wall, frames: [Frame], edit rng: Rng) -> Layout? {
-  require frames.size > 0
+pub fn arrange(wall: Wall, blocks: [Block], edit rng: Rng) -> Layout? {
+  require blocks.size > 0
   claim if result is some(layout) {
-    layout.wall == wall and is_permutation(layout.frames(), frames)
+    layout.wall == wall and is_permutation(layout.blocks(), blocks)
   }
 
-  if frames.size > 1 { return grow_about_eye(wall, frames, edit rng) }
+  if blocks.size > 1 { return grow_about_eye(wall, blocks, edit rng) }
 
-  // A lone frame shows any offset, so it finds its place before it looks for a stud.
-  centered = try grow_about_eye(wall.without_studs(), frames, edit rng)
+  // A lone block shows any offset, so it finds its place before it looks for a stud.
+  centered = try grow_about_eye(wall.without_studs(), blocks, edit rng)
   var layout = centered.with_studs(wall.studs)
   nudge_onto_stud(edit layout)
   layout
 }
 
-fn grow_about_eye(wall: Wall, frames: [Frame], edit rng: Rng) -> Layout? {
-  require frames.size > 0
+fn grow_about_eye(wall: Wall, blocks: [Block], edit rng: Rng) -> Layout? {
+  require blocks.size > 0
   claim if result is some(layout) {
-    layout.wall == wall and is_permutation(layout.frames(), frames)
+    layout.wall == wall and is_permutation(layout.blocks(), blocks)
   }
 
-  order = hanging_order(wall, frames, edit rng)
+  order = hanging_order(wall, blocks, edit rng)
   taste = Taste.draw(wall.eye, order, edit rng)
 
   // Starting in the middle wastes room, so on a crowded wall it tries again from a corner.
@@ -53,27 +54,32 @@ fn grow_about_eye(wall: Wall, frames: [Frame], edit rng: Rng) -> Layout? {
   layout
 }
 
-pub fn fits_alone(wall: Wall, frame: Frame) -> Bool {
+pub fn fits_alone(wall: Wall, block: Block) -> Bool {
   empty = Layout.new(wall)
-  Surroundings.of(empty).anywhere(frame, wall.eye, []).any(corner => empty.has_room(frame, corner))
+  Surroundings.of(empty).anywhere(block, wall.eye, []).any(corner => empty.has_room(block, corner))
 }
 
-// Heavy frames go first, while studs are free. Otherwise larger ones tend to go earlier.
-fn hanging_order(wall: Wall, frames: [Frame], edit rng: Rng) -> List<Frame> {
-  claim is_permutation(result, frames)
+// Blocks with heavy frames go first, while studs are free. Otherwise larger ones tend to go
+// earlier.
+fn hanging_order(wall: Wall, blocks: [Block], edit rng: Rng) -> List<Block> {
+  claim is_permutation(result, blocks)
 
-  var order = copy frames
-  order.sort_by(frame => (not wants_stud(wall, frame), -area(frame) * (0.2 + rng.float())))
+  var order = copy blocks
+  order.sort_by(block => {
+    seeks_studs = block.members.any(each => wants_stud(wall, each.frame))
+    (not seeks_studs, -area(block) * (0.2 + rng.float()))
+  })
+
   order
 }
 
-fn area(frame: Frame) -> F64 { F64(frame.width) * F64(frame.height) }
+fn area(block: Block) -> F64 { F64(block.width) * F64(block.height) }
 
 fn wants_stud(wall: Wall, frame: Frame) -> Bool { wall.is_heavy(frame) and wall.studs.size > 0 }
 
 // How well studs hold a heavy frame whose left edge is at `left`. It's 0 if no nail is in a stud,
 // and 1 if each is in the middle of one.
-fn stud_grip(wall: Wall, frame: Frame, left: Int) -> F64 {
+fn frame_grip(wall: Wall, frame: Frame, left: Int) -> F64 {
   if not wants_stud(wall, frame) { return 0.0 }
 
   var grip = 0.0
@@ -85,17 +91,22 @@ fn stud_grip(wall: Wall, frame: Frame, left: Int) -> F64 {
   grip / F64(frame.hanger.hooks)
 }
 
-// The places for a heavy frame's left edge that put one of its nails in the middle of a stud.
-fn stud_lefts(wall: Wall, frame: Frame) -> List<Int> {
-  if not wants_stud(wall, frame) { return [] }
-  wall.studs.flat_map(
-    stud => List.filled_by(frame.hanger.hooks, hook => stud - frame.nail_offset(hook))
-  )
+fn stud_grip(wall: Wall, block: Block, left: Int) -> F64 {
+  block.members.sum(each => frame_grip(wall, each.frame, left + each.corner.x))
 }
 
-fn Taste.draw(eye: Point, order: [Frame], edit rng: Rng) -> Taste {
-  // About how far the other frames reach to each side of the first.
-  reach = order[1..].sum(frame => area(frame)).sqrt() / 2.0
+// The places for a block's left edge that put a nail of a heavy frame in the middle of a stud.
+fn stud_lefts(wall: Wall, block: Block) -> List<Int> {
+  offsets = block.members.filter(each => wants_stud(wall, each.frame)).flat_map(each => {
+    List.filled_by(each.frame.hanger.hooks, hook => each.corner.x + each.frame.nail_offset(hook))
+  })
+
+  wall.studs.flat_map(stud => offsets.map(offset => stud - offset))
+}
+
+fn Taste.draw(eye: Point, order: [Block], edit rng: Rng) -> Taste {
+  // About how far the other blocks reach to each side of the first.
+  reach = order[1..].sum(block => area(block)).sqrt() / 2.0
   stray = Point {
     x: balance.micrometers(reach * (rng.float() - rng.float())),
     y: balance.micrometers(reach * (rng.float() - rng.float()) / 2.0),
@@ -111,40 +122,42 @@ fn Taste.draw(eye: Point, order: [Frame], edit rng: Rng) -> Taste {
   }
 }
 
-fn grow(wall: Wall, order: [Frame], taste: Taste, edit rng: Rng) -> Layout? {
-  claim if result is some(layout) { layout.wall == wall and layout.frames() == order }
+fn grow(wall: Wall, order: [Block], taste: Taste, edit rng: Rng) -> Layout? {
+  claim if result is some(layout) { layout.wall == wall and layout.blocks() == order }
 
-  // The first frame has nothing to balance, and its starting point is random already.
+  // The first block has nothing to balance, and its starting point is random already.
   opening = Taste { ..taste, focus: taste.start, balance_cost: 0.0, whim: 0.0 }
   var layout = Layout.new(wall)
-  for at, frame in order {
-    corner = try choose_spot(layout, frame, if at == 0 { opening } else { taste }, edit rng)
-    layout.add(frame, corner)
+  for at, block in order {
+    corner = try choose_spot(layout, block, if at == 0 { opening } else { taste }, edit rng)
+    layout.add(block, corner)
   }
 
   layout
 }
 
-// A frame stands apart only if it's the first, or there's no room for it beside the group.
-fn choose_spot(layout: Layout, frame: Frame, taste: Taste, edit rng: Rng) -> Point? {
-  claim if result is some(corner) { layout.has_room(frame, corner) }
+// A block stands apart only if it's the first, or there's no room for it beside the group.
+fn choose_spot(layout: Layout, block: Block, taste: Taste, edit rng: Rng) -> Point? {
+  claim if result is some(corner) { layout.has_room(block, corner) }
 
   around = Surroundings.of(layout)
-  lefts = stud_lefts(layout.wall, frame)
+  lefts = stud_lefts(layout.wall, block)
   focus = taste.focus
-  var corners = around.beside_group(frame, lefts).filter(corner => layout.has_room(frame, corner))
+  var corners = around.beside_group(block, lefts).filter(corner => layout.has_room(block, corner))
   if corners.is_empty() {
-    corners = around.anywhere(frame, focus, lefts).filter(corner => layout.has_room(frame, corner))
+    corners = around.anywhere(block, focus, lefts).filter(corner => layout.has_room(block, corner))
   }
 
   mass = Mass.of(layout.rects())
   costs = corners.map(corner => {
-    rect = Rect.at(corner, frame.width, frame.height)
+    rect = Rect.at(corner, block.width, block.height)
+    var with_block = mass
+    for member in block.members { with_block = with_block.plus(member.rect().plus(corner)) }
     distance(rect.middle(), focus, taste.upright_cost)
-      + taste.balance_cost * distance(mass.plus(rect).center(), focus)
+      + taste.balance_cost * distance(with_block.center(), focus)
       + taste.whim * rng.float()
       - F64(around.neatness(rect)) / 2.0
-      - taste.stud_detour * stud_grip(layout.wall, frame, corner.x)
+      - taste.stud_detour * stud_grip(layout.wall, block, corner.x)
   })
 
   corners[try costs.find_min_by(cost => cost)]
@@ -152,15 +165,15 @@ fn choose_spot(layout: Layout, frame: Frame, taste: Taste, edit rng: Rng) -> Poi
 
 // Slides the group as far toward the eye point as the wall allows, but never off a stud.
 fn recenter(edit layout: Layout) {
-  claim layout.wall == old layout.wall and layout.frames() == (old layout).frames()
+  claim layout.wall == old layout.wall and layout.blocks() == (old layout).blocks()
 
-  is_pinned = layout.placed.any(each => stud_grip(layout.wall, each.frame, each.corner.x) > 0.0)
-  if not is_pinned { slide(edit layout, :x) }
+  is_on_stud = layout.placed.any(each => stud_grip(layout.wall, each.block, each.corner.x) > 0.0)
+  if not is_on_stud { slide(edit layout, :x) }
   slide(edit layout, :y)
 }
 
 fn slide(edit layout: Layout, axis: Axis) {
-  claim layout.wall == old layout.wall and layout.frames() == (old layout).frames()
+  claim layout.wall == old layout.wall and layout.blocks() == (old layout).blocks()
 
   var remaining = layout.wall.eye.on(axis) - Mass.of(layout.rects()).center().on(axis)
   var step = remaining
@@ -173,13 +186,13 @@ fn slide(edit layout: Layout, axis: Axis) {
   }
 }
 
-// Moves a lone frame sideways to the best stud that's worth the detour, if there's room.
+// Moves a lone block sideways to the best stud that's worth the detour, if there's room.
 fn nudge_onto_stud(edit layout: Layout) {
-  claim layout.wall == old layout.wall and layout.frames() == (old layout).frames()
+  claim layout.wall == old layout.wall and layout.blocks() == (old layout).blocks()
 
-  [Placed { frame, corner }] = layout.placed else panic("a lone frame")
-  lefts = ([corner.x] + stud_lefts(layout.wall, frame)).sorted_by(left => {
-    F64((left - corner.x).abs()) - F64(least_stud_detour) * stud_grip(layout.wall, frame, left)
+  [PlacedBlock { block, corner }] = layout.placed else panic("a lone block")
+  lefts = ([corner.x] + stud_lefts(layout.wall, block)).sorted_by(left => {
+    F64((left - corner.x).abs()) - F64(least_stud_detour) * stud_grip(layout.wall, block, left)
   })
 
   for left in lefts {
@@ -187,13 +200,14 @@ fn nudge_onto_stud(edit layout: Layout) {
   }
 }
 
-// Moves the group unless something is in the way, or a frame would leave a centerpiece's side.
+// Moves the group unless something is in the way, or a block would leave a centerpiece's side.
 // Returns whether it moved.
 fn shift(edit layout: Layout, by: Point) -> Bool {
-  claim layout.wall == old layout.wall and layout.frames() == (old layout).frames()
+  claim layout.wall == old layout.wall and layout.blocks() == (old layout).blocks()
 
   opens_a_gap = spots.centerpieces(layout.wall).any(centerpiece => {
-    layout.rects()
+    layout.placed
+      .map(each => each.outline())
       .any(rect => centerpiece.is_beside(rect) and not centerpiece.is_beside(rect.plus(by)))
   })
 

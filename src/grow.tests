@@ -1,5 +1,5 @@
 import ./job { Hanger }
-import ./samples { at, bare_wall, cm, frame, obstacle }
+import ./samples { at, bare_wall, cm, frame, loose, obstacle }
 import ./units { Length }
 
 type Seed = Int where 0 <= it < 1000
@@ -7,7 +7,7 @@ type Side = Int where 10 <= it <= 60
 
 fn arranged(wall: Wall, frames: [Frame], seed: Int) -> Layout? {
   var rng = random.new(seed)
-  arrange(wall, frames, edit rng)
+  arrange(wall, loose(frames), edit rng)
 }
 
 fn first_rect(wall: Wall, frames: [Frame], seed: Int) -> Rect {
@@ -138,7 +138,7 @@ test "a frame is said to fit nowhere only if that's so" (
   obstacles =
     things.map(((x, y, across, up, clearance)) => obstacle(at(x, y), across, up, clearance))
   wall = Wall { ..bare_wall(32, 40), obstacles }
-  lone = frame(width, height)
+  lone = Block.of_frame(frame(width, height))
   empty = Layout.new(wall)
   corners = List.filled_by(32 * 40, cell => at(cell % 32, cell / 32))
   expect fits_alone(wall, lone) == corners.any(corner => empty.has_room(lone, corner))

@@ -1,4 +1,5 @@
 // A hanging job: the wall, the things in the way, and the frames.
+import ./block { Block }
 import ./geometry { Axis, Point, Rect }
 import ./units { Length, Units, Weight, inch, mm }
 import ./wire { Wire }
@@ -14,7 +15,9 @@ const anchor_room = inch / 2
 // A nail's head is hidden if the nail is this far inside each edge of its frame.
 pub const nail_cover = 3 * mm
 
-pub data Job { units: Units, wall: Wall, frames: List<Frame> }
+pub data Job { units: Units, wall: Wall, blocks: List<Block> }
+
+pub fn Job.frames(self) -> List<Frame> { @blocks.flat_map(block => block.frames()) }
 
 pub fn Job.without_studs(self) -> Job { Job { ..self, wall: @wall.without_studs() } }
 

@@ -1,4 +1,5 @@
 // Reads a job file, and refuses measurements that can't be right.
+import ./block { Block }
 import ./geometry { Point, Rect }
 import ./job { Frame, Hanger, HookCount, Job, Obstacle, Wall, nail_cover, stud_width }
 import ./sections { Mistake, Section }
@@ -14,12 +15,12 @@ spec fn names_of(all: [Section], kind: Str) -> [Text] {
 pub fn parse(text: Str) -> Job {
   // No frame or obstacle in the file is skipped or read twice.
   claim if succeeds {
-    result.frames.map(frame => frame.name) == names_of(sections.parse(text), "frame")
+    result.frames().map(frame => frame.name) == names_of(sections.parse(text), "frame")
       and result.wall.obstacles.map(obstacle => obstacle.name)
         == names_of(sections.parse(text), "obstacle")
   }
 
-  claim if succeeds { result.frames.size > 0 }
+  claim if succeeds { result.frames().size > 0 }
 
   all = sections.parse(text)
   [wall_section] = all.filter(section => section.kind == "wall")
@@ -46,7 +47,7 @@ pub fn parse(text: Str) -> Job {
     fail Mistake { line: none, message: "there's no [frame NAME] to hang" }
   }
 
-  Job { units, wall, frames }
+  Job { units, wall, blocks: frames.map(frame => Block.of_frame(frame)) }
 }
 
 // A section, with the units that its numbers are in.

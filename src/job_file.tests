@@ -45,14 +45,14 @@ test "an obstacle is placed by its lower left corner" {
 }
 
 test "a nail is above the drop by the wire's rise and the hook's length" {
-  expect job_with().frames[0].nail_drop() == 200 * mm
-  wired = job_with(frame: "wire length = 50\nwire span = 40\nhook length = 2").frames[0]
+  expect job_with().frames()[0].nail_drop() == 200 * mm
+  wired = job_with(frame: "wire length = 50\nwire span = 40\nhook length = 2").frames()[0]
   expect (wired.nail_drop() - (200 * mm - 150_865 - 20 * mm)).abs() <= 5
 }
 
 test "a wire over two hooks rises less" {
   frame =
-    job_with(frame: "wire length = 45\nwire span = 40\nhooks = 2\nhook spacing = 20").frames[0]
+    job_with(frame: "wire length = 45\nwire span = 40\nhooks = 2\nhook spacing = 20").frames()[0]
   expect 75 * mm < frame.wire_rise < 77 * mm
   expect [frame.nail_offset(0), frame.nail_offset(1)] == [150 * mm, 350 * mm]
 }
@@ -60,7 +60,7 @@ test "a wire over two hooks rises less" {
 test "each frame gets its own measurements, and its own wire's rise" (sketch: Sketch) {
   units = each(Units.all)
   tick = sketches.tick(units)
-  frames = parse(sketch.job_file(units)).frames
+  frames = parse(sketch.job_file(units)).frames()
   expect frames.size == sketch.prints.size
   for index, print in sketch.prints {
     frame = frames[index]
@@ -219,5 +219,5 @@ test "a damaged file is read or refused, and never crashes" (position: u16, new_
   index = Int(position) % input.size
   if new_byte is some(byte) { input[index] = byte } else { input.truncate(index) }
   job = parse(input.utf8_lossy()) catch _ { return }
-  expect job.frames.size == 1
+  expect job.frames().size == 1
 }

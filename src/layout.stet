@@ -1,45 +1,34 @@
-// Frames on a wall. A Layout can only be changed here, in ways that keep every gap.
-import ./geometry { Point, Rect }
-import ./job { Frame, Obstacle, Wall }
+// Blocks on a wall. A Layout can only be changed here, in ways that keep every gap.
+import ./block { Block, PlacedBlock }
+import ./geometry { Edges, Point, Rect, are_apart }
+import ./job { Obstacle, Wall }
 import ./units { Length }
 
-// `corner` is the frame's lower left.
-pub data Placed { frame: Frame, corner: Point }
-
-pub fn Placed.rect(self) -> Rect { Rect.at(@corner, @frame.width, @frame.height) }
-
 // These spec functions state the rule afresh, and share no helper with the code that keeps it.
-pub spec fn is_on_wall(wall: Wall, a: Placed) -> Bool {
-  wall.gap <= a.corner.x
-    and a.corner.x + a.frame.width + wall.gap <= wall.width
-    and wall.gap <= a.corner.y
-    and a.corner.y + a.frame.height + wall.gap <= wall.height
+pub spec fn is_on_wall(wall: Wall, a: Edges) -> Bool {
+  wall.gap <= a.left
+    and a.right + wall.gap <= wall.width
+    and wall.gap <= a.bottom
+    and a.top + wall.gap <= wall.height
 }
 
-pub spec fn avoids(a: Placed, obstacle: Obstacle, gap: Int) -> Bool {
-  a.corner.x + a.frame.width + gap <= obstacle.rect.x.low
-    or obstacle.rect.x.high + gap <= a.corner.x
-    or a.corner.y + a.frame.height + gap <= obstacle.rect.y.low
-    or obstacle.rect.y.high + gap <= a.corner.y
+pub spec fn avoids(a: Edges, obstacle: Obstacle, gap: Int) -> Bool {
+  a.right + gap <= obstacle.rect.x.low
+    or obstacle.rect.x.high + gap <= a.left
+    or a.top + gap <= obstacle.rect.y.low
+    or obstacle.rect.y.high + gap <= a.bottom
 }
 
-pub spec fn suits(wall: Wall, a: Placed) -> Bool {
+pub spec fn suits(wall: Wall, a: Edges) -> Bool {
   is_on_wall(wall, a) and every obstacle in wall.obstacles {
     avoids(a, obstacle, wall.gap) and avoids(a, obstacle, obstacle.clearance)
   }
 }
 
-pub spec fn are_apart(a: Placed, b: Placed, gap: Int) -> Bool {
-  a.corner.x + a.frame.width + gap <= b.corner.x
-    or b.corner.x + b.frame.width + gap <= a.corner.x
-    or a.corner.y + a.frame.height + gap <= b.corner.y
-    or b.corner.y + b.frame.height + gap <= a.corner.y
-}
-
-pub type Layout { pub readonly wall: Wall, pub readonly placed: List<Placed> }
-  claim every each in @placed { suits(@wall, each) }
+pub type Layout { pub readonly wall: Wall, pub readonly placed: List<PlacedBlock> }
+  claim every each in @placed { suits(@wall, each.edges()) }
   claim every i in 0..@placed.size {
-    every j in 0..i { are_apart(@placed[i], @placed[j], @wall.gap) }
+    every j in 0..i { are_apart(@placed[i].edges(), @placed[j].edges(), @wall.gap) }
   }
 
 pub fn Layout.new(wall: Wall) -> Layout { Layout { wall, placed: [] } }
@@ -52,29 +41,28 @@ fn is_open_wall(wall: Wall, rect: Rect) -> Bool {
     and wall.obstacles.all(obstacle => rect.is_clear_of(obstacle.rect, wall.margin(obstacle)))
 }
 
-pub fn Layout.has_room(self, frame: Frame, corner: Point) -> Bool {
-  spec next = Placed { frame, corner }
+pub fn Layout.has_room(self, block: Block, corner: Point) -> Bool {
+  spec next = PlacedBlock { block, corner }.edges()
   claim result
-    == (suits(@wall, next) and every other in @placed { are_apart(next, other, @wall.gap) })
+    == (suits(@wall, next) and every other in @placed { are_apart(next, other.edges(), @wall.gap) })
 
-  rect = Rect.at(corner, frame.width, frame.height)
-  is_open_wall(@wall, rect) and @placed.all(other => rect.is_clear_of(other.rect(), @wall.gap))
+  rect = Rect.at(corner, block.width, block.height)
+  is_open_wall(@wall, rect) and @placed.all(other => rect.is_clear_of(other.outline(), @wall.gap))
 }
 
-pub fn Layout.add(edit self, frame: Frame, corner: Point) {
-  proved require @has_room(frame, corner)
-  claim @wall == old @wall and @placed == old @placed + [Placed { frame, corner }]
+pub fn Layout.add(edit self, block: Block, corner: Point) {
+  proved require @has_room(block, corner)
+  claim @wall == old @wall and @placed == old @placed + [PlacedBlock { block, corner }]
 
-  @placed.push(Placed { frame, corner })
+  @placed.push(PlacedBlock { block, corner })
 }
 
 // Moves the whole group, unless something is in the way. Returns whether it moved.
 pub fn Layout.shift(edit self, by: Point) -> Bool {
-  claim @wall == old @wall and @frames() == (old self).frames()
+  claim @wall == old @wall and @blocks() == (old self).blocks()
 
-  moved = @placed.map(each => Placed { frame: each.frame, corner: each.corner.plus(by) })
-  if not moved.all(each => is_open_wall(@wall, each.rect())) { return false }
-  @placed = moved
+  if not @placed.all(each => is_open_wall(@wall, each.outline().plus(by))) { return false }
+  @placed = @placed.map(each => PlacedBlock { block: each.block, corner: each.corner.plus(by) })
   true
 }
 
@@ -84,6 +72,14 @@ pub fn Layout.with_studs(self, studs: [Length]) -> Layout {
   Layout { wall: Wall { ..@wall, studs }, placed: @placed }
 }
 
-pub fn Layout.frames(self) -> List<Frame> { @placed.map(each => each.frame) }
+pub fn Layout.blocks(self) -> List<Block> { @placed.map(each => each.block) }
 
-pub fn Layout.rects(self) -> List<Rect> { @placed.map(each => each.rect()) }
+// Each frame's own rectangle.
+pub fn Layout.rects(self) -> List<Rect> {
+  var rects = List<Rect>()
+  for each in @placed {
+    for member in each.block.members { rects.push(member.rect().plus(each.corner)) }
+  }
+
+  rects
+}

@@ -1,9 +1,11 @@
 import ./samples { at, bare_wall, frame, obstacle }
 
+fn square(side: Int) -> Block { Block.of_frame(frame(side, side)) }
+
 fn with_one_frame() -> Layout {
   obstacles = [obstacle(at(0, 0), 100, 50, clearance: 20), obstacle(at(250, 100), 10, 10)]
   var layout = Layout.new(Wall { ..bare_wall(300, 200), obstacles })
-  if layout.has_room(frame(40, 40), at(150, 100)) { layout.add(frame(40, 40), at(150, 100)) }
+  if layout.has_room(square(40), at(150, 100)) { layout.add(square(40), at(150, 100)) }
   layout
 }
 
@@ -18,8 +20,8 @@ test "exactly the gap is enough, and a micrometer less is not" {
   )
 
   layout = with_one_frame()
-  expect layout.has_room(frame(10, 10), corner)
-  expect not layout.has_room(frame(10, 10), corner.plus(closer))
+  expect layout.has_room(square(10), corner)
+  expect not layout.has_room(square(10), corner.plus(closer))
 }
 
 test "a group moves only if its way is clear" {

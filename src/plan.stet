@@ -1,7 +1,8 @@
 // The finished plan: where each frame hangs, and where its nails go.
-import ./geometry { Point }
+import ./block { Placed }
+import ./geometry { Point, are_apart }
 import ./job { Job, Wall }
-import ./layout { Layout, Placed, are_apart, suits }
+import ./layout { Layout, suits }
 import ./search
 import ./units { Units, inch, mm }
 
@@ -93,40 +94,47 @@ fn hang(wall: Wall, placed: Placed) -> Hanging {
 }
 
 fn left_to_right(layout: Layout) -> List<Placed> {
-  claim is_permutation(result, layout.placed)
-  claim is_permutation(result.map(each => each.frame), layout.frames())
-  claim every each in result { suits(layout.wall, each) }
+  claim is_permutation(result, layout.placed.flat_map(each => each.members()))
+  claim is_permutation(
+    result.map(each => each.frame),
+    layout.blocks().flat_map(block => block.frames()),
+  )
+  claim every each in result { suits(layout.wall, each.edges()) }
   claim every i in 0..result.size {
     every j in 0..i {
-      are_apart(result[i], result[j], layout.wall.gap) and result[j].corner.x <= result[i].corner.x
+      are_apart(result[i].edges(), result[j].edges(), layout.wall.gap)
+        and result[j].corner.x <= result[i].corner.x
     }
   }
 
-  layout.placed.sorted_by(each => (each.corner.x, -each.corner.y))
+  layout.placed.flat_map(each => each.members()).sorted_by(each => (each.corner.x, -each.corner.y))
 }
 
 // Returns none if no arrangement that was tried had room for every frame.
 pub fn make(job: Job, seed: Int, tries: Size) -> Plan? {
   claim (result is none) == (search.best_layout(job, seed, tries) is none)
   claim if result is some(plan) and search.best_layout(job, seed, tries) is some(best) {
-    is_permutation(plan.hangings.map(each => each.placed), best.placed)
+    is_permutation(
+      plan.hangings.map(each => each.placed),
+      best.placed.flat_map(each => each.members()),
+    )
   }
 
   claim if result is some(plan) {
     (plan.units, plan.wall, plan.seed) == (job.units, job.wall, seed)
-      and is_permutation(plan.hangings.map(each => each.placed.frame), job.frames)
+      and is_permutation(plan.hangings.map(each => each.placed.frame), job.frames())
   }
 
   claim if result is some(plan) {
     every each in plan.hangings {
-      suits(job.wall, each.placed) and is_well_hung(job.wall, each)
+      suits(job.wall, each.placed.edges()) and is_well_hung(job.wall, each)
     }
   }
 
   claim if result is some(plan) {
     every i in 0..plan.hangings.size {
       every j in 0..i {
-        are_apart(plan.hangings[i].placed, plan.hangings[j].placed, job.wall.gap)
+        are_apart(plan.hangings[i].placed.edges(), plan.hangings[j].placed.edges(), job.wall.gap)
           and plan.hangings[j].placed.corner.x <= plan.hangings[i].placed.corner.x
       }
     }

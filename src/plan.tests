@@ -1,9 +1,9 @@
 import ./job { Frame, Hanger }
-import ./samples { at, bare_wall, cm, frame, obstacle }
+import ./samples { at, bare_wall, cm, frame, loose, obstacle }
 import ./wire { Wire }
 
 fn nails_of(wall: Wall, lone: Frame) -> List<Nail> {
-  made = make(Job { units: :metric, wall, frames: [lone] }, 1, 5) else panic("there's room")
+  made = make(Job { units: :metric, wall, blocks: loose([lone]) }, 1, 5) else panic("there's room")
   made.hangings[0].nails
 }
 
@@ -42,7 +42,8 @@ test "a roomy wall always gets a plan, wherever the switches are" (
   obstacles = switches.map(((x, y)) => obstacle(at(x, y), 8, 12))
   wall = Wall { ..bare_wall(500, 300), obstacles, studs: [stud * cm] }
   frames = sizes.map(((width, height, weight)) => frame(width, height, weight / 5))
-  made = make(Job { units: :metric, wall, frames }, seed, 2) else panic("there's room")
+  made =
+    make(Job { units: :metric, wall, blocks: loose(frames) }, seed, 2) else panic("there's room")
   expect made.hangings.map(each => each.placed.frame.name).sorted()
     == frames.map(each => each.name).sorted()
   expect made.hangings.map(each => each.placed.corner.x).is_sorted()

@@ -1,10 +1,13 @@
 import ./job { Frame, Hanger, Job, Wall }
 import ./plan
-import ./samples { Letter, NameLength, at, bare_wall, cm, frame, name_of, obstacle }
+import ./samples { Letter, NameLength, at, bare_wall, cm, frame, loose, name_of, obstacle }
 import ./svg_reading { boxes, labels, nail_marks, strokes }
 
 fn drawn(wall: Wall, frames: [Frame]) -> Text {
-  draw(plan.make(Job { units: :metric, wall, frames }, 1, 3) else panic("there's room"), "DDDDDD")
+  draw(
+    plan.make(Job { units: :metric, wall, blocks: loose(frames) }, 1, 3) else panic("there's room"),
+    "DDDDDD",
+  )
 }
 
 test "the wall, an obstacle, a frame and its nail are drawn at the stated scale" {

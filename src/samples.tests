@@ -1,4 +1,5 @@
 // Walls and frames for the other tests, measured in centimeters.
+import ./block { Block }
 import ./geometry { Point, Rect }
 import ./job { Frame, Hanger, Obstacle, Wall }
 import ./units { kg, mm }
@@ -30,6 +31,8 @@ pub fn frame(
     panic("its nail is hidden")
   }
 }
+
+pub fn loose(frames: [Frame]) -> List<Block> { frames.map(each => Block.of_frame(each)) }
 
 pub fn obstacle(corner: Point, width: Int, height: Int, clearance: Int = 0) -> Obstacle {
   Obstacle {

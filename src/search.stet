@@ -8,11 +8,11 @@ import ./layout { Layout }
 // Each attempt has its own generator, so more tries only ever add to the same arrangements.
 pub fn attempt(job: Job, seed: Int, index: Int) -> Layout? {
   claim if result is some(layout) {
-    layout.wall == job.wall and is_permutation(layout.frames(), job.frames)
+    layout.wall == job.wall and is_permutation(layout.blocks(), job.blocks)
   }
 
   var rng = random.stream(seed, index)
-  grow.arrange(job.wall, job.frames, edit rng)
+  grow.arrange(job.wall, job.blocks, edit rng)
 }
 
 pub fn imbalance(layout: Layout) -> Int { balance.imbalance(layout.rects(), layout.wall.eye) }
@@ -20,7 +20,7 @@ pub fn imbalance(layout: Layout) -> Int { balance.imbalance(layout.rects(), layo
 // Returns none only if no attempt found room for every frame.
 fn best_attempt(job: Job, seed: Int, tries: Size) -> Layout? {
   claim if result is some(best) {
-    best.wall == job.wall and is_permutation(best.frames(), job.frames)
+    best.wall == job.wall and is_permutation(best.blocks(), job.blocks)
   }
 
   claim if result is some(best) {
@@ -35,9 +35,9 @@ fn best_attempt(job: Job, seed: Int, tries: Size) -> Layout? {
 
   var best: Layout? = none
   for index in 0..tries {
-    // Whichever attempt is kept, it hangs this job's frames on its wall.
+    // Whichever attempt is kept, it hangs this job's blocks on its wall.
     invariant if best is some(kept) {
-      kept.wall == job.wall and is_permutation(kept.frames(), job.frames)
+      kept.wall == job.wall and is_permutation(kept.blocks(), job.blocks)
     }
 
     layout = attempt(job, seed, index) else continue
@@ -52,7 +52,7 @@ fn best_attempt(job: Job, seed: Int, tries: Size) -> Layout? {
 // attempt, they're all made again without regard to studs.
 pub fn best_layout(job: Job, seed: Int, tries: Size) -> Layout? {
   claim if result is some(best) {
-    best.wall == job.wall and is_permutation(best.frames(), job.frames)
+    best.wall == job.wall and is_permutation(best.blocks(), job.blocks)
   }
 
   claim match best_attempt(job, seed, tries) {

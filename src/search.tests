@@ -1,8 +1,9 @@
 import ./job { Frame, Wall }
-import ./samples { at, bare_wall, cm, frame, obstacle }
+import ./samples { at, bare_wall, cm, frame, loose, obstacle }
 
 fn best_of(wall: Wall, frames: [Frame], seed: Int = 1, tries: Size = 100) -> Layout {
-  best_layout(Job { units: :metric, wall, frames }, seed, tries) else panic("there's room")
+  best_layout(Job { units: :metric, wall, blocks: loose(frames) }, seed, tries)
+    else panic("there's room")
 }
 
 fn mixed_frames() -> List<Frame> {
@@ -50,6 +51,11 @@ test "heavy frames that only fit between the studs are hung there" {
 }
 
 test "there's no layout if a frame can't fit" {
-  job = Job { units: :metric, wall: bare_wall(100, 100), frames: [frame(20, 20), frame(91, 20)] }
+  job = Job {
+    units: :metric,
+    wall: bare_wall(100, 100),
+    blocks: loose([frame(20, 20), frame(91, 20)]),
+  }
+
   expect best_layout(job, 1, 20) is none
 }

@@ -1,8 +1,8 @@
 import ./geometry { Point }
 import ./job { Frame, Hanger, Job, Wall }
-import ./layout { Placed }
+import ./block { Placed }
 import ./plan { Hanging, Nail }
-import ./samples { Letter, NameLength, bare_wall, cm, frame, name_of }
+import ./samples { Letter, NameLength, bare_wall, cm, frame, loose, name_of }
 import ./svg_reading { between, boxes, labels, nail_marks, strokes }
 import ./tape_measure { measure_with_unit }
 import ./taping { Hole, tape_up_and_nail, uncovered_labels }
@@ -48,7 +48,7 @@ test "following the sheets puts in exactly the plan's nails" (
   })
 
   wall = Wall { ..bare_wall(500, 300), studs: [200 * cm, 240 * cm, 280 * cm] }
-  made = plan.make(Job { units, wall, frames }, seed, 1) else panic("there's room")
+  made = plan.make(Job { units, wall, blocks: loose(frames) }, seed, 1) else panic("there's room")
   expect drawn(made)
       .flat_map(sheet => follow(sheet, units))
       .sorted_by(nail => (nail.at.x, nail.at.y))
@@ -286,7 +286,7 @@ test "the measuring bar is as long as it says, in both units" {
 
 test "a sheet is true to size, and says where to join its pieces" {
   pair = frame(50, 40, hanger: Hanger { hooks: 2, spacing: 30 * cm, drop: cm })
-  made = plan.make(Job { units: :metric, wall: bare_wall(300, 240), frames: [pair] }, 1, 1)
+  made = plan.make(Job { units: :metric, wall: bare_wall(300, 240), blocks: loose([pair]) }, 1, 1)
     else panic("there's room")
   [first, second] = drawn(made) else panic("two sheets")
   expect first.contains(`width="255mm" height="185mm" viewBox="0 0 255 185"`)

@@ -1,12 +1,13 @@
-// The places where a frame is worth trying. They're only proposals, and may not have room.
+// The places where a block is worth trying. They're only proposals, and may not have room.
+import ./block { Block }
 import ./geometry { Axis, Point, Rect, Span }
-import ./job { Frame, Wall }
+import ./job { Wall }
 import ./layout { Layout }
 
 // Something that frames keep `margin` away from.
 pub data Neighbor { rect: Rect, margin: Int }
 
-// `blockers` are all that's on the wall. New frames line up beside the `companions`.
+// `blockers` are all that's on the wall. New blocks line up beside the `companions`.
 pub data Surroundings { room: Rect, blockers: List<Neighbor>, companions: List<Neighbor> }
 
 fn obstacles_on(wall: Wall) -> List<Neighbor> {
@@ -20,7 +21,7 @@ pub fn centerpieces(wall: Wall) -> List<Neighbor> {
 
 pub fn Surroundings.of(layout: Layout) -> Surroundings {
   wall = layout.wall
-  frames = layout.placed.map(each => Neighbor { rect: each.rect(), margin: wall.gap })
+  outlines = layout.placed.map(each => Neighbor { rect: each.outline(), margin: wall.gap })
   room = Rect {
     x: Span { low: wall.gap, high: wall.width - wall.gap },
     y: Span { low: wall.gap, high: wall.height - wall.gap },
@@ -28,8 +29,8 @@ pub fn Surroundings.of(layout: Layout) -> Surroundings {
 
   Surroundings {
     room,
-    blockers: frames + obstacles_on(wall),
-    companions: frames + centerpieces(wall),
+    blockers: outlines + obstacles_on(wall),
+    companions: outlines + centerpieces(wall),
   }
 }
 
@@ -48,7 +49,7 @@ fn Neighbor.flanks(self, axis: Axis, size: Int) -> [Int; 2] {
   [@rect.on(axis).low - @margin - size, @rect.on(axis).high + @margin]
 }
 
-// Where a frame would come to rest if it slid along an axis, against the wall's edges or
+// Where a block would come to rest if it slid along an axis, against the wall's edges or
 // `blockers`.
 fn Surroundings.stops(self, blockers: [Neighbor], axis: Axis, size: Int) -> List<Int> {
   var stops: List<Int> = [@room.on(axis).low, @room.on(axis).high - size]
@@ -56,17 +57,17 @@ fn Surroundings.stops(self, blockers: [Neighbor], axis: Axis, size: Int) -> List
   stops
 }
 
-// Corners that put the frame exactly one gap from a companion, along a good part of an edge.
+// Corners that put the block exactly one gap from a companion, along a good part of an edge.
 // `lefts` are more places to try for its left edge.
-pub fn Surroundings.beside_group(self, frame: Frame, lefts: [Int]) -> List<Point> {
+pub fn Surroundings.beside_group(self, block: Block, lefts: [Int]) -> List<Point> {
   var corners = List<Point>()
   for companion in @companions {
     for across in Axis.all {
       along = across.other()
       edge = companion.rect.on(along)
-      size = frame.size(along)
-      for fixed in companion.flanks(across, frame.size(across)) {
-        lane = Span.starting(fixed, frame.size(across))
+      size = block.size(along)
+      for fixed in companion.flanks(across, block.size(across)) {
+        lane = Span.starting(fixed, block.size(across))
         in_lane = @blockers.filter(each => lane.distance(each.rect.on(across)) < each.margin)
         var starts = @stops(in_lane, along, size)
         starts.extend([edge.low, edge.middle() - size / 2, edge.high - size])
@@ -83,10 +84,10 @@ pub fn Surroundings.beside_group(self, frame: Frame, lefts: [Int]) -> List<Point
   corners
 }
 
-// Corners anywhere on the wall. If there's room for the frame at all, there is at one of these.
-pub fn Surroundings.anywhere(self, frame: Frame, focus: Point, lefts: [Int]) -> List<Point> {
-  xs = @stops(@blockers, :x, frame.width) + [focus.x - frame.width / 2] + lefts
-  ys = @stops(@blockers, :y, frame.height) + [focus.y - frame.height / 2]
+// Corners anywhere on the wall. If there's room for the block at all, there is at one of these.
+pub fn Surroundings.anywhere(self, block: Block, focus: Point, lefts: [Int]) -> List<Point> {
+  xs = @stops(@blockers, :x, block.width) + [focus.x - block.width / 2] + lefts
+  ys = @stops(@blockers, :y, block.height) + [focus.y - block.height / 2]
   xs.flat_map(x => ys.map(y => Point { x, y }))
 }
 

@@ -105,7 +105,7 @@ pub fn pieces_for(plan: Plan) -> List<Piece> {
 
 // From the job all the way to the pieces, no hanging point goes without a mark, or gets two.
 pub proof fn one_mark_for_each_hook(job: Job, seed: Int, tries: Size) {
-  require job.frames.size > 0
+  require job.blocks.size > 0
   claim if plan.make(job, seed, tries) is some(made) and pieces_for(made) returns pieces {
     every index, hanging in made.hangings {
       marks_on(pieces).count(mark => mark.number == index + 1) == hanging.placed.frame.hanger.hooks
