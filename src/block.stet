@@ -1,11 +1,15 @@
-// Frames that are arranged as one piece.
+// What is arranged as one piece: a loose frame, or a whole set.
+import ./balance
 import ./geometry { Axis, Edges, Point, Rect }
 import ./job { Frame }
+import ./rows { Shape }
 
 // `corner` is the frame's lower left.
 pub data Placed { frame: Frame, corner: Point }
 
 pub fn Placed.rect(self) -> Rect { Rect.at(@corner, @frame.width, @frame.height) }
+
+pub fn Placed.plus(self, by: Point) -> Placed { Placed { frame: @frame, corner: @corner.plus(by) } }
 
 pub spec fn Placed.edges(self) -> Edges { Edges.at(@corner, @frame.width, @frame.height) }
 
@@ -14,6 +18,7 @@ pub type Block {
   pub readonly width: Int,
   pub readonly height: Int,
   pub readonly members: List<Placed>,  // measured from the outline's lower left
+  pub readonly shape: Shape?,          // none for a loose frame
 }
 
 pub fn Block.of_frame(frame: Frame) -> Block {
@@ -22,7 +27,17 @@ pub fn Block.of_frame(frame: Frame) -> Block {
     width: frame.width,
     height: frame.height,
     members: [Placed { frame, corner: Point { x: 0, y: 0 } }],
+    shape: none,
   }
+}
+
+pub fn Block.of_set(name: Str, frames: [Frame], shape: Shape) -> Block {
+  require frames.size > 0
+
+  in_rows = rows.lay_out(frames, shape).flat_map(row => row.members)
+  outline = balance.outline(in_rows.map(each => each.rect()))
+  members = in_rows.map(each => each.plus(Point { x: -outline.x.low, y: -outline.y.low }))
+  Block { name, width: outline.x.size(), height: outline.y.size(), members, shape }
 }
 
 pub fn Block.frames(self) -> List<Frame> { @members.map(each => each.frame) }
@@ -39,6 +54,4 @@ pub fn PlacedBlock.outline(self) -> Rect { Rect.at(@corner, @block.width, @block
 pub spec fn PlacedBlock.edges(self) -> Edges { Edges.at(@corner, @block.width, @block.height) }
 
 // Its frames, at their places on the wall.
-pub fn PlacedBlock.members(self) -> List<Placed> {
-  @block.members.map(each => Placed { frame: each.frame, corner: each.corner.plus(@corner) })
-}
+pub fn PlacedBlock.members(self) -> List<Placed> { @block.members.map(each => each.plus(@corner)) }

@@ -8,7 +8,7 @@ import ./layout { Layout }
 import ./spots { Surroundings }
 import ./units { mm }
 
-// Even a lone frame moves this far to reach a stud.
+// Even a lone frame or set moves this far to reach a stud.
 const least_stud_detour = 50 * mm
 
 // What one arrangement aims for. Each draws its own, so that they differ.
@@ -91,6 +91,7 @@ fn frame_grip(wall: Wall, frame: Frame, left: Int) -> F64 {
   grip / F64(frame.hanger.hooks)
 }
 
+// Each heavy frame of a set counts for as much as it would alone.
 fn stud_grip(wall: Wall, block: Block, left: Int) -> F64 {
   block.members.sum(each => frame_grip(wall, each.frame, left + each.corner.x))
 }
@@ -191,7 +192,8 @@ fn nudge_onto_stud(edit layout: Layout) {
   claim layout.wall == old layout.wall and layout.blocks() == (old layout).blocks()
 
   [PlacedBlock { block, corner }] = layout.placed else panic("a lone block")
-  lefts = ([corner.x] + stud_lefts(layout.wall, block)).sorted_by(left => {
+  near = stud_lefts(layout.wall, block).filter(left => (left - corner.x).abs() <= least_stud_detour)
+  lefts = ([corner.x] + near).sorted_by(left => {
     F64((left - corner.x).abs()) - F64(least_stud_detour) * stud_grip(layout.wall, block, left)
   })
 

@@ -1,5 +1,5 @@
 import ./job { Hanger }
-import ./samples { at, bare_wall, cm, frame, loose, obstacle }
+import ./samples { at, bare_wall, cm, frame, loose, obstacle, set_of }
 import ./units { Length }
 
 type Seed = Int where 0 <= it < 1000
@@ -142,4 +142,42 @@ test "a frame is said to fit nowhere only if that's so" (
   empty = Layout.new(wall)
   corners = List.filled_by(32 * 40, cell => at(cell % 32, cell / 32))
   expect fits_alone(wall, lone) == corners.any(corner => empty.has_room(lone, corner))
+}
+
+fn layout_of(wall: Wall, blocks: [Block], seed: Int) -> Layout {
+  var rng = random.new(seed)
+  arrange(wall, blocks, edit rng) else panic("there's room")
+}
+
+// The large frame has four times the area, so the center is a fifth of the way to the small one's.
+test "a lone set balances by its frames' areas, and not by its outline" (seed: Seed) {
+  pair = set_of([frame(40, 40), frame(20, 20)], level: :top)
+  expect layout_of(bare_wall(300, 240), [pair], seed).rects().map(rect => rect.middle())
+    == [at(143, 118), at(178, 128)]
+}
+
+test "a lone set moves 5 cm at most for studs, and only for a frame that's heavy itself" (
+  seed: Seed,
+) {
+  (kilograms, offset, moved) = each((8, 4, 4), (8, -4, -4), (8, 6, 0), (7, 4, 0))
+  middles: List<Int> = each([105], [195], [105, 150, 195])
+  wall = Wall { ..bare_wall(300, 240), studs: middles.map(x => Length((x + offset) * cm)) }
+  layout = layout_of(wall, [set_of(List.filled(3, frame(40, 60, kilograms)))], seed)
+  expect layout.rects().map(rect => rect.middle()) == [105, 150, 195].map(x => at(x + moved, 120))
+}
+
+test "in a group, a set finds studs for both of its heavy frames" (seed: Seed) {
+  wall = Wall { ..bare_wall(400, 240), studs: [130 * cm, 175 * cm, 210 * cm] }
+  row = set_of([frame(40, 40, 9), frame(30, 40), frame(40, 40, 9)])
+  rects = layout_of(wall, loose([frame(90, 90), frame(50, 50)]) + [row], seed).rects()
+  expect rects[..3].map(rect => rect.x.middle()) == [130 * cm, 170 * cm, 210 * cm]
+}
+
+test "a frame goes one gap from a set's outline, and never in its empty corner" (seed: Seed) {
+  blocks = [set_of([frame(20, 90), frame(90, 20)], level: :top), Block.of_frame(frame(10, 10))]
+  [first, second] = layout_of(bare_wall(400, 240), blocks, seed).placed else panic("two blocks")
+  expect face_each_other(first.outline(), second.outline(), 5 * cm)
+
+  var rng = random.new(seed)
+  expect arrange(bare_wall(125, 100), blocks, edit rng) is none
 }

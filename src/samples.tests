@@ -2,6 +2,7 @@
 import ./block { Block }
 import ./geometry { Point, Rect }
 import ./job { Frame, Hanger, Obstacle, Wall }
+import ./rows { Level, Shape }
 import ./units { kg, mm }
 
 pub const cm = 10 * mm
@@ -33,6 +34,11 @@ pub fn frame(
 }
 
 pub fn loose(frames: [Frame]) -> List<Block> { frames.map(each => Block.of_frame(each)) }
+
+// A set for a wall with the usual gap.
+pub fn set_of(frames: [Frame], per_row: Int? = none, level: Level = :middle) -> Block {
+  Block.of_set("Series", frames, Shape { per_row: per_row else frames.size, level, gap: 5 * cm })
+}
 
 pub fn obstacle(corner: Point, width: Int, height: Int, clearance: Int = 0) -> Obstacle {
   Obstacle {
