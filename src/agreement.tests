@@ -119,6 +119,19 @@ pub fn expect_table_shows(group: [Hung], units: Units, printed: Str) {
   expect rows.is_empty()
 }
 
+pub fn expect_sheets_mark_table(sheets: [Text], printed: Str) {
+  units: Units = if printed.contains("Measure in cm,") { :metric } else { :imperial }
+  holes = tape_up_and_nail(sheets).sorted_by(hole => (hole.number, hole.nail.at.x))
+  rows = between(printed, "  Fixing\n", "\n\n").lines().map(row => cells_of(row))
+  expect holes.size == rows.size
+  for index, hole in holes {
+    [across, up, fixing] = rows[index].last_items(3) else panic("a nail's cells")
+    expect is_near(measure(across, units), hole.nail.at.x, table_tolerance(units))
+    expect is_near(measure(up, units), hole.nail.at.y, table_tolerance(units))
+    expect fixing == table_word(hole.nail.fixing)
+  }
+}
+
 fn cells_of(row: Str) -> List<Text> {
   row.split_text("  ").filter(cell => not cell.is_blank()).map(cell => "{cell.trim()}")
 }

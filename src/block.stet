@@ -40,6 +40,13 @@ pub fn Block.of_set(name: Str, frames: [Frame], shape: Shape) -> Block {
   Block { name, width: outline.x.size(), height: outline.y.size(), members, shape }
 }
 
+pub fn Block.is_set(self) -> Bool { @shape is not none }
+
+// What a message calls it.
+pub fn Block.title(self) -> Text {
+  if @is_set() { "the set {@name}" } else { @name }
+}
+
 pub fn Block.frames(self) -> List<Frame> { @members.map(each => each.frame) }
 
 pub fn Block.size(self, axis: Axis) -> Int {

@@ -2,6 +2,7 @@
 import ./block { Block }
 import ./geometry { Point, Rect }
 import ./job { Frame, Hanger, HookCount, Job, Obstacle, Wall, nail_cover, stud_width }
+import ./rows { Level, RowSize, Shape }
 import ./sections { Mistake, Section }
 import ./units { Length, Units, Weight, inch, mm }
 import ./wire { Wire }
@@ -15,7 +16,10 @@ spec fn names_of(all: [Section], kind: Str) -> [Text] {
 pub fn parse(text: Str) -> Job {
   // No frame or obstacle in the file is skipped or read twice.
   claim if succeeds {
-    result.frames().map(frame => frame.name) == names_of(sections.parse(text), "frame")
+    is_permutation(
+      result.frames().map(frame => frame.name),
+      names_of(sections.parse(text), "frame"),
+    )
       and result.wall.obstacles.map(obstacle => obstacle.name)
         == names_of(sections.parse(text), "obstacle")
   }
@@ -29,25 +33,44 @@ pub fn parse(text: Str) -> Job {
     Units.all.filter(each_unit => each_unit.length_name == name).first()
   })
 
-  var wall = Form { section: wall_section, units }.wall(), frames = List<Frame>()
+  var wall = Form { section: wall_section, units }.wall(), listed = List<Listed>()
   for at, section in all {
-    invariant frames.map(frame => frame.name) == names_of(all[..at], "frame")
+    invariant listed.map(each => each.frame.name) == names_of(all[..at], "frame")
     invariant wall.obstacles.map(obstacle => obstacle.name) == names_of(all[..at], "obstacle")
 
     form = Form { section, units }
     match section.kind {
       "wall" => {}
       "obstacle" => wall.obstacles.push(form.obstacle(wall))
-      "frame" => frames.push(form.frame())
-      else => fail form.mistake("expected [wall], [obstacle NAME] or [frame NAME]")
+      "frame" => listed.push(Listed { frame: form.frame(), owner: form.find_set(all) else at })
+      "set" => form.check_set_name(all[..at])
+      else => fail form.mistake("expected [wall], [obstacle NAME], [set NAME] or [frame NAME]")
     }
   }
 
-  if frames.is_empty() {
+  if listed.is_empty() {
     fail Mistake { line: none, message: "there's no [frame NAME] to hang" }
   }
 
-  Job { units, wall, blocks: frames.map(frame => Block.of_frame(frame)) }
+  Job { units, wall, blocks: read_blocks(all, listed, units, wall) }
+}
+
+// `owner` is the position among the sections of the frame's set, or its own if it's loose.
+data Listed { frame: Frame, owner: Int }
+
+fn read_blocks(all: [Section], listed: [Listed], units: Units, wall: Wall) -> List<Block> {
+  var blocks = List<Block>()
+  for at, section in all {
+    form = Form { section, units }
+    frames = listed.filter(each => each.owner == at).map(each => each.frame)
+    if section.kind == "set" {
+      blocks.push(form.set(frames, wall.gap))
+    } else {
+      blocks.append(frames.map(frame => Block.of_frame(frame)))
+    }
+  }
+
+  blocks
 }
 
 // A section, with the units that its numbers are in.
@@ -132,11 +155,59 @@ fn Form.obstacle(self, wall: Wall) -> Obstacle {
   }
 }
 
+fn Form.check_set_name(self, earlier: [Section]) {
+  name = @name()
+  if earlier.any(other => other.kind == "set" and other.name == name) {
+    fail @mistake("[set {name}] is declared twice")
+  }
+}
+
+fn Form.set(self, frames: [Frame], gap: Length) -> Block {
+  @section.allow_only(["per row", "align"])
+  name = @name()
+  if frames.is_empty() {
+    fail @mistake("[set {name}] has no frames: add set = {name} to one")
+  }
+
+  var shape = Shape { per_row: frames.size, level: :middle, gap }
+  if @section.has("per row") {
+    shape.per_row =
+      @section.get("per row", "a whole number from 1", text => RowSize.of(try text.to_int()))
+  }
+
+  if @section.has("align") {
+    shape.level = @section.get("align", "top, middle or bottom", text => Level.from_name(text))
+  }
+
+  Block.of_set(name, frames, shape)
+}
+
+// The position of the set that this frame joins. With both declared, "set = Bay #2" isn't "Bay".
+fn Form.find_set(self, all: [Section]) -> Int? {
+  if not @section.has("set") { return none }
+
+  var found: Int? = none
+  for at, other in all {
+    if other.kind != "set" or not @section.says("set", other.name) { continue }
+    if found is some(best) and all[best].name.size >= other.name.size { continue }
+    found = at
+  }
+
+  if found is none {
+    name =
+      @section.get("set", "a set's name", text => if text.is_empty() { none } else { "{text}" })
+    fail @section.mistake("set", "names {name}, but there's no [set {name}]")
+  }
+
+  found
+}
+
 fn Form.frame(self) -> Frame {
   claim if succeeds { result.name == @section.name }
 
   @section.allow_only([
     "size", "weight", "drop", "hooks", "hook spacing", "hook length", "wire length", "wire span",
+    "set",
   ])
   (width, height) = @size()
   if min(width, height) < 2 * nail_cover { fail @nail_shows("size", "is too small") }

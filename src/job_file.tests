@@ -131,7 +131,7 @@ table WallMistake | lines: Str                                     | message: St
   dense_studs     | "studs = 10 every 0"                           | `6: "studs" has them so close`
   mixed_studs     | "studs = 10, 20 every 40"                      | `6: "studs" has to be like`
   misspelled      | "centre = 100"                                 | `6: "centre" isn't one of`
-  heading         | "[sofa]"                                       | "6: expected [wall], [obstacle NAME] or [frame NAME]"
+  heading         | "[sofa]"                                       | "6: expected [wall], [obstacle NAME], [set NAME] or [frame NAME]"
   nameless        | "[obstacle]\nsize = 1x1\nleft = 0\nbottom = 0" | "6: this obstacle needs a name"
   flat            | "[obstacle A]\nsize = 1x0"                     | `7: "size" has to be a width and a height`
   off_end         | "[obstacle A]\nsize = 1x1\nleft = 301\nbottom = 0" | `8: "left" is past the end`
@@ -220,4 +220,54 @@ test "a damaged file is read or refused, and never crashes" (position: u16, new_
   if new_byte is some(byte) { input[index] = byte } else { input.truncate(index) }
   job = parse(input.utf8_lossy()) catch _ { return }
   expect job.frames().size == 1
+}
+
+// It takes five lines, of which the last is `more`.
+fn small_frame(name: Str, more: Str = "") -> Text {
+  "[frame {name}]\nsize = 20 x 10\nweight = 1\ndrop = 1\n{more}\n"
+}
+
+fn grouping(lines: Str) -> List<Text> {
+  parse(wall_lines + lines).blocks.map(block => {
+    "{block.name}: {block.frames().map(frame => frame.name).join(" ")}"
+  })
+}
+
+test "a set takes its frames in the file's order, wherever it's declared" {
+  lines = "[set Bay]\n"
+    + small_frame("Z", "set = bay")
+    + small_frame("Y", "set = Bay")
+    + small_frame("Bay")
+    + small_frame("A", "set = bay")
+    + "[set bay]"
+  expect grouping(lines) == ["Bay: Y", "Bay: Bay", "bay: Z A"]
+}
+
+test "a set's name may have a #, and a comment may follow it" {
+  lines = "[set Bay]\n[set Bay #2]\n"
+    + small_frame("A", "set = Bay #2")
+    + small_frame("B", "set = Bay #22")
+    + small_frame("C", "set = Bay #2  # the blue one")
+  expect grouping(lines) == ["Bay: B", "Bay #2: A C"]
+}
+
+// The frame that follows these lines is in the set that `joins` names.
+table SetMistake | lines: Str                  | joins: Str | message: Str {
+  undeclared     | ""                          | "Bay"      | `11: "set" names Bay, but there's no [set Bay]`
+  capitals       | "[set Bay]"                 | "bay"      | `11: "set" names bay, but there's no [set bay]`
+  longer         | "[set Bay]"                 | "Bay 2"    | `11: "set" names Bay 2, but there's no [set Bay 2]`
+  a_frame        | ""                          | "Pier"     | `11: "set" names Pier, but there's no [set Pier]`
+  blank          | "[set Bay]"                 | ""         | `11: "set" has to be a set's name`
+  twice          | "[set Bay]\n[set Bay]"      | "Bay"      | "7: [set Bay] is declared twice"
+  empty          | "[set Bay]\n[set Sea]"      | "Bay"      | "7: [set Sea] has no frames"
+  nameless       | "[set]"                     | "Bay"      | "6: this set needs a name"
+  no_row         | "[set Bay]\nper row = 0"    | "Bay"      | `7: "per row" has to be a whole number`
+  half_row       | "[set Bay]\nper row = 1.5"  | "Bay"      | `7: "per row" has to be a whole number`
+  bad_align      | "[set Bay]\nalign = center" | "Bay"      | `7: "align" has to be top, middle or`
+  misspelled     | "[set Bay]\nrows = 2"       | "Bay"      | `7: "rows" isn't one of`
+}
+
+test "a mistake in a set is refused, with its line" {
+  case = each(SetMistake.all)
+  expect mistake_in(case.lines, "set = {case.joins}").starts_with("line {case.message}")
 }

@@ -46,7 +46,7 @@ fn read_job(file: cli.File) -> Job {
 
 fn why_no_room(job: Job, tries: Tries) -> Text {
   if job.blocks.first_where(block => not grow.fits_alone(job.wall, block)) is some(block) {
-    return "{block.name} doesn't fit anywhere on this wall, even by itself"
+    return "{block.title()} doesn't fit anywhere on this wall, even by itself"
   }
 
   "no room for every frame in {tries.with_noun("try", "tries")}: use a smaller gap, fewer frames or more --tries"

@@ -9,7 +9,7 @@ pub Mistake is Shown {
   }
 }
 
-data Setting { line: Int, value: Text }
+data Setting { line: Int, value: Text, with_comment: Text }
 
 pub type Section {
   pub readonly line: Int,
@@ -52,7 +52,7 @@ fn Section.add(edit self, line: Int, content: Str) {
     else fail Mistake { line, message: "expected a setting, such as gap = 2" }
   key = before.lower_ascii().words().list().join(" ")
   if @settings.has(key) { fail Mistake { line, message: "\"{key}\" is given twice" } }
-  @settings[key] = Setting { line, value: after.cut('#').0.trim() }
+  @settings[key] = Setting { line, value: after.cut('#').0.trim(), with_comment: after.trim() }
 }
 
 // A misspelled setting would otherwise take its default, and move a nail without a word.
@@ -63,6 +63,12 @@ pub fn Section.allow_only(self, keys: [Str]) {
 }
 
 pub fn Section.has(self, key: Str) -> Bool { @settings.has(key) }
+
+// Whether the setting is exactly `name`, before any comment. A name may have a # of its own.
+pub fn Section.says(self, key: Str, name: Str) -> Bool {
+  setting = @settings.get(key) else return false
+  setting.with_comment.strip_prefix(name) is some(rest) and rest.cut('#').0.trim().is_empty()
+}
 
 // A mistake in one setting, which is reported at the heading if the setting is missing.
 pub fn Section.mistake(self, key: Str, problem: Str) -> Mistake {
