@@ -13,31 +13,36 @@ pub fn Placed.plus(self, by: Point) -> Placed { Placed { frame: @frame, corner: 
 
 pub spec fn Placed.edges(self) -> Edges { Edges.at(@corner, @frame.width, @frame.height) }
 
+// Where a block's left and top edges have to be.
+pub data Pin { left: Int, top: Int }
+
 pub type Block {
   pub readonly name: Text,
   pub readonly width: Int,
   pub readonly height: Int,
   pub readonly members: List<Placed>,  // measured from the outline's lower left
   pub readonly shape: Shape?,          // none for a loose frame
+  pub readonly pin: Pin?,
 }
 
-pub fn Block.of_frame(frame: Frame) -> Block {
+pub fn Block.of_frame(frame: Frame, pin: Pin? = none) -> Block {
   Block {
     name: frame.name,
     width: frame.width,
     height: frame.height,
     members: [Placed { frame, corner: Point { x: 0, y: 0 } }],
     shape: none,
+    pin,
   }
 }
 
-pub fn Block.of_set(name: Str, frames: [Frame], shape: Shape) -> Block {
+pub fn Block.of_set(name: Str, frames: [Frame], shape: Shape, pin: Pin? = none) -> Block {
   require frames.size > 0
 
   in_rows = rows.lay_out(frames, shape).flat_map(row => row.members)
   outline = balance.outline(in_rows.map(each => each.rect()))
   members = in_rows.map(each => each.plus(Point { x: -outline.x.low, y: -outline.y.low }))
-  Block { name, width: outline.x.size(), height: outline.y.size(), members, shape }
+  Block { name, width: outline.x.size(), height: outline.y.size(), members, shape, pin }
 }
 
 pub fn Block.is_set(self) -> Bool { @shape is not none }
@@ -49,6 +54,11 @@ pub fn Block.title(self) -> Text {
 
 pub fn Block.frames(self) -> List<Frame> { @members.map(each => each.frame) }
 
+pub fn Block.pinned_corner(self) -> Point? {
+  pin = try @pin
+  Point { x: pin.left, y: pin.top - @height }
+}
+
 pub fn Block.size(self, axis: Axis) -> Int {
   if axis is :x { @width } else { @height }
 }
@@ -59,6 +69,10 @@ pub data PlacedBlock { block: Block, corner: Point }
 pub fn PlacedBlock.outline(self) -> Rect { Rect.at(@corner, @block.width, @block.height) }
 
 pub spec fn PlacedBlock.edges(self) -> Edges { Edges.at(@corner, @block.width, @block.height) }
+
+pub spec fn PlacedBlock.keeps_its_pin(self) -> Bool {
+  if @block.pin is some(pin) { @edges().left == pin.left and @edges().top == pin.top }
+}
 
 // Its frames, at their places on the wall.
 pub fn PlacedBlock.members(self) -> List<Placed> { @block.members.map(each => each.plus(@corner)) }

@@ -59,15 +59,15 @@ pub fn fits_alone(wall: Wall, block: Block) -> Bool {
   Surroundings.of(empty).anywhere(block, wall.eye, []).any(corner => empty.has_room(block, corner))
 }
 
-// Blocks with heavy frames go first, while studs are free. Otherwise larger ones tend to go
-// earlier.
+// Pinned blocks go first, so that the rest gather around them. Those with heavy frames are next,
+// while studs are free. Otherwise larger ones tend to go earlier.
 fn hanging_order(wall: Wall, blocks: [Block], edit rng: Rng) -> List<Block> {
   claim is_permutation(result, blocks)
 
   var order = copy blocks
   order.sort_by(block => {
     seeks_studs = block.members.any(each => wants_stud(wall, each.frame))
-    (not seeks_studs, -area(block) * (0.2 + rng.float()))
+    (block.pin is none, not seeks_studs, -area(block) * (0.2 + rng.float()))
   })
 
   order
@@ -139,7 +139,13 @@ fn grow(wall: Wall, order: [Block], taste: Taste, edit rng: Rng) -> Layout? {
 
 // A block stands apart only if it's the first, or there's no room for it beside the group.
 fn choose_spot(layout: Layout, block: Block, taste: Taste, edit rng: Rng) -> Point? {
-  claim if result is some(corner) { layout.has_room(block, corner) }
+  claim if result is some(corner) {
+    layout.has_room(block, corner) and PlacedBlock { block, corner }.keeps_its_pin()
+  }
+
+  if block.pinned_corner() is some(corner) {
+    return if layout.has_room(block, corner) { corner } else { none }
+  }
 
   around = Surroundings.of(layout)
   lefts = stud_lefts(layout.wall, block)
@@ -202,7 +208,7 @@ fn nudge_onto_stud(edit layout: Layout) {
   }
 }
 
-// Moves the group unless something is in the way, or a block would leave a centerpiece's side.
+// Moves the group unless it's pinned or blocked, or a block would leave a centerpiece's side.
 // Returns whether it moved.
 fn shift(edit layout: Layout, by: Point) -> Bool {
   claim layout.wall == old layout.wall and layout.blocks() == (old layout).blocks()

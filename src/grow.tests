@@ -1,5 +1,5 @@
 import ./job { Hanger }
-import ./samples { at, bare_wall, cm, frame, loose, obstacle, set_of }
+import ./samples { at, bare_wall, cm, frame, loose, obstacle, pin, set_of }
 import ./units { Length }
 
 type Seed = Int where 0 <= it < 1000
@@ -180,4 +180,41 @@ test "a frame goes one gap from a set's outline, and never in its empty corner" 
 
   var rng = random.new(seed)
   expect arrange(bare_wall(125, 100), blocks, edit rng) is none
+}
+
+test "alone, a pinned frame or set moves for neither balance nor a stud" (seed: Seed) {
+  wall = Wall { ..bare_wall(300, 240), studs: [123 * cm] }
+  heavy = frame(40, 60, 9)
+  pinned = each(Block.of_frame(heavy, pin(100, 200)), set_of([heavy, heavy], pinned: pin(100, 200)))
+  expect layout_of(wall, [pinned], seed).placed[0].corner == at(100, 140)
+}
+
+test "a pinned frame doesn't move to make room" (seed: Seed) {
+  (left, has_room) = each((5, true), (6, false))
+  blocks = [Block.of_frame(frame(40, 40)), Block.of_frame(frame(40, 40), pin(left, 45))]
+  var rng = random.new(seed)
+  expect (arrange(bare_wall(95, 50), blocks, edit rng) is not none) == has_room
+}
+
+test "the rest gather around a pin, however far it is from the eye" (
+  group: Group,
+  left: Place,
+  top: Place,
+  seed: Seed,
+) {
+  wall = Wall { ..bare_wall(900, 900), studs: List.filled_by(20, n => Length(40 * n * cm)) }
+  pinned = Block.of_frame(frame(10, 10), pin(5 + 4 * left, 15 + 4 * top))
+  rest = loose(group.map(((w, h, kilograms)) => frame(w, h, kilograms)))
+  layout = layout_of(wall, rest + [set_of([frame(20, 40), frame(30, 10)]), pinned], seed)
+  outlines = layout.placed.map(each => each.outline())
+  expect outlines[0] == Rect.at(at(5 + 4 * left, 5 + 4 * top), 10 * cm, 10 * cm)
+  for i in 1..outlines.size {
+    expect outlines[..i].any(earlier => face_each_other(outlines[i], earlier, 5 * cm))
+  }
+}
+
+test "a frame stands apart if there's no room beside the pin" (seed: Seed) {
+  wall = Wall { ..bare_wall(400, 60), obstacles: [obstacle(at(60, 0), 60, 60)] }
+  blocks = [Block.of_frame(frame(40, 40)), Block.of_frame(frame(40, 40), pin(10, 50))]
+  expect layout_of(wall, blocks, seed).placed[1].corner.x >= 125 * cm
 }

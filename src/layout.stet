@@ -1,4 +1,4 @@
-// Blocks on a wall. A Layout can only be changed here, in ways that keep every gap.
+// Blocks on a wall. A Layout can only be changed here, in ways that keep every gap and pin.
 import ./block { Block, PlacedBlock }
 import ./geometry { Edges, Point, Rect, are_apart }
 import ./job { Obstacle, Wall }
@@ -26,7 +26,7 @@ pub spec fn suits(wall: Wall, a: Edges) -> Bool {
 }
 
 pub type Layout { pub readonly wall: Wall, pub readonly placed: List<PlacedBlock> }
-  claim every each in @placed { suits(@wall, each.edges()) }
+  claim every each in @placed { suits(@wall, each.edges()) and each.keeps_its_pin() }
   claim every i in 0..@placed.size {
     every j in 0..i { are_apart(@placed[i].edges(), @placed[j].edges(), @wall.gap) }
   }
@@ -51,16 +51,17 @@ pub fn Layout.has_room(self, block: Block, corner: Point) -> Bool {
 }
 
 pub fn Layout.add(edit self, block: Block, corner: Point) {
-  proved require @has_room(block, corner)
+  proved require @has_room(block, corner) and PlacedBlock { block, corner }.keeps_its_pin()
   claim @wall == old @wall and @placed == old @placed + [PlacedBlock { block, corner }]
 
   @placed.push(PlacedBlock { block, corner })
 }
 
-// Moves the whole group, unless something is in the way. Returns whether it moved.
+// Moves the whole group, unless something is pinned or in the way. Returns whether it moved.
 pub fn Layout.shift(edit self, by: Point) -> Bool {
   claim @wall == old @wall and @blocks() == (old self).blocks()
 
+  if @placed.any(each => each.block.pin is not none) { return false }
   if not @placed.all(each => is_open_wall(@wall, each.outline().plus(by))) { return false }
   @placed = @placed.map(each => PlacedBlock { block: each.block, corner: each.corner.plus(by) })
   true

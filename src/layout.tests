@@ -1,4 +1,4 @@
-import ./samples { at, bare_wall, frame, obstacle }
+import ./samples { at, bare_wall, frame, obstacle, pin }
 
 fn square(side: Int) -> Block { Block.of_frame(frame(side, side)) }
 
@@ -30,4 +30,12 @@ test "a group moves only if its way is clear" {
   expect layout.placed[0].corner == at(150, 100)
   expect layout.shift(at(55, -10))
   expect layout.placed[0].corner == at(205, 90)
+}
+
+test "a group with anything pinned doesn't move" {
+  var layout = with_one_frame()
+  pinned = Block.of_frame(frame(10, 10), pin(195, 110))
+  if layout.has_room(pinned, at(195, 100)) { layout.add(pinned, at(195, 100)) }
+  expect not layout.shift(at(1, 0))
+  expect layout.placed.map(each => each.corner) == [at(150, 100), at(195, 100)]
 }

@@ -1,5 +1,5 @@
 // Walls and frames for the other tests, measured in centimeters.
-import ./block { Block }
+import ./block { Block, Pin }
 import ./geometry { Point, Rect }
 import ./job { Frame, Hanger, Obstacle, Wall }
 import ./rows { Level, Shape }
@@ -33,11 +33,23 @@ pub fn frame(
   }
 }
 
+pub fn pin(left: Int, top: Int) -> Pin { Pin { left: left * cm, top: top * cm } }
+
 pub fn loose(frames: [Frame]) -> List<Block> { frames.map(each => Block.of_frame(each)) }
 
 // A set for a wall with the usual gap.
-pub fn set_of(frames: [Frame], per_row: Int? = none, level: Level = :middle) -> Block {
-  Block.of_set("Series", frames, Shape { per_row: per_row else frames.size, level, gap: 5 * cm })
+pub fn set_of(
+  frames: [Frame],
+  per_row: Int? = none,
+  level: Level = :middle,
+  pinned: Pin? = none,
+) -> Block {
+  Block.of_set(
+    "Series",
+    frames,
+    Shape { per_row: per_row else frames.size, level, gap: 5 * cm },
+    pinned,
+  )
 }
 
 pub fn obstacle(corner: Point, width: Int, height: Int, clearance: Int = 0) -> Obstacle {
