@@ -1,7 +1,8 @@
 // Reads a job file, and refuses measurements that can't be right.
-import ./block { Block }
+import ./block { Block, Pin }
 import ./geometry { Point, Rect }
 import ./job { Frame, Hanger, HookCount, Job, Obstacle, Wall, nail_cover, stud_width }
+import ./pins
 import ./rows { Level, RowSize, Shape }
 import ./sections { Mistake, Section }
 import ./units { Length, Units, Weight, inch, mm }
@@ -63,11 +64,9 @@ fn read_blocks(all: [Section], listed: [Listed], units: Units, wall: Wall) -> Li
   for at, section in all {
     form = Form { section, units }
     frames = listed.filter(each => each.owner == at).map(each => each.frame)
-    if section.kind == "set" {
-      blocks.push(form.set(frames, wall.gap))
-    } else {
-      blocks.append(frames.map(frame => Block.of_frame(frame)))
-    }
+    block = form.block(frames, wall.gap) else continue
+    form.check_pin(block, wall, blocks)
+    blocks.push(block)
   }
 
   blocks
@@ -155,6 +154,42 @@ fn Form.obstacle(self, wall: Wall) -> Obstacle {
   }
 }
 
+// `frames` are the ones that this section owns.
+fn Form.block(self, frames: [Frame], gap: Length) -> Block? {
+  if @section.kind == "set" { return @set(frames, gap) }
+
+  match frames {
+    [] => none
+    [frame] => Block.of_frame(frame, @pin())
+    else => panic("only a set owns several frames")
+  }
+}
+
+fn Form.pin(self) -> Pin? {
+  match (@section.has("left"), @section.has("top")) {
+    (false, false) => none
+    (true, false) => fail @section.mistake("left", "needs \"top\" too, to pin {@name()}")
+    (false, true) => fail @section.mistake("top", "needs \"left\" too, to pin {@name()}")
+    (true, true) => Pin { left: @position("left"), top: @position("top") }
+  }
+}
+
+// A negative one is read too, so that it's refused like any other pin that leaves the wall.
+fn Form.position(self, key: Str) -> Int {
+  @section.get(key, @length_hint(), text => {
+    distance = Int(try @units.read_length(text.trim_prefix("-")))
+    if text.starts_with("-") { -distance } else { distance }
+  })
+}
+
+fn Form.check_pin(self, block: Block, wall: Wall, earlier: [Block]) {
+  clash = pins.find_clash(wall, block, earlier) else return
+  fail @section.mistake(
+    if clash.axis is :x { "left" } else { "top" },
+    "pins {block.title()} over or too close to {clash.name}: leave {@units.show(clash.margin)} or more",
+  )
+}
+
 fn Form.check_set_name(self, earlier: [Section]) {
   name = @name()
   if earlier.any(other => other.kind == "set" and other.name == name) {
@@ -163,7 +198,7 @@ fn Form.check_set_name(self, earlier: [Section]) {
 }
 
 fn Form.set(self, frames: [Frame], gap: Length) -> Block {
-  @section.allow_only(["per row", "align"])
+  @section.allow_only(["per row", "align", "left", "top"])
   name = @name()
   if frames.is_empty() {
     fail @mistake("[set {name}] has no frames: add set = {name} to one")
@@ -179,7 +214,7 @@ fn Form.set(self, frames: [Frame], gap: Length) -> Block {
     shape.level = @section.get("align", "top, middle or bottom", text => Level.from_name(text))
   }
 
-  Block.of_set(name, frames, shape)
+  Block.of_set(name, frames, shape, @pin())
 }
 
 // The position of the set that this frame joins. With both declared, "set = Bay #2" isn't "Bay".
@@ -207,8 +242,12 @@ fn Form.frame(self) -> Frame {
 
   @section.allow_only([
     "size", "weight", "drop", "hooks", "hook spacing", "hook length", "wire length", "wire span",
-    "set",
+    "set", "left", "top",
   ])
+  if @section.has("set") and ["left", "top"].first_where(key => @section.has(key)) is some(key) {
+    fail @section.mistake(key, "can't pin {@name()}, which is in a set: pin the whole set")
+  }
+
   (width, height) = @size()
   if min(width, height) < 2 * nail_cover { fail @nail_shows("size", "is too small") }
 
@@ -323,10 +362,10 @@ fn Form.size(self) -> (Length, Length) {
   })
 }
 
+fn Form.length_hint(self) -> Text { "a number of {@units.plural} up to 100 m, like 2.5 or 2 1/2" }
+
 fn Form.length(self, key: Str) -> Length {
-  @section.get(key, "a number of {@units.plural} up to 100 m, like 2.5 or 2 1/2", text => {
-    @units.read_length(text)
-  })
+  @section.get(key, @length_hint(), text => @units.read_length(text))
 }
 
 fn Form.length_or(self, key: Str, usual: Length) -> Length {

@@ -212,8 +212,9 @@ test "a damaged file is read or refused, and never crashes" (position: u16, new_
   var input = concat([
     wall_lines,
     "studs = 10 every 40\n[obstacle A]\nsize = 1x1\nleft = 1 1/2\nbottom = 0\n",
+    "[set S]\nper row = 2\nalign = top\nleft = 20\ntop = 99\n",
     frame_lines,
-    "hooks = 2\nhook spacing = 20\nhook length = 2.5\nwire length = 45\nwire span = 40",
+    "set = S\nhooks = 2\nhook spacing = 20\nhook length = 2.5\nwire length = 45\nwire span = 40",
   ])
 
   index = Int(position) % input.size
@@ -270,4 +271,61 @@ table SetMistake | lines: Str                  | joins: Str | message: Str {
 test "a mistake in a set is refused, with its line" {
   case = each(SetMistake.all)
   expect mistake_in(case.lines, "set = {case.joins}").starts_with("line {case.message}")
+}
+
+// The set's outline is from 100 to 145 across, and from 175 to 200 up. Its lower corners are empty.
+const in_the_way = "[obstacle Sofa]\nleft = 0\nbottom = 0\nsize = 200 x 80\nclearance = 15\n"
+  + "[obstacle Switch]\nleft = 250\nbottom = 100\nsize = 10 x 10\nclearance = 1\n"
+  + "[set Bay]\nper row = 2\nleft = 100\ntop = 200\n"
+  + small_frame("B", "set = Bay").repeat(3)
+  + small_frame("Gulls", "left = 200\ntop = 200")
+
+// The pin is fine with `key` at `exact`, and too close at `closer`.
+table ClosePin | key: Str | exact: Str | closer: Str | other: Str   | name: Str {
+  left_end     | "left"   | "5"        | "4.9999"    | "top = 150"  | "the wall's left end: leave 5 cm"
+  negative     | "left"   | "5"        | "-5"        | "top = 150"  | "the wall's left end"
+  right_end    | "left"   | "275"      | "275.0001"  | "top = 150"  | "the wall's right end"
+  far_off      | "left"   | "275"      | "10000"     | "top = 150"  | "the wall's right end"
+  ceiling      | "top"    | "235"      | "235.0001"  | "left = 50"  | "the wall's top edge"
+  floor        | "top"    | "15"       | "14.9999"   | "left = 250" | "the wall's bottom edge"
+  over_sofa    | "top"    | "105"      | "104.9999"  | "left = 50"  | "Sofa: leave 15 cm"
+  on_sofa      | "top"    | "105"      | "40"        | "left = 5"   | "Sofa"
+  by_sofa      | "left"   | "215"      | "214.9999"  | "top = 50"   | "Sofa"
+  switch       | "left"   | "225"      | "225.0001"  | "top = 110"  | "Switch: leave 5 cm"
+  frame        | "left"   | "225"      | "224.9999"  | "top = 200"  | "Gulls: leave 5 cm"
+  set_corner   | "left"   | "75"       | "75.0001"   | "top = 180"  | "the set Bay"
+}
+
+test "a pin may be exactly the gap from anything, and is refused a micrometer closer" {
+  case = each(ClosePin.all)
+  start = wall_lines + in_the_way + small_frame("Pier", case.other)
+  expect parse("{start}{case.key} = {case.exact}").blocks.all(block => block.pin is not none)
+
+  _ = parse("{start}{case.key} = {case.closer}") catch mistake {
+    expect mistake.line == start.lines().size + 1
+    expect mistake.message.starts_with("\"{case.key}\" pins Pier over or too close to {case.name}")
+    return
+  }
+
+  panic("it's refused")
+}
+
+test "a pin is checked against an obstacle that comes later in the file" {
+  expect mistake_in(frame: "left = 50\ntop = 150\n{in_the_way}")
+    == `line 12: "top" pins Pier over or too close to Sofa: leave 15 cm or more`
+}
+
+test "a pinned set that's wider than the wall is a mistake in its pin" {
+  expect mistake_in("[set Bay]\nleft = 5\ntop = 99\n" + small_frame("B", "set = Bay").repeat(12))
+    .starts_with(`line 7: "left" pins the set Bay over or too close to the wall's right end`)
+}
+
+test "half a pin is refused, and so is any on a frame that's in a set" {
+  (key, other) = each(("left", "top"), ("top", "left"))
+  expect mistake_in(frame: "{key} = 99") == "line 11: \"{key}\" needs \"{other}\" too, to pin Pier"
+  expect mistake_in("[set Bay]\n{key} = 99", "set = Bay")
+    == "line 7: \"{key}\" needs \"{other}\" too, to pin Bay"
+  expect mistake_in("[set Bay]", "{key} = 99\nset = Bay")
+    .starts_with("line 11: \"{key}\" can't pin Pier, which is in a set")
+  expect mistake_in("[set Bay]", "left = 99\ntop = 99\nset = Bay").contains("can't pin Pier")
 }

@@ -19,16 +19,19 @@ pub fn centerpieces(wall: Wall) -> List<Neighbor> {
   obstacles_on(wall).filter(each => each.rect.has(wall.eye))
 }
 
-pub fn Surroundings.of(layout: Layout) -> Surroundings {
-  wall = layout.wall
-  outlines = layout.placed.map(each => Neighbor { rect: each.outline(), margin: wall.gap })
-  room = Rect {
+// The part of the wall that's at least the gap from its edges.
+pub fn room_on(wall: Wall) -> Rect {
+  Rect {
     x: Span { low: wall.gap, high: wall.width - wall.gap },
     y: Span { low: wall.gap, high: wall.height - wall.gap },
   }
+}
 
+pub fn Surroundings.of(layout: Layout) -> Surroundings {
+  wall = layout.wall
+  outlines = layout.placed.map(each => Neighbor { rect: each.outline(), margin: wall.gap })
   Surroundings {
-    room,
+    room: room_on(wall),
     blockers: outlines + obstacles_on(wall),
     companions: outlines + centerpieces(wall),
   }
@@ -45,7 +48,7 @@ pub fn Neighbor.is_beside(self, rect: Rect) -> Bool {
 }
 
 // The two places along an axis where something of this size is exactly its margin away.
-fn Neighbor.flanks(self, axis: Axis, size: Int) -> [Int; 2] {
+pub fn Neighbor.flanks(self, axis: Axis, size: Int) -> [Int; 2] {
   [@rect.on(axis).low - @margin - size, @rect.on(axis).high + @margin]
 }
 
