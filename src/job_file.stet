@@ -27,19 +27,30 @@ pub fn parse(text: Str) -> Job {
 
   claim if succeeds { result.frames().size > 0 }
 
+  // A sixteenth of an inch ends in half a micrometer, so lengths that were rounded up can overrun a
+  // gap that's exact on the tape. Rounded down they can't, so a pin is only refused if it's still
+  // too close then.
   all = sections.parse(text)
+  read_job(all, :half_up) catch TooClose(_) {
+    read_job(all, :floor) catch TooClose(close) { fail close.mistake }
+  }
+}
+
+data TooClose { mistake: Mistake }
+
+fn read_job(all: [Section], rounding: Round) -> Job {
   [wall_section] = all.filter(section => section.kind == "wall")
     else fail Mistake { line: none, message: "there has to be exactly one [wall]" }
   units = wall_section.get("units", "in or cm", name => {
     Units.all.filter(each_unit => each_unit.length_name == name).first()
   })
 
-  var wall = Form { section: wall_section, units }.wall(), listed = List<Listed>()
+  var wall = Form { section: wall_section, units, rounding }.wall(), listed = List<Listed>()
   for at, section in all {
     invariant listed.map(each => each.frame.name) == names_of(all[..at], "frame")
     invariant wall.obstacles.map(obstacle => obstacle.name) == names_of(all[..at], "obstacle")
 
-    form = Form { section, units }
+    form = Form { section, units, rounding }
     match section.kind {
       "wall" => {}
       "obstacle" => wall.obstacles.push(form.obstacle(wall))
@@ -53,16 +64,22 @@ pub fn parse(text: Str) -> Job {
     fail Mistake { line: none, message: "there's no [frame NAME] to hang" }
   }
 
-  Job { units, wall, blocks: read_blocks(all, listed, units, wall) }
+  Job { units, wall, blocks: read_blocks(all, listed, wall, units, rounding) }
 }
 
 // `owner` is the position among the sections of the frame's set, or its own if it's loose.
 data Listed { frame: Frame, owner: Int }
 
-fn read_blocks(all: [Section], listed: [Listed], units: Units, wall: Wall) -> List<Block> {
+fn read_blocks(
+  all: [Section],
+  listed: [Listed],
+  wall: Wall,
+  units: Units,
+  rounding: Round,
+) -> List<Block> {
   var blocks = List<Block>()
   for at, section in all {
-    form = Form { section, units }
+    form = Form { section, units, rounding }
     frames = listed.filter(each => each.owner == at).map(each => each.frame)
     block = form.block(frames, wall.gap) else continue
     form.check_pin(block, wall, blocks)
@@ -72,8 +89,8 @@ fn read_blocks(all: [Section], listed: [Listed], units: Units, wall: Wall) -> Li
   blocks
 }
 
-// A section, with the units that its numbers are in.
-type Form { section: read Section, units: Units }
+// A section, with the units that its numbers are in and how its lengths are rounded.
+type Form { section: read Section, units: Units, rounding: Round }
 
 fn Form.wall(self) -> Wall {
   claim if succeeds { result.obstacles.is_empty() }
@@ -177,17 +194,19 @@ fn Form.pin(self) -> Pin? {
 // A negative one is read too, so that it's refused like any other pin that leaves the wall.
 fn Form.position(self, key: Str) -> Int {
   @section.get(key, @length_hint(), text => {
-    distance = Int(try @units.read_length(text.trim_prefix("-")))
+    distance = Int(try @units.read_length(text.trim_prefix("-"), @rounding))
     if text.starts_with("-") { -distance } else { distance }
   })
 }
 
 fn Form.check_pin(self, block: Block, wall: Wall, earlier: [Block]) {
   clash = pins.find_clash(wall, block, earlier) else return
-  fail @section.mistake(
+  mistake = @section.mistake(
     if clash.axis is :x { "left" } else { "top" },
     "pins {block.title()} over or too close to {clash.name}: leave {@units.show(clash.margin)} or more",
   )
+
+  fail TooClose { mistake }
 }
 
 fn Form.check_set_name(self, earlier: [Section]) {
@@ -356,8 +375,8 @@ fn Form.name(self) -> Text {
 fn Form.size(self) -> (Length, Length) {
   @section.get("size", "a width and a height above 0 and up to 100 m, like 16 x 20", text => {
     (across, up) = text.cut('x')
-    width = try @units.read_length(across)
-    height = try @units.read_length(try up)
+    width = try @units.read_length(across, @rounding)
+    height = try @units.read_length(try up, @rounding)
     if width > 0 and height > 0 { (width, height) } else { none }
   })
 }
@@ -365,7 +384,7 @@ fn Form.size(self) -> (Length, Length) {
 fn Form.length_hint(self) -> Text { "a number of {@units.plural} up to 100 m, like 2.5 or 2 1/2" }
 
 fn Form.length(self, key: Str) -> Length {
-  @section.get(key, @length_hint(), text => @units.read_length(text))
+  @section.get(key, @length_hint(), text => @units.read_length(text, @rounding))
 }
 
 fn Form.length_or(self, key: Str, usual: Length) -> Length {

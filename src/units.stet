@@ -19,22 +19,26 @@ pub table Units | plural: Str | length_name: Str | weight_name: Str | length: In
   metric   | "cm"     | "cm" | "kg" | 10 * mm | kg      | 10 * mm
 }
 
-pub fn Units.read_length(self, text: Str) -> Length? { Length.of(try read_scaled(text, @length)) }
+pub fn Units.read_length(self, text: Str, rounding: Round = :half_up) -> Length? {
+  Length.of(try read_scaled(text, @length, rounding))
+}
 
-pub fn Units.read_weight(self, text: Str) -> Weight? { Weight.of(try read_scaled(text, @weight)) }
+pub fn Units.read_weight(self, text: Str) -> Weight? {
+  Weight.of(try read_scaled(text, @weight, :half_up))
+}
 
-// Reads "16", "16.5", "1/2" or "16 1/2", and returns it times `scale`, to the nearest whole number.
-fn read_scaled(text: Str, scale: Int) -> Int? {
+// Reads "16", "16.5", "1/2" or "16 1/2", and returns it times `scale`, rounded to a whole number.
+fn read_scaled(text: Str, scale: Int, rounding: Round) -> Int? {
   words = text.words().list()
   match words {
     [number] => if number.has('/') {
-      read_fraction(number, scale)
+      read_fraction(number, scale, rounding)
     } else {
-      read_decimal(number, scale)
+      read_decimal(number, scale, rounding)
     }
     [whole, fraction] => {
       scaled = try (try read_digits(whole)).checked_mul(scale)
-      scaled.checked_add(try read_fraction(fraction, scale))
+      scaled.checked_add(try read_fraction(fraction, scale, rounding))
     }
     else => none
   }
@@ -42,21 +46,21 @@ fn read_scaled(text: Str, scale: Int) -> Int? {
 
 fn read_digits(text: Str) -> Int? { Int.of(try text.parse_digits(10)) }
 
-fn read_fraction(text: Str, scale: Int) -> Int? {
+fn read_fraction(text: Str, scale: Int, rounding: Round) -> Int? {
   (above, below) = text.cut('/')
   numerator = try read_digits(above)
   denominator = try read_digits(try below)
 
   // "161/2" is a slip for "16 1/2", and not a way to write 80.5.
   if numerator >= denominator { return none }
-  numerator.mul_div(scale, denominator, :half_up)
+  numerator.mul_div(scale, denominator, rounding)
 }
 
-fn read_decimal(text: Str, scale: Int) -> Int? {
+fn read_decimal(text: Str, scale: Int, rounding: Round) -> Int? {
   (whole, after_point) = text.cut('.')
   places = after_point else ""
   digits = try read_digits("{whole}{places}")
-  digits.mul_div(scale, try Int(10).checked_pow(places.size), :half_up)
+  digits.mul_div(scale, try Int(10).checked_pow(places.size), rounding)
 }
 
 // Writes a length to the nearest sixteenth of an inch or millimeter, without its unit.
