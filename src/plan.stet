@@ -1,5 +1,5 @@
 // The finished plan: where each frame hangs, and where its nails go.
-import ./block { Placed }
+import ./block { Placed, PlacedBlock }
 import ./geometry { Point, are_apart }
 import ./job { Job, Wall }
 import ./layout { Layout, suits }
@@ -14,7 +14,13 @@ pub data Nail { at: Point, fixing: Fixing, may_hit_wood: Bool = false }
 pub data Hanging { placed: Placed, nails: List<Nail> }
 
 // The hangings run from left to right, and every output numbers them in that order, from 1.
-pub data Plan { units: Units, wall: Wall, seed: Int, hangings: List<Hanging> }
+pub data Plan {
+  units: Units,
+  wall: Wall,
+  seed: Int,
+  blocks: List<PlacedBlock>,
+  hangings: List<Hanging>,
+}
 
 pub spec fn is_in_stud(wall: Wall, nail: Nail) -> Bool {
   any stud in wall.studs { stud - inch / 2 <= nail.at.x <= stud + inch / 2 }
@@ -159,5 +165,6 @@ pub fn make(job: Job, seed: Int, tries: Size) -> Plan? {
   // Without these steps, the prover needs half a minute to see that no frame is lost.
   prove hangings.map(each => each.placed) == in_order
   prove hangings.map(each => each.placed.frame) == in_order.map(each => each.frame)
-  Plan { units: job.units, wall: job.wall, seed, hangings }
+  blocks = layout.placed.sorted_by(each => (each.corner.x, -each.corner.y))
+  Plan { units: job.units, wall: job.wall, seed, blocks, hangings }
 }

@@ -11,6 +11,7 @@ const heading_height = 14 * mm
 const legend_height = 16 * mm
 const faint = "#6b6f76"
 const guide = Pen { color: "#2f6fb3", dashes: "1.5 1" }
+const accent = "#a23a94"
 const print_colors: [Str; 6] = ["#b9d2de", "#e3cdb0", "#c2d3b8", "#dfc0bb", "#c9c5de", "#e6dca8"]
 
 // The wall is drawn at 1:`scale`, with its lower left corner at `left` and `floor` on the page.
@@ -53,16 +54,31 @@ pub fn draw(plan: Plan, code: Str) -> Text {
 
   parts.push(line(view.point(0, wall.eye.y), view.point(wall.width, wall.eye.y), guide))
   parts.push(line(view.point(wall.eye.x, 0), view.point(wall.eye.x, wall.height), guide))
-  for obstacle in wall.obstacles {
-    parts.extend(draw_obstacle(obstacle, view.box(obstacle.rect.clipped(whole))))
-  }
-
-  for index, hanging in plan.hangings { parts.extend(draw_frame(view, index + 1, hanging)) }
+  obstacles = wall.obstacles.map(each => draw_obstacle(each, view.box(each.rect.clipped(whole))))
+  frames = List.filled_by(plan.hangings.size, at => draw_frame(view, at + 1, plan.hangings[at]))
+  parts.extend(stack(obstacles + frames, set_outlines(plan, view)))
   parts.push(box(view.box(whole), "none", Pen { color: paper.ink, width: mm / 3 }))
   paper.page(title, parts + legend(plan))
 }
 
-fn draw_obstacle(obstacle: Obstacle, area: Area) -> List<Html> {
+// An obstacle or a frame. Its `writing` is its number, name and marks.
+data Figure { shapes: List<Html>, writing: List<Html> }
+
+// Annotations go over every shape so that they show, and under all writing so that they hide none.
+fn stack(figures: [Figure], annotations: [Html]) -> List<Html> {
+  // A plan's code depends on this order, so changing it would outdate sheets that are printed.
+  if annotations.is_empty() { return figures.flat_map(each => each.shapes + each.writing) }
+  figures.flat_map(each => each.shapes) + annotations + figures.flat_map(each => each.writing)
+}
+
+// Each stands off a little into the gap, where the frames' dark moldings don't swallow it.
+fn set_outlines(plan: Plan, view: View) -> List<Html> {
+  standoff = min(plan.wall.gap / view.scale / 3, mm / 2)
+  sets = plan.blocks.filter(each => each.block.is_set())
+  sets.map(each => box(view.box(each.outline()).inset(-standoff), "none", Pen { color: accent }))
+}
+
+fn draw_obstacle(obstacle: Obstacle, area: Area) -> Figure {
   height = 5 * mm / 2
   middle = area.left + area.width / 2
 
@@ -84,14 +100,14 @@ fn draw_obstacle(obstacle: Obstacle, area: Area) -> List<Html> {
     )
   }
 
-  [box(area, "#d5d7db", Pen { color: faint }), name]
+  Figure { shapes: [box(area, "#d5d7db", Pen { color: faint })], writing: [name] }
 }
 
-fn draw_frame(view: View, number: Int, hanging: Hanging) -> List<Html> {
+fn draw_frame(view: View, number: Int, hanging: Hanging) -> Figure {
   area = view.box(hanging.placed.rect())
   side = min(area.width, area.height)
   molding = min(side / 12, 20 * mm / view.scale)
-  var parts: List<Html> = [
+  shapes: List<Html> = [
     box(area, "#3b3631"),
     box(area.inset(molding), "#fffefb"),
     box(area.inset(molding + side / 10), print_colors[number % print_colors.size]),
@@ -99,20 +115,22 @@ fn draw_frame(view: View, number: Int, hanging: Hanging) -> List<Html> {
 
   (x, y) = (area.left + area.width / 2, area.top + area.height / 2)
   number_height = min(side / 3, 5 * mm)
-  parts.push(label("{number}", (x, y + number_height / 3), number_height, :middle))
+  var writing: List<Html> = [label("{number}", (x, y + number_height / 3), number_height, :middle)]
   if side >= 10 * mm {
     name_height = min(side / 7, 5 * mm / 2)
     name = shorten(hanging.placed.frame.name, area.width - 2 * molding, name_height)
-    parts.push(label(name, (x, y + number_height / 3 + name_height * 5 / 4), name_height, :middle))
+    writing.push(
+      label(name, (x, y + number_height / 3 + name_height * 5 / 4), name_height, :middle)
+    )
   }
 
   for nail in hanging.nails {
-    parts.push(
+    writing.push(
       paper.nail_mark(view.point(nail.at.x, nail.at.y), min(side / 10, mm * 4 / 5), nail.fixing)
     )
   }
 
-  parts
+  Figure { shapes, writing }
 }
 
 table meaning(fixing: Fixing) -> Str {

@@ -1,13 +1,13 @@
+import ./block { Block }
 import ./job { Frame, Hanger, Job, Wall }
 import ./plan
-import ./samples { Letter, NameLength, at, bare_wall, cm, frame, loose, name_of, obstacle }
-import ./svg_reading { boxes, labels, nail_marks, strokes }
+import ./samples { Letter, NameLength, at, bare_wall, cm, frame, loose, name_of, obstacle, set_of }
+import ./svg_reading { boxes, labels, nail_marks, outlines, strokes }
 
-fn drawn(wall: Wall, frames: [Frame]) -> Text {
-  draw(
-    plan.make(Job { units: :metric, wall, blocks: loose(frames) }, 1, 3) else panic("there's room"),
-    "DDDDDD",
-  )
+fn drawn(wall: Wall, frames: [Frame]) -> Text { drawn_blocks(wall, loose(frames)) }
+
+fn drawn_blocks(wall: Wall, blocks: [Block]) -> Text {
+  draw(plan.make(Job { units: :metric, wall, blocks }, 1, 3) else panic("there's room"), "DDDDDD")
 }
 
 test "the wall, an obstacle, a frame and its nail are drawn at the stated scale" {
@@ -95,4 +95,16 @@ test "whatever a frame is called, its name stays inside it" (
     else panic("a number and a name")
   ink = name.area()
   expect area.left <= ink.left and ink.left + ink.width <= area.left + area.width
+}
+
+test "a set has an outline, which is over every frame and under every number, name and mark" {
+  wall = Wall { ..bare_wall(400, 300), obstacles: [obstacle(at(300, 120), 8, 12)] }
+  svg = drawn_blocks(wall, [set_of([frame(40, 60), frame(35, 20)]), Block.of_frame(frame(30, 30))])
+  [tall] = boxes(svg, "#3b3631").filter(area => area.height == 30 * mm) else panic("one tall frame")
+  expect outlines(svg)
+    == [Area { left: tall.left - mm / 2, top: tall.top - mm / 2, width: 41 * mm, height: 31 * mm }]
+
+  over = svg.cut_text(accent).1 else panic("an outline")
+  expect boxes(over, "#3b3631").is_empty() and nail_marks(over) == nail_marks(svg)
+  expect labels(over) == labels(svg).filter(each => each.y > heading_height)
 }

@@ -80,7 +80,7 @@ fn plan_with_nails(
     nails: [Nail { at, fixing, may_hit_wood: near_wood.has(at) }],
   })
 
-  Plan { units, wall: bare_wall(500, 300), seed: 1, hangings }
+  Plan { units, wall: bare_wall(500, 300), seed: 1, blocks: [], hangings }
 }
 
 test "a taped strip is exact for a nail at any distance from a join" {

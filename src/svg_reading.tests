@@ -13,9 +13,14 @@ fn micrometers(millimeters: Str) -> Int {
 
 fn attribute(element: Str, name: Str) -> Int { micrometers(between(element, " {name}=\"", "\"")) }
 
-pub fn boxes(svg: Str, fill: Str) -> List<Area> {
-  found =
-    svg.lines().filter(line => line.starts_with("<rect x=") and line.contains("fill=\"{fill}\""))
+pub fn boxes(svg: Str, fill: Str) -> List<Area> { boxes_with(svg, "fill=\"{fill}\"") }
+
+pub fn outlines(svg: Str) -> List<Area> {
+  boxes_with(svg, `fill="none" stroke="#a23a94" stroke-width="0.2"`)
+}
+
+fn boxes_with(svg: Str, style: Str) -> List<Area> {
+  found = svg.lines().filter(line => line.starts_with("<rect x=") and line.contains(style))
   found.map(line => Area {
     left: attribute(line, "x"),
     top: attribute(line, "y"),
