@@ -3,7 +3,7 @@ import sim
 import server/scenarios { CommandResult, check_concurrent, read_file, run_command, write_file }
 import ./agreement
 import ./sketches { Sketch }
-import ./svg_reading { labels }
+import ./svg_reading { labels, outlines }
 import ./taping { tape_up_and_nail, uncovered_labels }
 import ./units { Units, inch }
 
@@ -677,6 +677,9 @@ test "a pinned set hangs in its rows, and is numbered from left to right" with s
       Saved the preview and 5 sheets of strips.
 
       """)
+
+    picture = read_file("out/preview.svg") else panic("a preview")
+    expect outlines(picture).size == 1 and picture.count(">pinned<") == 1
   })
 }
 

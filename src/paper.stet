@@ -1,6 +1,7 @@
 // What the drawings share. Their coordinates are millimeters of paper, from the top left.
 import markup
 import unicode
+import ./geometry { Span }
 import ./plan { Fixing }
 import ./units { mm }
 
@@ -33,6 +34,12 @@ pub data Area { left: Int, top: Int, width: Int, height: Int }
 
 pub fn Area.inset(self, by: Int) -> Area {
   Area { left: @left + by, top: @top + by, width: @width - 2 * by, height: @height - 2 * by }
+}
+
+// How much paper the two share.
+pub fn Area.overlap(self, other: Area) -> Int {
+  Span.starting(@left, @width).overlap(Span.starting(other.left, other.width))
+    * Span.starting(@top, @height).overlap(Span.starting(other.top, other.height))
 }
 
 pub data Pen { color: Str, width: Int = mm / 5, dashes: Str = "none" }
@@ -112,6 +119,14 @@ pub table color(fixing: Fixing) -> Str {
   :anchor => "#c4261d"
 }
 
+// The paper that a nail's mark takes up, with its arms and the width of its lines.
+pub fn mark_area(at: (Int, Int), radius: Int) -> Area {
+  reach = radius * 3 / 2 + mark_line_width(radius)
+  Area { left: at.0 - reach, top: at.1 - reach, width: 2 * reach, height: 2 * reach }
+}
+
+fn mark_line_width(radius: Int) -> Int { mm / 8 + radius / 16 }
+
 // A cross for the nail. Its ring differs in shape as well as color, for printers that have none.
 pub fn nail_mark(at: (Int, Int), radius: Int, fixing: Fixing) -> Html {
   r = size(radius)
@@ -124,7 +139,7 @@ pub fn nail_mark(at: (Int, Int), radius: Int, fixing: Fixing) -> Html {
   }
 
   """
-    <g transform="translate({size(at.0)} {size(at.1)})" fill="white" stroke="{color(fixing)}" stroke-width="{size(mm / 8 + radius / 16)}">{ring}<path d="M-{arm} 0H{arm}M0 -{arm}V{arm}"/></g>
+    <g transform="translate({size(at.0)} {size(at.1)})" fill="white" stroke="{color(fixing)}" stroke-width="{size(mark_line_width(radius))}">{ring}<path d="M-{arm} 0H{arm}M0 -{arm}V{arm}"/></g>
 
     """
 }

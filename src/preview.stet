@@ -56,19 +56,36 @@ pub fn draw(plan: Plan, code: Str) -> Text {
   parts.push(line(view.point(wall.eye.x, 0), view.point(wall.eye.x, wall.height), guide))
   obstacles = wall.obstacles.map(each => draw_obstacle(each, view.box(each.rect.clipped(whole))))
   frames = List.filled_by(plan.hangings.size, at => draw_frame(view, at + 1, plan.hangings[at]))
-  parts.extend(stack(obstacles + frames, set_outlines(plan, view)))
+  figures = obstacles + frames
+  parts.extend(stack(figures, set_outlines(plan, view) + pin_tags(plan, view, figures)))
   parts.push(box(view.box(whole), "none", Pen { color: paper.ink, width: mm / 3 }))
   paper.page(title, parts + legend(plan))
 }
 
-// An obstacle or a frame. Its `writing` is its number, name and marks.
-data Figure { shapes: List<Html>, writing: List<Html> }
+// A number, a name or a mark, and the paper that it takes up.
+data Writing { html: Html, area: Area }
+
+fn caption(text: Str, at: (Int, Int), height: Int, color: Str = paper.ink) -> Writing {
+  width = paper.room_for(text, height)
+  Writing {
+    html: label(text, at, height, :middle, color),
+    area: Area { left: at.0 - width / 2, top: at.1 - height * 3 / 4, width, height },
+  }
+}
+
+// An obstacle or a frame.
+data Figure { shapes: List<Html>, writing: List<Writing> }
+
+fn Figure.written(self) -> List<Html> { @writing.map(each => each.html) }
 
 // Annotations go over every shape so that they show, and under all writing so that they hide none.
 fn stack(figures: [Figure], annotations: [Html]) -> List<Html> {
   // A plan's code depends on this order, so changing it would outdate sheets that are printed.
-  if annotations.is_empty() { return figures.flat_map(each => each.shapes + each.writing) }
-  figures.flat_map(each => each.shapes) + annotations + figures.flat_map(each => each.writing)
+  if annotations.is_empty() {
+    return figures.flat_map(each => each.shapes + each.written())
+  }
+
+  figures.flat_map(each => each.shapes) + annotations + figures.flat_map(each => each.written())
 }
 
 // Each stands off a little into the gap, where the frames' dark moldings don't swallow it.
@@ -78,25 +95,56 @@ fn set_outlines(plan: Plan, view: View) -> List<Html> {
   sets.map(each => box(view.box(each.outline()).inset(-standoff), "none", Pen { color: accent }))
 }
 
+fn pin_tags(plan: Plan, view: View, figures: [Figure]) -> List<Html> {
+  taken = figures.flat_map(figure => figure.writing.map(each => each.area))
+  plan.blocks.filter(each => each.block.pin is not none).flat_map(pinned => {
+    areas = pinned.members().map(each => view.box(each.rect()))
+    largest = areas.max_by(area => area.width * area.height) else panic("a block has a frame")
+    pin_tag(largest, taken.filter(each => each.overlap(largest) > 0))
+  })
+}
+
+// The largest tag inside the frame that's clear of what's `taken`, or else the one that's nearest
+// to being clear. It goes on the bottom edge if it can.
+fn pin_tag(frame: Area, taken: [Area]) -> List<Html> {
+  inside = frame.inset(min(frame.width, frame.height) / 50)
+  full_height = min(min(inside.width / 3, inside.height / 4), 3 * mm)
+  var choices = List<Area>()
+  for eighths in reverse 1..=8 {
+    height = full_height * eighths / 8
+    width = 3 * height
+    lowest = inside.top + inside.height - height
+    tops = [lowest, inside.top] + taken.map(each => each.top + each.height)
+    for top in tops.filter(each => inside.top <= each <= lowest) {
+      for indent in [(inside.width - width) / 2, 0, inside.width - width] {
+        choices.push(Area { left: inside.left + indent, top, width, height })
+      }
+    }
+  }
+
+  tag = choices.min_by(area => taken.sum(each => each.overlap(area)))
+    else panic("there are choices")
+  baseline = (tag.left + tag.width / 2, tag.top + tag.height * 7 / 10)
+  [box(tag, "#fbe9f8"), label("pinned", baseline, tag.height * 5 / 6, :middle, accent)]
+}
+
 fn draw_obstacle(obstacle: Obstacle, area: Area) -> Figure {
   height = 5 * mm / 2
   middle = area.left + area.width / 2
 
   // A switch is too small to hold its name, which goes below it.
   name = if area.width < 12 * mm or area.height < 2 * height {
-    label(
+    caption(
       shorten(obstacle.name, 20 * mm, height),
       (middle, area.top + area.height + height),
       height,
-      :middle,
       faint,
     )
   } else {
-    label(
+    caption(
       shorten(obstacle.name, area.width, height),
       (middle, area.top + area.height / 2 + height / 3),
       height,
-      :middle,
     )
   }
 
@@ -115,19 +163,20 @@ fn draw_frame(view: View, number: Int, hanging: Hanging) -> Figure {
 
   (x, y) = (area.left + area.width / 2, area.top + area.height / 2)
   number_height = min(side / 3, 5 * mm)
-  var writing: List<Html> = [label("{number}", (x, y + number_height / 3), number_height, :middle)]
+  var writing: List<Writing> = [caption("{number}", (x, y + number_height / 3), number_height)]
   if side >= 10 * mm {
     name_height = min(side / 7, 5 * mm / 2)
     name = shorten(hanging.placed.frame.name, area.width - 2 * molding, name_height)
-    writing.push(
-      label(name, (x, y + number_height / 3 + name_height * 5 / 4), name_height, :middle)
-    )
+    writing.push(caption(name, (x, y + number_height / 3 + name_height * 5 / 4), name_height))
   }
 
+  radius = min(side / 10, mm * 4 / 5)
   for nail in hanging.nails {
-    writing.push(
-      paper.nail_mark(view.point(nail.at.x, nail.at.y), min(side / 10, mm * 4 / 5), nail.fixing)
-    )
+    at = view.point(nail.at.x, nail.at.y)
+    writing.push(Writing {
+      html: paper.nail_mark(at, radius, nail.fixing),
+      area: paper.mark_area(at, radius),
+    })
   }
 
   Figure { shapes, writing }

@@ -1,8 +1,10 @@
 import ./block { Block }
-import ./job { Frame, Hanger, Job, Wall }
+import ./job { Frame, Hanger, Job, Obstacle, Wall }
 import ./plan
-import ./samples { Letter, NameLength, at, bare_wall, cm, frame, loose, name_of, obstacle, set_of }
-import ./svg_reading { boxes, labels, nail_marks, outlines, strokes }
+import ./samples {
+  Letter, NameLength, at, bare_wall, cm, frame, loose, name_of, obstacle, pin, set_of,
+}
+import ./svg_reading { boxes, labels, mark_areas, nail_marks, outlines, strokes }
 
 fn drawn(wall: Wall, frames: [Frame]) -> Text { drawn_blocks(wall, loose(frames)) }
 
@@ -107,4 +109,68 @@ test "a set has an outline, which is over every frame and under every number, na
   over = svg.cut_text(accent).1 else panic("an outline")
   expect boxes(over, "#3b3631").is_empty() and nail_marks(over) == nail_marks(svg)
   expect labels(over) == labels(svg).filter(each => each.y > heading_height)
+}
+
+fn is_inside(a: Area, b: Area) -> Bool {
+  b.left <= a.left <= b.left + b.width - a.width and b.top <= a.top <= b.top + b.height - a.height
+}
+
+fn do_touch(a: Area, b: Area) -> Bool {
+  b.left - a.width < a.left < b.left + b.width and b.top - a.height < a.top < b.top + b.height
+}
+
+test "a pinned frame or set says so once, and nothing else does" {
+  svg = drawn_blocks(bare_wall(400, 300), [
+    Block.of_frame(frame(40, 50), pin(20, 200)),
+    set_of([frame(20, 20), frame(60, 60)], pinned: pin(200, 200)),
+    set_of([frame(30, 30)]),
+    Block.of_frame(frame(50, 50)),
+  ])
+
+  tags = labels(svg).filter(each => each.text == "pinned")
+  tagged = boxes(svg, "#3b3631").filter(area => tags.any(tag => is_inside(tag.area(), area)))
+  expect tags.map(tag => tag.height) == [5 * mm / 2, 5 * mm / 2]
+  expect tagged.map(area => area.width * 20) == [40 * cm, 60 * cm]
+  expect outlines(svg).size == 2
+}
+
+type AnySide = Int where 10 <= it <= 60
+type Percent = Int where 0 <= it <= 100
+type Hooks = Int where 1 <= it <= 4
+
+// With no gap, its neighbors' marks reach over its edges. So may the name of the switch above it.
+fn expect_clear_tag(
+  width: AnySide,
+  height: AnySide,
+  depth: Percent,
+  hooks: Hooks,
+  has_switch: Bool,
+) {
+  drop = 3 * mm + (height * cm - 6 * mm) * depth / 100
+  spacing = (width * cm - 6 * mm) / max(hooks - 1, 1)
+  pinned = frame(width, height, 9, Hanger { hooks, spacing, drop }, name: "Harbor at dawn, in gray")
+  obstacles: List<Obstacle> = if has_switch { [obstacle(at(200, 150), 8, 12)] } else { [] }
+  svg = drawn_blocks(
+    Wall { ..bare_wall(400, 300), gap: 0, obstacles },
+    [Block.of_frame(pinned, pin(200, 150))] + loose(List.filled(4, frame(20, 20))),
+  )
+
+  [tag] = boxes(svg, "#fbe9f8") else panic("one tag")
+  [word] = labels(svg).filter(each => do_touch(each.area(), tag)) else panic("one word on it")
+  expect word.text == "pinned" and is_inside(word.area(), tag)
+  expect not mark_areas(svg).any(mark => do_touch(mark, tag))
+}
+
+test "wherever its nails are, a pinned frame's tag is clear of every number, name and mark" (
+  width: AnySide,
+  height: AnySide,
+  depth: Percent,
+  hooks: Hooks,
+  has_switch: Bool,
+) {
+  expect_clear_tag(width, height, depth, hooks, has_switch)
+}
+
+test "a tag finds room when a switch's name takes the top edge, and nails take the bottom" {
+  expect_clear_tag(13, 17, depth: 81, hooks: 3, has_switch: true)
 }

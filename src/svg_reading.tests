@@ -49,6 +49,15 @@ pub fn nail_marks(svg: Str) -> List<(Int, Int, Fixing)> {
   })
 }
 
+// The paper that each mark's cross reaches over.
+pub fn mark_areas(svg: Str) -> List<Area> {
+  svg.lines().filter(line => line.starts_with("<g transform")).map(line => {
+    (x, y, _) = nail_marks(line)[0]
+    reach = micrometers(between(line, `d="M-`, " ")) + attribute(line, "stroke-width") / 2
+    Area { left: x - reach, top: y - reach, width: 2 * reach, height: 2 * reach }
+  })
+}
+
 pub data Stroke { from: (Int, Int), to: (Int, Int) }
 
 pub fn strokes(svg: Str, color: Str) -> List<Stroke> {
