@@ -3,10 +3,10 @@ import random { Rng }
 import ./balance { Mass, distance }
 import ./block { Block, PlacedBlock }
 import ./geometry { Axis, Point, Rect }
-import ./job { Frame, Wall, stud_width }
+import ./job { Frame, Wall, stud_at, stud_reach, stud_width }
 import ./layout { Layout }
 import ./spots { Surroundings }
-import ./units { mm }
+import ./units { Length, mm }
 
 // Even a lone frame or set moves this far to reach a stud.
 const least_stud_detour = 50 * mm
@@ -66,8 +66,7 @@ fn hanging_order(wall: Wall, blocks: [Block], edit rng: Rng) -> List<Block> {
 
   var order = copy blocks
   order.sort_by(block => {
-    seeks_studs = block.members.any(each => wants_stud(wall, each.frame))
-    (block.pin is none, not seeks_studs, -area(block) * (0.2 + rng.float()))
+    (block.pin is none, not seeks_studs(wall, block), -area(block) * (0.2 + rng.float()))
   })
 
   order
@@ -75,17 +74,17 @@ fn hanging_order(wall: Wall, blocks: [Block], edit rng: Rng) -> List<Block> {
 
 fn area(block: Block) -> F64 { F64(block.width) * F64(block.height) }
 
-fn wants_stud(wall: Wall, frame: Frame) -> Bool { wall.is_heavy(frame) and wall.studs.size > 0 }
+fn seeks_studs(wall: Wall, block: Block) -> Bool {
+  wall.studs.size > 0 and block.members.any(each => wall.is_heavy(each.frame))
+}
 
-// How well studs hold a heavy frame whose left edge is at `left`. It's 0 if no nail is in a stud,
-// and 1 if each is in the middle of one.
-fn frame_grip(wall: Wall, frame: Frame, left: Int) -> F64 {
-  if not wants_stud(wall, frame) { return 0.0 }
-
+// How well studs hold a frame whose left edge is at `left`. It's 0 if no nail is in a stud, and 1
+// if each is in the middle of one.
+fn frame_grip(studs: [Length], frame: Frame, left: Int) -> F64 {
   var grip = 0.0
   for hook in 0..frame.hanger.hooks {
     x = left + frame.nail_offset(hook)
-    if wall.stud_at(x) is some(stud) { grip += 1.0 - F64((stud - x).abs()) / F64(stud_width) }
+    if stud_at(studs, x) is some(stud) { grip += 1.0 - F64((stud - x).abs()) / F64(stud_width) }
   }
 
   grip / F64(frame.hanger.hooks)
@@ -93,12 +92,21 @@ fn frame_grip(wall: Wall, frame: Frame, left: Int) -> F64 {
 
 // Each heavy frame of a set counts for as much as it would alone.
 fn stud_grip(wall: Wall, block: Block, left: Int) -> F64 {
-  block.members.sum(each => frame_grip(wall, each.frame, left + each.corner.x))
+  if not seeks_studs(wall, block) { return 0.0 }
+
+  behind = wall.studs.filter(stud => left - stud_reach <= stud <= left + block.width + stud_reach)
+  block.members.sum(each => {
+    if wall.is_heavy(each.frame) {
+      frame_grip(behind, each.frame, left + each.corner.x)
+    } else {
+      0.0
+    }
+  })
 }
 
 // The places for a block's left edge that put a nail of a heavy frame in the middle of a stud.
 fn stud_lefts(wall: Wall, block: Block) -> List<Int> {
-  offsets = block.members.filter(each => wants_stud(wall, each.frame)).flat_map(each => {
+  offsets = block.members.filter(each => wall.is_heavy(each.frame)).flat_map(each => {
     List.filled_by(each.frame.hanger.hooks, hook => each.corner.x + each.frame.nail_offset(hook))
   })
 
@@ -156,7 +164,16 @@ fn choose_spot(layout: Layout, block: Block, taste: Taste, edit rng: Rng) -> Poi
   }
 
   mass = Mass.of(layout.rects())
+
+  // A large set's grip is slow to work out, and many corners share a left edge.
+  var grips = Map<Int, F64>()
   costs = corners.map(corner => {
+    grip = if lefts.is_empty() {
+      0.0
+    } else {
+      grips.get_or_insert_by(corner.x, () => stud_grip(layout.wall, block, corner.x))
+    }
+
     rect = Rect.at(corner, block.width, block.height)
     var with_block = mass
     for member in block.members { with_block = with_block.plus(member.rect().plus(corner)) }
@@ -164,7 +181,7 @@ fn choose_spot(layout: Layout, block: Block, taste: Taste, edit rng: Rng) -> Poi
       + taste.balance_cost * distance(with_block.center(), focus)
       + taste.whim * rng.float()
       - F64(around.neatness(rect)) / 2.0
-      - taste.stud_detour * stud_grip(layout.wall, block, corner.x)
+      - taste.stud_detour * grip
   })
 
   corners[try costs.find_min_by(cost => cost)]

@@ -7,7 +7,7 @@ import ./wire { Wire }
 pub const stud_width = 3 * inch / 2
 
 // A nail counts as in a stud this far from its middle, which leaves 1/4 inch of wood to spare.
-const stud_reach = inch / 2
+pub const stud_reach = inch / 2
 
 // An anchor needs about this much hollow wall on each side.
 const anchor_room = inch / 2
@@ -102,8 +102,8 @@ pub fn Wall.without_studs(self) -> Wall { Wall { ..self, studs: [] } }
 pub fn Wall.is_heavy(self, frame: Frame) -> Bool { frame.weight > @weight_limit }
 
 // The stud that a nail at `x` would go into.
-pub fn Wall.stud_at(self, x: Int) -> Length? {
-  @studs.first_where(stud => (stud - x).abs() <= stud_reach)
+pub fn stud_at(studs: [Length], x: Int) -> Length? {
+  studs.first_where(stud => (stud - x).abs() <= stud_reach)
 }
 
 // Whether an anchor's hole at `x` might catch the edge of a stud.

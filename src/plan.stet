@@ -1,7 +1,7 @@
 // The finished plan: where each frame hangs, and where its nails go.
 import ./block { Placed, PlacedBlock }
 import ./geometry { Point, are_apart }
-import ./job { Job, Wall }
+import ./job { Job, Wall, stud_at }
 import ./layout { Layout, suits }
 import ./search
 import ./units { Units, inch, mm }
@@ -79,7 +79,7 @@ fn nail_for(wall: Wall, placed: Placed, hook: Int) -> Nail {
     y: placed.corner.y + frame.height - frame.nail_drop(),
   }
 
-  fixing: Fixing = if wall.stud_at(at.x) is not none {
+  fixing: Fixing = if stud_at(wall.studs, at.x) is not none {
     :stud
   } else if wall.is_heavy(frame) {
     :anchor
