@@ -1,7 +1,8 @@
 // These tests run the real main on a simulated machine.
 import sim
 import server/scenarios { CommandResult, check_concurrent, read_file, run_command, write_file }
-import ./agreement
+import ./agreement { Hung }
+import ./groupings { Grouping }
 import ./sketches { Sketch }
 import ./svg_reading { labels, outlines }
 import ./taping { tape_up_and_nail, uncovered_labels }
@@ -183,24 +184,46 @@ test "an anchor that may hit wood says so on its sheet, and the stud beside it d
   })
 }
 
+// Runs the command, and returns where the sketch's prints land.
+fn expect_outputs_agree(job: Str, sketch: Sketch, units: Units, seed: u8) -> List<Hung> {
+  write_file("job", job)
+  result = run_command("job out --tries 2 --seed {seed}")
+  expect result.exit_code == 0
+  expect not result.stdout.contains(saved_code())
+
+  group = agreement.hang_by_sheets(sketch, units, saved_sheets())
+  agreement.expect_gaps_kept(group, sketch, units)
+  agreement.expect_safe_fixings(group, sketch, units)
+  agreement.expect_table_shows(group, units, result.stdout)
+  agreement.expect_anchor_warnings(group, result.stdout)
+  agreement.expect_wood_warnings(group, units, result.stdout)
+  agreement.expect_preview_shows(group, read_file("out/preview.svg") else panic("a preview"))
+  group
+}
+
 test "the table, the preview and the sheets agree on which frame goes where" (
   sketch: Sketch,
   units: Units,
   seed: u8,
 ) with scenarios {
   with_tool(() => {
-    write_file("job", sketch.job_file(units))
-    result = run_command("job out --tries 2 --seed {seed}")
-    expect result.exit_code == 0
-    expect not result.stdout.contains(saved_code())
+    _ = expect_outputs_agree(sketch.job_file(units), sketch, units, seed)
+  })
+}
 
-    group = agreement.hang_by_sheets(sketch, units, saved_sheets())
-    agreement.expect_gaps_kept(group, sketch, units)
-    agreement.expect_safe_fixings(group, sketch, units)
-    agreement.expect_table_shows(group, units, result.stdout)
-    agreement.expect_anchor_warnings(group, result.stdout)
-    agreement.expect_wood_warnings(group, units, result.stdout)
-    agreement.expect_preview_shows(group, read_file("out/preview.svg") else panic("a preview"))
+test "hung on the sheets' marks, sets have their shape and a pin is where it was put" (
+  sketch: Sketch,
+  grouping: Grouping,
+  units: Units,
+  seed: u8,
+) with scenarios {
+  with_tool(() => {
+    group = expect_outputs_agree(grouping.job_file(sketch, units), sketch, units, seed)
+    grouping.expect_kept(group, sketch, units)
+
+    picture = read_file("out/preview.svg") else panic("a preview")
+    expect outlines(picture).size == grouping.set_count(sketch)
+    expect picture.count(">pinned<") == if grouping.pin is none { 0 } else { 1 }
   })
 }
 
@@ -428,6 +451,7 @@ test "extreme measurements give a plan or a refusal, and never a crash" (
   sizes: [(Extreme, Extreme); 2],
   gap: Extreme?,
   eye: Extreme?,
+  is_set: Bool,
 ) {
   var text = """
     [wall]
@@ -440,7 +464,10 @@ test "extreme measurements give a plan or a refusal, and never a crash" (
     """
   for (width, height) in sizes {
     text.add("\n[frame A]\nsize = {width.cm} x {height.cm}\nweight = 1000\ndrop = 0.3")
+    if is_set { text.add("\nset = S") }
   }
+
+  if is_set { text.add("\n[set S]") }
 
   job = job_file.parse(text) catch mistake {
     if eye is some(level) and Int(level) > Int(wall[1]) {
@@ -819,4 +846,10 @@ test "a pin in a set's empty corner exits with 2" with scenarios {
       `job: line 28: "left" pins Shells over or too close to the set Harbor: leave 2 in or more`,
     )
   })
+}
+
+test "if everything is pinned, every seed gives the same places" (seed: Int) {
+  job = job_file.parse(each(two_pins, trees, harbor.replace("left = 55", "left = 68")))
+  first = plan.make(job, 1, 1) else panic("there's room")
+  expect plan.make(job, seed, 3) == plan.Plan { ..first, seed }
 }

@@ -87,11 +87,11 @@ fn Print.energy(self, units: Units, slack: Int, rise: F64) -> F64 {
   4000.0 * max(path - at_rest, 0.0).powi(2) / (2.0 * at_rest) - kilograms * rise
 }
 
-pub fn Sketch.job_file(self, units: Units) -> Text {
+pub fn Sketch.job_file(self, units: Units, size: (Int, Int) = wall_size) -> Text {
   var text = """
     [wall]
     units = {if units is :imperial { "in" } else { "cm" }}
-    size = {length(wall_size.0, units)} x {length(wall_size.1, units)}
+    size = {length(size.0, units)} x {length(size.1, units)}
     center = {length(@eye.0, units)}
     eye level = {length(@eye.1, units)}
     gap = {length(@gap, units)}
@@ -132,7 +132,7 @@ fn Print.section(self, name: Str, units: Units) -> Text {
   text
 }
 
-fn length(ticks: Int, units: Units) -> Text {
+pub fn length(ticks: Int, units: Units) -> Text {
   match units {
     :imperial => "{ticks / 8} {ticks % 8}/8"
     :metric => "{ticks * 3 / 10}.{ticks * 3 % 10}"
