@@ -36,6 +36,13 @@ pub fn Mass.center(self) -> Point {
 }
 
 pub fn outline(rects: [Rect]) -> Rect {
+  claim every rect in rects {
+    result.x.low <= rect.x.low
+      and rect.x.high <= result.x.high
+      and result.y.low <= rect.y.low
+      and rect.y.high <= result.y.high
+  }
+
   var x = rects[0].x, y = rects[0].y
   for rect in rects {
     x = Span { low: min(x.low, rect.x.low), high: max(x.high, rect.x.high) }

@@ -1,6 +1,6 @@
 // What is arranged as one piece: a loose frame, or a whole set.
 import ./balance
-import ./geometry { Axis, Edges, Point, Rect }
+import ./geometry { Axis, Edges, Point, Rect, are_apart, is_within }
 import ./job { Frame }
 import ./rows { Shape }
 
@@ -13,6 +13,12 @@ pub fn Placed.plus(self, by: Point) -> Placed { Placed { frame: @frame, corner: 
 
 pub spec fn Placed.edges(self) -> Edges { Edges.at(@corner, @frame.width, @frame.height) }
 
+pub spec fn are_all_apart(frames: [Placed], gap: Int) -> Bool {
+  every i in 0..frames.size {
+    every j in 0..i { are_apart(frames[i].edges(), frames[j].edges(), gap) }
+  }
+}
+
 // Where a block's left and top edges have to be.
 pub data Pin { left: Int, top: Int }
 
@@ -24,6 +30,14 @@ pub type Block {
   pub readonly shape: Shape?,          // none for a loose frame
   pub readonly pin: Pin?,
 }
+  claim @members.size > 0
+  claim every each in @members {
+    is_within(each.edges(), Edges { left: 0, right: @width, bottom: 0, top: @height })
+  }
+  claim match @shape {
+    some(shape) => are_all_apart(@members, shape.gap)
+    none => @members.size == 1
+  }
 
 pub fn Block.of_frame(frame: Frame, pin: Pin? = none) -> Block {
   Block {
@@ -38,6 +52,7 @@ pub fn Block.of_frame(frame: Frame, pin: Pin? = none) -> Block {
 
 pub fn Block.of_set(name: Str, frames: [Frame], shape: Shape, pin: Pin? = none) -> Block {
   require frames.size > 0
+  claim result.frames() == frames
 
   in_rows = rows.lay_out(frames, shape).flat_map(row => row.members)
   outline = balance.outline(in_rows.map(each => each.rect()))
@@ -47,12 +62,30 @@ pub fn Block.of_set(name: Str, frames: [Frame], shape: Shape, pin: Pin? = none) 
 
 pub fn Block.is_set(self) -> Bool { @shape is not none }
 
+pub fn Block.is_spaced_by(self, gap: Int) -> Bool { @shape is none or @shape?.gap == gap }
+
 // What a message calls it.
 pub fn Block.title(self) -> Text {
   if @is_set() { "the set {@name}" } else { @name }
 }
 
 pub fn Block.frames(self) -> List<Frame> { @members.map(each => each.frame) }
+
+pub spec fn frames_of(blocks: [Block]) -> [Frame] { blocks.flat_map(block => block.frames()) }
+
+proof fn count_by_block(blocks: [Block], frame: Frame) {
+  claim frames_of(blocks).count_of(frame) == blocks.sum(block => block.frames().count_of(frame))
+}
+
+pub proof fn reordering_keeps_frames(a: [Block], b: [Block]) {
+  require is_permutation(a, b)
+  claim is_permutation(frames_of(a), frames_of(b))
+
+  prove every frame: Frame { frames_of(a).count_of(frame) == frames_of(b).count_of(frame) } by {
+    count_by_block(a, frame)
+    count_by_block(b, frame)
+  }
+}
 
 pub fn Block.pinned_corner(self) -> Point? {
   pin = try @pin

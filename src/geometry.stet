@@ -77,3 +77,7 @@ pub spec fn are_apart(a: Edges, b: Edges, gap: Int) -> Bool {
     or a.top + gap <= b.bottom
     or b.top + gap <= a.bottom
 }
+
+pub spec fn is_within(a: Edges, b: Edges) -> Bool {
+  b.left <= a.left and a.right <= b.right and b.bottom <= a.bottom and a.top <= b.top
+}

@@ -1,5 +1,5 @@
 // A hanging job: the wall, the things in the way, and the frames.
-import ./block { Block }
+import ./block { Block, frames_of }
 import ./geometry { Axis, Point, Rect }
 import ./units { Length, Units, Weight, inch, mm }
 import ./wire { Wire }
@@ -16,8 +16,13 @@ const anchor_room = inch / 2
 pub const nail_cover = 3 * mm
 
 pub data Job { units: Units, wall: Wall, blocks: List<Block> }
+  where blocks.all(block => block.is_spaced_by(wall.gap))
 
-pub fn Job.frames(self) -> List<Frame> { @blocks.flat_map(block => block.frames()) }
+pub fn Job.frames(self) -> List<Frame> {
+  claim result == frames_of(@blocks)
+
+  @blocks.flat_map(block => block.frames())
+}
 
 pub fn Job.without_studs(self) -> Job { Job { ..self, wall: @wall.without_studs() } }
 

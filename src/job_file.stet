@@ -1,5 +1,5 @@
 // Reads a job file, and refuses measurements that can't be right.
-import ./block { Block, Pin }
+import ./block { Block, Pin, frames_of }
 import ./geometry { Point, Rect }
 import ./job { Frame, Hanger, HookCount, Job, Obstacle, Wall, nail_cover, stud_width }
 import ./pins
@@ -14,17 +14,14 @@ spec fn names_of(all: [Section], kind: Str) -> [Text] {
   all.filter(section => section.kind == kind).map(section => section.name)
 }
 
-pub fn parse(text: Str) -> Job {
-  // No frame or obstacle in the file is skipped or read twice.
-  claim if succeeds {
-    is_permutation(
-      result.frames().map(frame => frame.name),
-      names_of(sections.parse(text), "frame"),
-    )
-      and result.wall.obstacles.map(obstacle => obstacle.name)
-        == names_of(sections.parse(text), "obstacle")
-  }
+// No frame or obstacle in the file is skipped or read twice.
+spec fn has_everything(job: Job, all: [Section]) -> Bool {
+  is_permutation(frames_of(job.blocks).map(frame => frame.name), names_of(all, "frame"))
+    and job.wall.obstacles.map(obstacle => obstacle.name) == names_of(all, "obstacle")
+}
 
+pub fn parse(text: Str) -> Job {
+  claim if succeeds { has_everything(result, sections.parse(text)) }
   claim if succeeds { result.frames().size > 0 }
 
   // A sixteenth of an inch ends in half a micrometer, so lengths that were rounded up can overrun a
@@ -39,6 +36,8 @@ pub fn parse(text: Str) -> Job {
 data TooClose { mistake: Mistake }
 
 fn read_job(all: [Section], rounding: Round) -> Job {
+  claim if succeeds { has_everything(result, all) and result.frames().size > 0 }
+
   [wall_section] = all.filter(section => section.kind == "wall")
     else fail Mistake { line: none, message: "there has to be exactly one [wall]" }
   units = wall_section.get("units", "in or cm", name => {
@@ -64,11 +63,41 @@ fn read_job(all: [Section], rounding: Round) -> Job {
     fail Mistake { line: none, message: "there's no [frame NAME] to hang" }
   }
 
-  Job { units, wall, blocks: read_blocks(all, listed, wall, units, rounding) }
+  blocks = read_blocks(all, listed, wall, units, rounding)
+  prove listed.map(each => each.frame).map(frame => frame.name) == names_of(all, "frame")
+  Job { units, wall, blocks }
 }
 
 // `owner` is the position among the sections of the frame's set, or its own if it's loose.
 data Listed { frame: Frame, owner: Int }
+
+fn owned_by(listed: [Listed], at: Int) -> List<Frame> {
+  claim is_permutation(owned_before(listed, at) + result, owned_before(listed, at + 1))
+
+  frames = listed.filter(each => each.owner == at).map(each => each.frame)
+  prove every frame: Frame {
+    (owned_before(listed, at) + frames).count_of(frame)
+      == owned_before(listed, at + 1).count_of(frame)
+  } by {
+    count_for_one_more_owner(listed, at, frame)
+  }
+
+  frames
+}
+
+spec fn owned_before(listed: [Listed], at: Int) -> [Frame] {
+  listed.filter(each => each.owner < at).map(each => each.frame)
+}
+
+proof fn count_for_one_more_owner(listed: [Listed], at: Int, frame: Frame) {
+  claim owned_before(listed, at + 1).count_of(frame)
+    == owned_before(listed, at).count_of(frame)
+      + listed.filter(each => each.owner == at).map(each => each.frame).count_of(frame)
+
+  if listed.size > 0 {
+    count_for_one_more_owner(listed[..listed.size - 1], at, frame)
+  }
+}
 
 fn read_blocks(
   all: [Section],
@@ -77,10 +106,17 @@ fn read_blocks(
   units: Units,
   rounding: Round,
 ) -> List<Block> {
+  proved require every each in listed { 0 <= each.owner < all.size }
+  claim if succeeds {
+    is_permutation(frames_of(result), listed.map(each => each.frame))
+  }
+
   var blocks = List<Block>()
   for at, section in all {
+    invariant is_permutation(frames_of(blocks), owned_before(listed, at))
+
     form = Form { section, units, rounding }
-    frames = listed.filter(each => each.owner == at).map(each => each.frame)
+    frames = owned_by(listed, at)
     block = form.block(frames, wall.gap) else continue
     form.check_pin(block, wall, blocks)
     blocks.push(block)
@@ -173,6 +209,10 @@ fn Form.obstacle(self, wall: Wall) -> Obstacle {
 
 // `frames` are the ones that this section owns.
 fn Form.block(self, frames: [Frame], gap: Length) -> Block? {
+  claim if succeeds {
+    if result is some(block) { block.frames() == frames } else { frames.is_empty() }
+  }
+
   if @section.kind == "set" { return @set(frames, gap) }
 
   match frames {
@@ -238,6 +278,8 @@ fn Form.set(self, frames: [Frame], gap: Length) -> Block {
 
 // The position of the set that this frame joins. With both declared, "set = Bay #2" isn't "Bay".
 fn Form.find_set(self, all: [Section]) -> Int? {
+  claim if succeeds and result is some(at) { 0 <= at < all.size }
+
   if not @section.has("set") { return none }
 
   var found: Int? = none

@@ -1,6 +1,6 @@
 // The finished plan: where each frame hangs, and where its nails go.
-import ./block { Placed, PlacedBlock }
-import ./geometry { Point, are_apart }
+import ./block { Placed, PlacedBlock, are_all_apart, frames_of, reordering_keeps_frames }
+import ./geometry { Point, are_apart, is_within }
 import ./job { Job, Wall, stud_at }
 import ./layout { Layout, suits }
 import ./search
@@ -99,12 +99,39 @@ fn hang(wall: Wall, placed: Placed) -> Hanging {
   }
 }
 
+fn frames_on(layout: Layout) -> List<Placed> {
+  proved require every each in layout.placed { each.block.is_spaced_by(layout.wall.gap) }
+  claim result == layout.placed.flat_map(each => each.members())
+  claim result.map(each => each.frame) == frames_of(layout.blocks())
+  claim every each in result { suits(layout.wall, each.edges()) }
+  claim are_all_apart(result, layout.wall.gap)
+
+  var frames = List<Placed>()
+  for at, block in layout.placed {
+    invariant frames == layout.placed[..at].flat_map(each => each.members())
+    invariant frames.map(each => each.frame) == frames_of(layout.blocks()[..at])
+    invariant every each in frames { suits(layout.wall, each.edges()) }
+    invariant are_all_apart(frames, layout.wall.gap)
+    invariant every each in frames {
+      every later in at..layout.placed.size {
+        are_apart(each.edges(), layout.placed[later].edges(), layout.wall.gap)
+      }
+    }
+
+    members = block.members()
+    prove every each in members { is_within(each.edges(), block.edges()) }
+    prove are_all_apart(members, layout.wall.gap)
+    prove members.map(each => each.frame) == block.block.frames()
+    frames.append(members)
+  }
+
+  frames
+}
+
 fn left_to_right(layout: Layout) -> List<Placed> {
+  proved require every each in layout.placed { each.block.is_spaced_by(layout.wall.gap) }
   claim is_permutation(result, layout.placed.flat_map(each => each.members()))
-  claim is_permutation(
-    result.map(each => each.frame),
-    layout.blocks().flat_map(block => block.frames()),
-  )
+  claim is_permutation(result.map(each => each.frame), frames_of(layout.blocks()))
   claim every each in result { suits(layout.wall, each.edges()) }
   claim every i in 0..result.size {
     every j in 0..i {
@@ -113,7 +140,7 @@ fn left_to_right(layout: Layout) -> List<Placed> {
     }
   }
 
-  layout.placed.flat_map(each => each.members()).sorted_by(each => (each.corner.x, -each.corner.y))
+  frames_on(layout).sorted_by(each => (each.corner.x, -each.corner.y))
 }
 
 // Returns none if no arrangement that was tried had room for every frame.
@@ -159,12 +186,13 @@ pub fn make(job: Job, seed: Int, tries: Size) -> Plan? {
   }
 
   layout = try search.best_layout(job, seed, tries)
+  blocks = layout.placed.sorted_by(each => (each.corner.x, -each.corner.y))
   in_order = left_to_right(layout)
   hangings = in_order.map(placed => hang(job.wall, placed))
 
   // Without these steps, the prover needs half a minute to see that no frame is lost.
   prove hangings.map(each => each.placed) == in_order
   prove hangings.map(each => each.placed.frame) == in_order.map(each => each.frame)
-  blocks = layout.placed.sorted_by(each => (each.corner.x, -each.corner.y))
+  proof reordering_keeps_frames(layout.blocks(), job.blocks)
   Plan { units: job.units, wall: job.wall, seed, blocks, hangings }
 }
