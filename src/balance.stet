@@ -43,6 +43,11 @@ pub fn outline(rects: [Rect]) -> Rect {
       and rect.y.high <= result.y.high
   }
 
+  claim any rect in rects { rect.x.low == result.x.low }
+  claim any rect in rects { rect.x.high == result.x.high }
+  claim any rect in rects { rect.y.low == result.y.low }
+  claim any rect in rects { rect.y.high == result.y.high }
+
   var x = rects[0].x, y = rects[0].y
   for rect in rects {
     x = Span { low: min(x.low, rect.x.low), high: max(x.high, rect.x.high) }

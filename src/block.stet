@@ -2,7 +2,7 @@
 import ./balance
 import ./geometry { Axis, Edges, Point, Rect, are_apart, is_within }
 import ./job { Frame }
-import ./rows { Shape }
+import ./rows { Shape, members_of }
 
 // `corner` is the frame's lower left.
 pub data Placed { frame: Frame, corner: Point }
@@ -17,6 +17,16 @@ pub spec fn are_all_apart(frames: [Placed], gap: Int) -> Bool {
   every i in 0..frames.size {
     every j in 0..i { are_apart(frames[i].edges(), frames[j].edges(), gap) }
   }
+}
+
+pub spec fn is_moved(to: Placed, from: Placed, by: Point) -> Bool {
+  to.frame == from.frame
+    and to.corner.x == from.corner.x + by.x
+    and to.corner.y == from.corner.y + by.y
+}
+
+pub spec fn are_moved(to: [Placed], from: [Placed], by: Point) -> Bool {
+  to.size == from.size and every i in 0..to.size { is_moved(to[i], from[i], by) }
 }
 
 // Where a block's left and top edges have to be.
@@ -37,6 +47,8 @@ pub type Block {
   claim match @shape {
     some(shape) => are_all_apart(@members, shape.gap)
     none => @members.size == 1
+      and @members[0].frame.width == @width
+      and @members[0].frame.height == @height
   }
 
 pub fn Block.of_frame(frame: Frame, pin: Pin? = none) -> Block {
@@ -52,11 +64,24 @@ pub fn Block.of_frame(frame: Frame, pin: Pin? = none) -> Block {
 
 pub fn Block.of_set(name: Str, frames: [Frame], shape: Shape, pin: Pin? = none) -> Block {
   require frames.size > 0
-  claim result.frames() == frames
+  claim result.frames() == frames and result.shape == shape and result.pin == pin
+
+  // The frames are in their rows, which have all been moved alike.
+  claim any by: Point {
+    are_moved(result.members, members_of(rows.lay_out(frames, shape)), by)
+  }
+
+  // The outline is no larger than it has to be.
+  claim any each in result.members { each.edges().left == 0 }
+  claim any each in result.members { each.edges().right == result.width }
+  claim any each in result.members { each.edges().bottom == 0 }
+  claim any each in result.members { each.edges().top == result.height }
 
   in_rows = rows.lay_out(frames, shape).flat_map(row => row.members)
   outline = balance.outline(in_rows.map(each => each.rect()))
-  members = in_rows.map(each => each.plus(Point { x: -outline.x.low, y: -outline.y.low }))
+  to_origin = Point { x: -outline.x.low, y: -outline.y.low }
+  members = in_rows.map(each => each.plus(to_origin))
+  prove are_moved(members, members_of(rows.lay_out(frames, shape)), to_origin)
   Block { name, width: outline.x.size(), height: outline.y.size(), members, shape, pin }
 }
 
@@ -108,4 +133,8 @@ pub spec fn PlacedBlock.keeps_its_pin(self) -> Bool {
 }
 
 // Its frames, at their places on the wall.
-pub fn PlacedBlock.members(self) -> List<Placed> { @block.members.map(each => each.plus(@corner)) }
+pub fn PlacedBlock.members(self) -> List<Placed> {
+  claim are_moved(result, @block.members, @corner)
+
+  @block.members.map(each => each.plus(@corner))
+}

@@ -1,15 +1,33 @@
 // Finds what a pin is too close to, so that it can be refused with a reason.
 import ./block { Block }
-import ./geometry { Axis, Rect }
+import ./geometry { Axis, Edges, Rect, are_apart }
 import ./job { Wall }
+import ./layout { suits }
 import ./spots { Neighbor }
 
 // The pin has to move along `axis`, to be `margin` from what `name` names.
 pub data Clash { axis: Axis, name: Text, margin: Int }
 
+pub spec fn pinned_edges(block: Block) -> Edges? {
+  pin = block.pin else return none
+  Edges {
+    left: pin.left,
+    right: pin.left + block.width,
+    bottom: pin.top - block.height,
+    top: pin.top,
+  }
+}
+
 // Returns none if the block isn't pinned, or is clear of the wall's edges, its obstacles and the
 // pinned ones among `others`.
 pub fn find_clash(wall: Wall, block: Block, others: [Block]) -> Clash? {
+  claim (result is none)
+    == if pinned_edges(block) is some(edges) {
+      suits(wall, edges) and every other in others {
+        if pinned_edges(other) is some(taken) { are_apart(edges, taken, wall.gap) }
+      }
+    }
+
   rect = try pinned_outline(block)
   room = spots.room_on(wall)
   if crossed_edge(rect, room) is some((axis, name)) {

@@ -1,5 +1,5 @@
 // The finished plan: where each frame hangs, and where its nails go.
-import ./block { Placed, PlacedBlock, are_all_apart, frames_of, reordering_keeps_frames }
+import ./block { Placed, PlacedBlock, are_all_apart, frames_of, is_moved, reordering_keeps_frames }
 import ./geometry { Point, are_apart, is_within }
 import ./job { Job, Wall, stud_at }
 import ./layout { Layout, suits }
@@ -99,11 +99,23 @@ fn hang(wall: Wall, placed: Placed) -> Hanging {
   }
 }
 
+// All of its own frames are among `frames`, and every other is the gap or more outside its outline.
+pub spec fn has_outline_to_itself(block: PlacedBlock, frames: [Placed], gap: Int) -> Bool {
+  (every member in block.block.members {
+    any each in frames { is_moved(each, member, block.corner) }
+  })
+    and every each in frames {
+      are_apart(each.edges(), block.edges(), gap)
+        or any member in block.block.members { is_moved(each, member, block.corner) }
+    }
+}
+
 fn frames_on(layout: Layout) -> List<Placed> {
   proved require every each in layout.placed { each.block.is_spaced_by(layout.wall.gap) }
   claim result == layout.placed.flat_map(each => each.members())
   claim result.map(each => each.frame) == frames_of(layout.blocks())
   claim every each in result { suits(layout.wall, each.edges()) }
+  claim every each in layout.placed { has_outline_to_itself(each, result, layout.wall.gap) }
   claim are_all_apart(result, layout.wall.gap)
 
   var frames = List<Placed>()
@@ -112,6 +124,10 @@ fn frames_on(layout: Layout) -> List<Placed> {
     invariant frames.map(each => each.frame) == frames_of(layout.blocks()[..at])
     invariant every each in frames { suits(layout.wall, each.edges()) }
     invariant are_all_apart(frames, layout.wall.gap)
+    invariant every done in 0..at {
+      has_outline_to_itself(layout.placed[done], frames, layout.wall.gap)
+    }
+
     invariant every each in frames {
       every later in at..layout.placed.size {
         are_apart(each.edges(), layout.placed[later].edges(), layout.wall.gap)
@@ -133,6 +149,7 @@ fn left_to_right(layout: Layout) -> List<Placed> {
   claim is_permutation(result, layout.placed.flat_map(each => each.members()))
   claim is_permutation(result.map(each => each.frame), frames_of(layout.blocks()))
   claim every each in result { suits(layout.wall, each.edges()) }
+  claim every each in layout.placed { has_outline_to_itself(each, result, layout.wall.gap) }
   claim every i in 0..result.size {
     every j in 0..i {
       are_apart(result[i].edges(), result[j].edges(), layout.wall.gap)
@@ -170,6 +187,15 @@ pub fn make(job: Job, seed: Int, tries: Size) -> Plan? {
         are_apart(plan.hangings[i].placed.edges(), plan.hangings[j].placed.edges(), job.wall.gap)
           and plan.hangings[j].placed.corner.x <= plan.hangings[i].placed.corner.x
       }
+    }
+  }
+
+  // Every set hangs whole, and whatever is pinned is at its pin.
+  claim if result is some(plan) {
+    is_permutation(plan.blocks.map(each => each.block), job.blocks) and every each in plan.blocks {
+      suits(job.wall, each.edges())
+        and each.keeps_its_pin()
+        and has_outline_to_itself(each, plan.hangings.map(hanging => hanging.placed), job.wall.gap)
     }
   }
 

@@ -1,6 +1,6 @@
 // Puts a set's frames in rows. They hang down from y = 0, and are centered on x = 0.
 import ./block { Placed, are_all_apart }
-import ./geometry { Point, Span }
+import ./geometry { Edges, Point, Span }
 import ./job { Frame }
 import ./units { Length }
 
@@ -16,8 +16,40 @@ pub data Row { band: Span, members: List<Placed> }
 
 pub spec fn members_of(rows: [Row]) -> [Placed] { rows.flat_map(row => row.members) }
 
+// Middles are level, and a row is centered, to the micrometer.
+spec fn is_level(frame: Edges, band: Span, level: Level) -> Bool {
+  (above, below) = (band.high - frame.top, frame.bottom - band.low)
+  above >= 0 and below >= 0 and match level {
+    :top => above == 0
+    :middle => 0 <= below - above <= 1
+    :bottom => below == 0
+  }
+}
+
+spec fn is_lined_up(row: Row, shape: Shape) -> Bool {
+  members = row.members
+  members.size > 0
+    and 0 <= members[0].edges().left + members[members.size - 1].edges().right <= 1
+    and (every i in 1..members.size {
+      members[i].edges().left == members[i - 1].edges().right + shape.gap
+    })
+    and (every each in members { is_level(each.edges(), row.band, shape.level) })
+    and any each in members { each.frame.height == row.band.high - row.band.low }
+}
+
+pub spec fn has_shape(rows: [Row], shape: Shape) -> Bool {
+  every i, row in rows {
+    is_lined_up(row, shape)
+      and row.members.size <= shape.per_row
+      and if i > 0 {
+        rows[i - 1].members.size == shape.per_row
+          and rows[i - 1].band.low - row.band.high == shape.gap
+      }
+  }
+}
+
 pub fn lay_out(frames: [Frame], shape: Shape) -> List<Row> {
-  claim members_of(result).map(each => each.frame) == frames
+  claim members_of(result).map(each => each.frame) == frames and has_shape(result, shape)
   claim are_all_apart(members_of(result), shape.gap)
 
   var rows = List<Row>(), done = 0, top = 0
@@ -26,6 +58,11 @@ pub fn lay_out(frames: [Frame], shape: Shape) -> List<Row> {
     invariant members_of(rows).map(each => each.frame) == frames[..done]
     invariant are_all_apart(members_of(rows), shape.gap)
     invariant every each in members_of(rows) { each.edges().bottom >= top + shape.gap }
+    invariant has_shape(rows, shape)
+    invariant if rows.last() is some(last) {
+      top == last.band.low - shape.gap
+        and (last.members.size == shape.per_row or done == frames.size)
+    }
 
     next = done + min(shape.per_row, frames.size - done)
     row = line_up(frames[done..next], shape, top)
@@ -38,7 +75,7 @@ pub fn lay_out(frames: [Frame], shape: Shape) -> List<Row> {
 }
 
 fn line_up(frames: [Frame], shape: Shape, top: Int) -> Row {
-  claim result.members.map(each => each.frame) == frames
+  claim result.members.map(each => each.frame) == frames and is_lined_up(result, shape)
   claim result.band.low <= top and result.band.high == top
   claim every each in result.members {
     result.band.low <= each.edges().bottom and each.edges().top <= top
@@ -47,11 +84,22 @@ fn line_up(frames: [Frame], shape: Shape, top: Int) -> Row {
   claim are_all_apart(result.members, shape.gap)
 
   tallest = frames.max_by(frame => frame.height) else panic("a row has a frame")
+  band = Span { low: top - tallest.height, high: top }
   width = frames.sum(frame => Int(frame.width) + shape.gap) - shape.gap
   var members = List<Placed>(), left = -(width / 2)
   for at, frame in frames {
     invariant members.map(each => each.frame) == frames[..at]
     invariant every each in members { each.edges().right + shape.gap <= left }
+    invariant left + width / 2 == frames[..at].sum(each => Int(each.width) + shape.gap)
+    invariant if at > 0 {
+      members[0].edges().left == -(width / 2) and members[at - 1].edges().right + shape.gap == left
+    }
+
+    invariant every i in 1..members.size {
+      members[i].edges().left == members[i - 1].edges().right + shape.gap
+    }
+
+    invariant every each in members { is_level(each.edges(), band, shape.level) }
 
     space_above = match shape.level {
       :top => 0
@@ -63,5 +111,5 @@ fn line_up(frames: [Frame], shape: Shape, top: Int) -> Row {
     left += frame.width + shape.gap
   }
 
-  Row { band: Span { low: top - tallest.height, high: top }, members }
+  Row { band, members }
 }
