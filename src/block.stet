@@ -106,6 +106,7 @@ pub proof fn reordering_keeps_frames(a: [Block], b: [Block]) {
   require is_permutation(a, b)
   claim is_permutation(frames_of(a), frames_of(b))
 
+  // On each side, a frame's count is a sum over the blocks, and order doesn't change a sum.
   prove every frame: Frame { frames_of(a).count_of(frame) == frames_of(b).count_of(frame) } by {
     count_by_block(a, frame)
     count_by_block(b, frame)

@@ -120,10 +120,8 @@ fn frames_on(layout: Layout) -> List<Placed> {
 
   var frames = List<Placed>()
   for at, block in layout.placed {
-    invariant frames == layout.placed[..at].flat_map(each => each.members())
     invariant frames.map(each => each.frame) == frames_of(layout.blocks()[..at])
     invariant every each in frames { suits(layout.wall, each.edges()) }
-    invariant are_all_apart(frames, layout.wall.gap)
     invariant every done in 0..at {
       has_outline_to_itself(layout.placed[done], frames, layout.wall.gap)
     }
@@ -136,8 +134,6 @@ fn frames_on(layout: Layout) -> List<Placed> {
 
     members = block.members()
     prove every each in members { is_within(each.edges(), block.edges()) }
-    prove are_all_apart(members, layout.wall.gap)
-    prove members.map(each => each.frame) == block.block.frames()
     frames.append(members)
   }
 

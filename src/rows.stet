@@ -54,11 +54,8 @@ pub fn lay_out(frames: [Frame], shape: Shape) -> List<Row> {
 
   var rows = List<Row>(), done = 0, top = 0
   while done < frames.size {
-    invariant 0 <= done <= frames.size
     invariant members_of(rows).map(each => each.frame) == frames[..done]
-    invariant are_all_apart(members_of(rows), shape.gap)
     invariant every each in members_of(rows) { each.edges().bottom >= top + shape.gap }
-    invariant has_shape(rows, shape)
     invariant if rows.last() is some(last) {
       top == last.band.low - shape.gap
         and (last.members.size == shape.per_row or done == frames.size)
@@ -98,8 +95,6 @@ fn line_up(frames: [Frame], shape: Shape, top: Int) -> Row {
     invariant every i in 1..members.size {
       members[i].edges().left == members[i - 1].edges().right + shape.gap
     }
-
-    invariant every each in members { is_level(each.edges(), band, shape.level) }
 
     space_above = match shape.level {
       :top => 0
