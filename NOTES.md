@@ -1,7 +1,8 @@
 # Notes
 
 ## Open questions about the spec
-None.
+- With a pin far from a television that covers the eye point, which should the rest gather around?
+  For now both count as neighbors and balance decides, so the pin may be left by itself.
 
 ## Rules that must always hold
 1. Every frame that I list is hung exactly once, with one nail mark for each hanging point.

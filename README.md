@@ -63,6 +63,10 @@ Measure from the wall's left end, and up from the floor. Add a section for each 
 | | `wire span`, `wire length` | For a wire: straight across between its ends, and along it between them |
 | | `hooks`, `hook spacing` | Optional. How many hanging points (1), and how far from each to the next |
 | | `hook length` | Optional. If you use a picture hook, from its nail down to where the load rests |
+| | `set` | Optional. The name of the set that it's in, letter for letter |
+| set | `per row` | Optional. How many frames fill a row. Without it there's one row |
+| | `align` | Optional. What's level in a row: `top`, `middle` (the default) or `bottom` |
+| frame or set | `left`, `top` | Optional, and given together. They pin its left and top edges |
 
 A frame is refused if a nail would be less than 3 mm inside any of its edges with the wire loaded,
 since the nail's head would show. 1/8 inch is enough.
@@ -73,12 +77,76 @@ A wire's stretch is estimated for braided steel. For cord, or to be exact, hang 
 wire from a finger for each hook, spaced as the hooks will be. Give the distance from there to the top
 as `drop`, and leave the wire out.
 
+## Sets and pins
+
+`[set NAME]` keeps a series together, and can go anywhere in the file. Its frames hang in the file's
+order, from left to right, in rows from the top. Frames and rows are exactly one gap apart. A row is as
+tall as its tallest frame, and rows are centered on each other. The set is arranged as one piece, and
+seeks studs as one. Its outline, the smallest rectangle around it, keeps the gap as a frame does, so
+nothing is tucked into its corners. The table still numbers all frames from left to right.
+
+`left` and `top` pin a loose frame, or a set's outline, measured as in the table. What's pinned never
+moves, so its heavy nails get anchors where they miss a stud, and the rest gather around it. A pin is
+refused if it's closer than the gap or a clearance to the wall's edge, an obstacle or another pin. A
+frame in a set can't be pinned by itself.
+
+The preview draws each set's outline, and says "pinned" on what is. This is examples/hallway.txt, with
+a pinned frame, a triptych and two loose frames:
+
+    [wall]
+    units = in
+    size = 120 x 96
+    gap = 2
+    weight limit = 15
+
+    [frame Lighthouse]
+    size = 16 x 20
+    weight = 5
+    drop = 2
+    left = 52
+    top = 56
+
+    [set Bay]
+    align = bottom
+
+    [frame Morning]
+    size = 12 x 16
+    weight = 3
+    drop = 1
+    set = Bay
+
+    [frame Noon]
+    size = 20 x 20
+    weight = 6
+    drop = 2
+    set = Bay
+
+    [frame Evening]
+    size = 12 x 16
+    weight = 3
+    drop = 1
+    set = Bay
+
+    [frame Gulls]
+    size = 11 x 14
+    weight = 2.5
+    drop = 1/2
+
+    [frame Shells]
+    size = 12 x 12
+    weight = 2
+    drop = 1/2
+
 ## What's proved, and what's tested
 
 Proved of the plan, for every job once its measurements have been read:
 - Every frame is in the plan exactly once, with one nail for each hanging point. They run from left
   to right.
 - Frames are on the wall, at least the gap from its edges, each other and every obstacle.
+- Whatever is pinned has its left and top edges at its pin.
+- A set hangs whole, with its frames in order and in their rows, exactly one gap apart, and level and
+  centered to the micrometer. Its outline keeps the gap and clearances, and every other frame is at
+  least the gap outside it.
 - Each nail of a frame over the limit is within 1/2 inch of a stud's middle, or flagged for an anchor.
   Exactly the anchors less than 1/2 inch from a stud's edge are flagged "may hit wood".
 - The nails are centered on their frame, at the height that its drop, hook and wire call for. The rise
@@ -103,7 +171,11 @@ Proved of the command:
   folder. That step is only ever given a drawing's name.
 
 Only tested:
-- Splitting the job file, and reading its measurements.
+- Splitting the job file, and reading its measurements, its pins, and which frames each set has and in
+  what order.
+- That a pin that's too close is refused, with the right line and names. The check itself is proved to
+  find exactly those pins.
+- That the preview shows outlines and pins without hiding a number, name or mark.
 - That what's drawn and printed shows the plan. One test runs the command on generated jobs, in inches
   and in cm. It tapes the sheets together at their drawn joins, reads the number beside each mark, and
   hangs each frame on those nails. The table and the preview have to show it where it lands, and the
@@ -114,11 +186,13 @@ Only tested:
 - That a strip's first piece has its reminder, and that a job file with a drawing's name is refused.
 - The rest of the wire's formula, against figures worked by hand and a second model. How stiff a real
   wire is hasn't been measured.
-- That the score measures balance, that gaps come out even, that heavy frames seek studs, how far a
-  lone one moves, and that a seed repeats. The search can miss a fit on a very crowded wall.
+- That the score measures balance, that gaps come out even, that the rest gather around a pin, that
+  heavy frames and sets seek studs, how far a lone one moves, and that a seed repeats. The search can
+  miss a fit on a very crowded wall.
 - That the right files are removed and saved, so that drawings from two plans are never mixed, even
   after a failure or with two runs at once.
 - That a sound job is accepted, and that a run finishes. The proofs are about the runs that do.
 
 Overflow and indexes are checked as the program runs. So is each frame as it's read, to see that its
-nails would be 3 mm inside it, and the proofs rely on that.
+nails would be 3 mm inside it, and each set, to see that it was laid out with the wall's gap. The proofs
+rely on both.

@@ -12,3 +12,13 @@ done
 grep -q '^150 frames in a group' plan
 test "$(grep -cE ' (nail|stud|ANCHOR)$' plan)" = 300
 test "$(cat out/sheet-*.svg | grep -c '^<g transform')" = 300
+
+# The same frames as one set, beside a pinned frame.
+awk '{ print } /^\[frame/ { print "set = All" }' job > grouped
+printf '[set All]\nper row = 50\n[frame Favorite]\nsize = 40 x 40\nweight = 1\ndrop = 3\n' >> grouped
+printf 'left = 5000\ntop = 170\n' >> grouped
+
+"$PROGRAM" grouped out --tries 20 > plan
+grep -q '^151 frames in a group' plan
+grep -qE ' Favorite +5000 +170 ' plan
+test "$(cat out/sheet-*.svg | grep -c '^<g transform')" = 301

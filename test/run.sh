@@ -17,3 +17,14 @@ test "$(cat a/sheet-*.svg | grep -c '>may hit wood<')" = 2
 sed 's/^wire length = 12$/wire length = 13/' "$example" > corrected
 "$PROGRAM" corrected c > third
 test "$(cat a/*.svg c/*.svg | grep -oE '>Plan [0-9A-F]{6}<' | uniq -c | grep -c '^ *14 ')" = 2
+
+# With no sets or pins, a job's drawings are the ones that it had before there were any.
+grep -q '>Plan EA09C5<' a/preview.svg
+
+# Whatever the seed, the hallway's pin holds, and its triptych is one gap apart and in order.
+for seed in $(seq 20); do
+  "$PROGRAM" "$(dirname "$example")/hallway.txt" d --seed "$seed" --tries 20 > hallway
+  grep -qE ' Lighthouse +52 +56 ' hallway
+  awk '{ left[$2] = $3 }
+    END { exit !(left["Noon"] == left["Morning"] + 14 && left["Evening"] == left["Noon"] + 22) }' hallway
+done
