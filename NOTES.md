@@ -1,8 +1,7 @@
 # Notes
 
 ## Open questions about the spec
-- With a pin far from a television that covers the eye point, which should the rest gather around?
-  For now both count as neighbors and balance decides, so the pin may be left by itself.
+None.
 
 ## Rules that must always hold
 1. Every frame that I list is hung exactly once, with one nail mark for each hanging point.
@@ -20,8 +19,11 @@
 10. The sheets and the table warn of the same anchors.
 11. Whatever I pin hangs exactly where I said.
 12. A set always hangs whole, in my order and shape, with nothing else inside its outline.
+13. The one file has every sheet of the plan exactly once, in order.
+14. `--one-file` never moves a frame or a nail.
+15. Reading my job keeps its frames in the file's order, within each set and among the loose frames.
 
-Rules 1 to 10 cover pinned frames and the frames of a set too.
+Rules 1 to 10 cover pinned frames, the frames of a set and the pages of the one file too.
 
 ## Other rules
 - Balance is how far the pictures' center of area and the middle of their outline are from eye level
@@ -40,6 +42,8 @@ Rules 1 to 10 cover pinned frames and the frames of a set too.
   spaces can be wider, since sizes differ. Two frames that meet at a corner keep the gap on one axis.
 - An obstacle that covers the eye point, such as a television, counts as a neighbor to group around.
   A frame that's beside it stays there, even if moving the group would balance better.
+- A pin and such an obstacle both count as neighbors, and balance decides which the rest gather around.
+  So a pin that's far from the television may be left by itself.
 - Once anything is pinned, the group is never slid toward the eye point. Only the choice of places
   for the rest balances it.
 - A pin that's too close to something is reported at `left` or `top`, whichever needs the smaller
@@ -67,4 +71,5 @@ Rules 1 to 10 cover pinned frames and the frames of a set too.
 - A decimal comma is refused in every measurement.
 - An unknown or repeated setting is refused. `#` starts a comment, except on a heading's line, or
   where it's part of a declared set's name in `set = NAME`.
-- In the folder, only `preview.svg` and `sheet-NN.svg` are removed. A refused job removes nothing.
+- In the folder, only `preview.svg`, `sheet-NN.svg` and `sheets.html` are removed. Every run removes
+  all three kinds, with or without `--one-file`, to keep rule 7. A refused job removes nothing.
