@@ -7,6 +7,19 @@ pub fn between(text: Str, open: Str, close: Str) -> Str {
   (text.cut_text(open).1 else panic("expected {open}")).cut_text(close).0
 }
 
+// The drawings in an HTML document, whose body may hold nothing else.
+pub fn pages(document: Str) -> List<Text> {
+  var rest = between(document, "<body>\n", "</body>"), found = List<Text>()
+  while not rest.is_empty() {
+    (drawing, some(after)) = rest.cut_text("</svg>\n") else panic("a drawing's end")
+    expect drawing.starts_with("<svg ")
+    found.push("{drawing}</svg>\n")
+    rest = after
+  }
+
+  found
+}
+
 fn micrometers(millimeters: Str) -> Int {
   ((millimeters.to_float() else panic("a number")) * 1000.0).round().to_int() else panic("finite")
 }

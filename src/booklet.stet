@@ -1,0 +1,25 @@
+// All of a plan's sheets in one HTML document, which a browser prints one to a page.
+
+// The paper's size is left to the printer, and these margins leave room for a sheet at full size on
+// both Letter and A4. Breaks only come between sheets, so that no page is blank.
+const opening = """
+  <!doctype html>
+  <html lang="en">
+  <head>
+  <meta charset="utf-8">
+  <title>Nail strips</title>
+  <style>
+  @page \{ size: landscape; margin: 10mm }
+  body \{ margin: 0 }
+  svg \{ display: block; margin: 0 auto; break-inside: avoid }
+  svg + svg \{ break-before: page }
+  </style>
+  </head>
+  <body>
+
+  """
+
+const closing = "</body>\n</html>\n"
+
+// Each sheet is a finished SVG drawing, whose names are escaped already, so it goes in unchanged.
+pub fn bind(sheets: [Text]) -> Text { opening + sheets.join("") + closing }
