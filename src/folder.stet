@@ -1,14 +1,16 @@
 // Saves a plan's drawings. A sheet that's left over from an earlier plan would put holes in the
 // wrong places, so the old drawings all go before any new one is saved.
 import io
+import ./booklet
 
 const preview_name = "preview.svg"
+pub const booklet_name = "sheets.html"
 
 fn sheet_name(number: Int) -> Text { "sheet-{number.zero_pad(2)}.svg" }
 
 // Whether this program could have given a file this name.
 pub fn is_drawing(name: Str) -> Bool {
-  if name == preview_name { return true }
+  if name == preview_name or name == booklet_name { return true }
 
   number = name.strip_prefix("sheet-")?.strip_suffix(".svg")?.to_int() else return false
   number >= 1 and name == sheet_name(number)
@@ -17,7 +19,7 @@ pub fn is_drawing(name: Str) -> Bool {
 // Whatever one run saves, the next one knows to remove.
 pub proof fn every_sheet_is_a_drawing(number: Int) {
   require number >= 1
-  claim is_drawing(sheet_name(number)) and is_drawing(preview_name)
+  claim is_drawing(sheet_name(number)) and is_drawing(preview_name) and is_drawing(booklet_name)
 }
 
 fn remove_from(folder: Path, name: Str) {
@@ -27,7 +29,7 @@ fn remove_from(folder: Path, name: Str) {
   io.remove("{folder}/{name}")
 }
 
-pub fn save(folder: Path, preview: Str, sheets: [Text]) {
+pub fn save(folder: Path, preview: Str, sheets: [Text], is_one_file: Bool) {
   claim never uses io.remove except [remove_from]
 
   // Nothing is saved until every drawing that was found in the locked folder has been removed.
@@ -52,10 +54,14 @@ pub fn save(folder: Path, preview: Str, sheets: [Text]) {
   }
 
   io.save("{folder}/{preview_name}", preview)
-  for index, sheet in sheets { io.save("{folder}/{sheet_name(index + 1)}", sheet) }
+  if is_one_file {
+    io.save("{folder}/{booklet_name}", booklet.bind(sheets))
+  } else {
+    for index, sheet in sheets { io.save("{folder}/{sheet_name(index + 1)}", sheet) }
+  }
 }
 
-expect is_drawing(each("preview.svg", "sheet-01.svg", "sheet-100.svg"))
+expect is_drawing(each("preview.svg", "sheets.html", "sheet-01.svg", "sheet-100.svg"))
 
 expect not is_drawing(
   each("sheet-1.svg", "sheet-00.svg", "sheet-+1.svg", "sheet-01.svg.bak", "sheet-music.svg")

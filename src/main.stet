@@ -18,6 +18,7 @@ data Options {
   folder: cli.File,     // where to save preview.svg and sheet-01.svg onward
   seed: Int = 1,        // another seed gives another arrangement
   tries: Tries = 1000,  // how many arrangements to compare
+  one_file: Bool,       // save the sheets as one sheets.html, to print from a browser
 }
 
 Options is cli.Cli { job as "JOB", folder as "FOLDER" }
@@ -56,8 +57,8 @@ fn run(options: Options) {
   claim never uses files except [files.read, folder.save]
 
   // Both kinds of drawing are of one plan, for this job and the seed and tries that were asked for.
-  claim before folder.save(_, picture, pages) {
-    any read_job(_) returned asked {
+  claim before folder.save(_, picture, pages, is_one_file) {
+    is_one_file == options.one_file and any read_job(_) returned asked {
       plan.make(asked, options.seed, options.tries) is some(best)
         and picture == drawings.draw(best).preview
         and pages == drawings.draw(best).sheets
@@ -76,9 +77,10 @@ fn run(options: Options) {
   made = plan.make(job, options.seed, options.tries)
     else fail Failure { trouble: :no_room, message: why_no_room(job, options.tries) }
   drawn = drawings.draw(made)
-  saved = "Saved the preview and {drawn.sheets.size.with_noun("sheet", "sheets")} of strips."
+  place = if options.one_file { ", in {folder.booklet_name}" } else { "" }
+  saved = "Saved the preview and {drawn.sheets.size.with_noun("sheet", "sheets")} of strips{place}."
   {
-    folder.save(options.folder.path(), drawn.preview, drawn.sheets)
+    folder.save(options.folder.path(), drawn.preview, drawn.sheets, options.one_file)
     io.write_stdout("{report.text(made)}\n{saved}\n")
   } catch e {
     fail Failure { trouble: :lost_output, message: "{e}" }

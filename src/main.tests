@@ -4,7 +4,7 @@ import server/scenarios { CommandResult, check_concurrent, read_file, run_comman
 import ./agreement { Hung }
 import ./groupings { Grouping }
 import ./sketches { Sketch }
-import ./svg_reading { labels, outlines }
+import ./svg_reading { labels, outlines, pages }
 import ./taping { tape_up_and_nail, uncovered_labels }
 import ./units { Units, inch }
 
@@ -380,6 +380,8 @@ table JobName   | file: Str         | is_refused: Bool {
   preview       | "preview.svg"     | true
   saved_sheet   | "sheet-01.svg"    | true
   removed_sheet | "sheet-100.svg"   | true
+  one_file      | "sheets.html"     | true
+  other_page    | "sheet.html"      | false
   unpadded      | "sheet-1.svg"     | false
   sheet_zero    | "sheet-00.svg"    | false
   prefixed      | "my-preview.svg"  | false
@@ -852,4 +854,148 @@ test "if everything is pinned, every seed gives the same places" (seed: Int) {
   job = job_file.parse(each(two_pins, trees, harbor.replace("left = 55", "left = 68")))
   first = plan.make(job, 1, 1) else panic("there's room")
   expect plan.make(job, seed, 3) == plan.Plan { ..first, seed }
+}
+
+fn saved_pages() -> List<Text> {
+  pages(read_file("out/sheets.html") else panic("the one file"))
+}
+
+fn expect_plan_in_one_file(printed: Str, options: Str = "--one-file") {
+  expect run_command("job out {options}") == CommandResult { stdout: printed }
+  expect read_file("out/preview.svg") is not none and saved_sheets().is_empty()
+  expect printed.contains("Saved the preview and {saved_pages().size} sheet")
+  agreement.expect_sheets_mark_table(saved_pages(), printed)
+}
+
+test "the one file may have just one sheet" with scenarios {
+  with_job(pier_in_inches.replace("Pier", "Lighthouse") + "drop = 2", () => {
+    expect_plan_in_one_file("""
+      1 frame in a group 16 x 20 in (seed 1).
+      The group balances at eye level, and on the center line.
+      Measure in inches, from the wall's left end and up from the floor.
+
+      #  Frame       Left edge  Top edge  Wire rise  Nail across  Nail up  Fixing
+      1  Lighthouse  52         67        -          60           65       nail
+
+      Saved the preview and 1 sheet of strips, in sheets.html.
+
+      """)
+  })
+}
+
+const bay_and_gulls = """
+  [wall]
+  units = in
+  size = 120 x 96
+  gap = 2
+  weight limit = 15
+
+  [frame Morning]
+  size = 12 x 16
+  weight = 3
+  drop = 1
+  set = Bay
+
+  [frame Noon]
+  size = 20 x 16
+  weight = 6
+  drop = 2
+  set = Bay
+
+  [frame Evening]
+  size = 12 x 16
+  weight = 3
+  drop = 1
+  set = Bay
+
+  [frame Gulls]
+  size = 16 x 12
+  weight = 2
+  drop = 1
+  left = 52
+  top = 54
+
+  [set Bay]
+  left = 36
+  top = 72
+
+  """
+
+test "--one-file works between a seed and tries, and changes only the last line" with scenarios {
+  measurements = """
+    4 frames in a group 48 x 30 in (seed 7).
+    The group balances 3 9/16 in above eye level, and on the center line.
+    Measure in inches, from the wall's left end and up from the floor.
+
+    #  Frame    Left edge  Top edge  Wire rise  Nail across  Nail up  Fixing
+    1  Morning  36         72        -          42           71       nail
+    2  Noon     50         72        -          60           70       nail
+    3  Gulls    52         54        -          60           53       nail
+    4  Evening  72         72        -          78           71       nail
+
+    """
+
+  with_job(bay_and_gulls, () => {
+    expect_plan_in_one_file(
+      "{measurements}\nSaved the preview and 6 sheets of strips, in sheets.html.\n",
+      "--seed 7 --one-file --tries 50",
+    )
+    expect_plan(
+      "{measurements}\nSaved the preview and 6 sheets of strips.\n",
+      "--seed 7 --tries 50",
+    )
+  })
+}
+
+const salt_and_sea = """
+  [wall]
+  units = cm
+  size = 300 x 250
+  gap = 5
+  weight limit = 7
+  eye level = 150
+  studs = 30 every 40
+
+  [frame Salt & <Sea>]
+  size = 80 x 60
+  weight = 9
+  drop = 6
+  hooks = 2
+  hook spacing = 50
+  left = 95
+  top = 180
+
+  """
+
+test "the one file marks a stud and an anchor, for a name that looks like markup" with scenarios {
+  with_job(salt_and_sea, () => {
+    expect_plan_in_one_file("""
+      1 frame in a group 80 x 60 cm (seed 1).
+      The group balances at eye level, and 15 cm left of the center line.
+      Measure in cm, from the wall's left end and up from the floor.
+
+      #  Frame         Left edge  Top edge  Wire rise  Nail across  Nail up  Fixing
+      1  Salt & <Sea>  95         180       -          110          174      stud
+                                                       160          174      ANCHOR
+
+      Frame 1, Salt & <Sea>, needs 1 anchor: at 9 kg, it's over the limit of 7 kg.
+
+      Saved the preview and 3 sheets of strips, in sheets.html.
+
+      """)
+  })
+}
+
+test "with --one-file too, a refused job saves and removes nothing" with scenarios {
+  (name, settings, exit_code) = each(
+    ("Gulls", "size = 16 x 12\nweight = 2\ndrop = 1\nleft = 1\ntop = 54", 2),
+    ("Panorama", "size = 117 x 20\nweight = 8\ndrop = 2", 1),
+  )
+
+  with_job("{pier_in_inches.cut_text("[frame").0}[frame {name}]\n{settings}", () => {
+    write_file("out/sheets.html", "old")
+    result = run_command("job out --one-file")
+    expect result.exit_code == exit_code and result.stdout == "" and result.stderr.contains(name)
+    expect read_file("out/sheets.html") == "old" and read_file("out/preview.svg") is none
+  })
 }
