@@ -999,3 +999,69 @@ test "with --one-file too, a refused job saves and removes nothing" with scenari
     expect read_file("out/sheets.html") == "old" and read_file("out/preview.svg") is none
   })
 }
+
+test "the one file has exactly the separate sheets, beside the same preview and table" (
+  sketch: Sketch,
+  grouping: Grouping,
+  units: Units,
+  seed: u8,
+) with scenarios {
+  with_job(grouping.job_file(sketch, units), () => {
+    separate = run_command("job out --tries 2 --seed {seed}")
+    (picture, sheets) = (read_file("out/preview.svg"), saved_sheets())
+    expect_plan_in_one_file(
+      separate.stdout.replace("of strips.\n", "of strips, in sheets.html.\n"),
+      "--one-file --tries 2 --seed {seed}",
+    )
+    expect saved_pages() == sheets and read_file("out/preview.svg") == picture
+  })
+}
+
+test "--one-file takes no value" with scenarios {
+  with_tool(() => {
+    expect run_command("hall out --one-file{each(" yes", "=yes", "=true", "=false")}").exit_code
+      == 2
+    expect read_file("out/preview.svg") is none
+    expect run_command("--one-file hall out --tries 1").exit_code == 0
+  })
+}
+
+test "a new plan replaces an old one's sheets, whichever way each is saved" with scenarios {
+  (first, second) = (each("", " --one-file"), each("", " --one-file"))
+  with_tool(() => {
+    write_file("long", longer_hall)
+    write_file("out/index.html", "mine")
+    expect run_command("long out --tries 2{first}").exit_code == 0
+    expect run_command("hall out --tries 2{second}").exit_code == 0
+    expect read_file("out/index.html") == "mine" and read_file("out/sheet-03.svg") is none
+    if second.is_empty() {
+      expect saved_sheets().size == 2 and read_file("out/sheets.html") is none
+    } else {
+      expect saved_pages().size == 2 and saved_sheets().is_empty()
+    }
+  })
+}
+
+test "two runs at once, of which one has --one-file, act as if they took turns" with scenarios {
+  with_tool(() => {
+    write_file("long", longer_hall)
+    check_concurrent("long out --tries 2", "hall out --tries 2 --one-file")
+  })
+}
+
+test "whatever fails, the one file is never left beside another plan's drawings" with scenarios {
+  (first, second, file_count) = each(("", " --one-file", 2), (" --one-file", "", 3))
+  with_tool(() => {
+    expect run_command("hall out --tries 2 --seed 1{first}").exit_code == 0
+    exit_code = simulate(() => run_command("hall out --tries 2 --seed 2{second}").exit_code)
+    drawings = ["preview.svg", "sheets.html", "sheet-01.svg", "sheet-02.svg"].filter_map(
+      name => read_file("out/{name}")
+    )
+    expect drawings.all(text => text.contains("seed 1<"))
+      or drawings.all(text => text.contains("seed 2<"))
+    if read_file("out/sheets.html") is not none { expect saved_pages().size == 2 }
+    if exit_code == 0 {
+      expect drawings.size == file_count and drawings[0].contains("seed 2<")
+    }
+  })
+}

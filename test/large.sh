@@ -22,3 +22,12 @@ printf 'left = 5000\ntop = 170\n' >> grouped
 grep -q '^151 frames in a group' plan
 grep -qE ' Favorite +5000 +170 ' plan
 test "$(cat out/sheet-*.svg | grep -c '^<g transform')" = 301
+
+# In one file, it has the same sheets in the same order, even from the hundredth on.
+"$PROGRAM" job separate --tries 2 > plan
+"$PROGRAM" job out --tries 2 --one-file > plan
+test "$(echo out/*)" = 'out/preview.svg out/sheets.html'
+count=$(sed -n 's/^Saved the preview and \([0-9]*\) sheets of strips, in sheets.html.$/\1/p' plan)
+test "$count" -gt 100
+cat $(seq -f 'separate/sheet-%02g.svg' "$count") > in_order
+sed -n '/^<svg /,/^<\/svg>/p' out/sheets.html | cmp - in_order
