@@ -218,3 +218,13 @@ test "a frame stands apart if there's no room beside the pin" (seed: Seed) {
   blocks = [Block.of_frame(frame(40, 40)), Block.of_frame(frame(40, 40), pin(10, 50))]
   expect layout_of(wall, blocks, seed).placed[1].corner.x >= 125 * cm
 }
+
+test "a pin and a television are both neighbors, so a far pin may be left alone" (seed: Seed) {
+  television = obstacle(at(400, 420), 100, 60)
+  wall = Wall { ..bare_wall(900, 900), obstacles: [television] }
+  (pinned, other) = (Block.of_frame(frame(20, 20), pin(10, 460)), Block.of_frame(frame(40, 40)))
+  offered = Surroundings.of(layout_of(wall, [pinned], seed)).beside_group(other, [])
+  [at_pin, chosen] = layout_of(wall, [pinned, other], seed).rects() else panic("two frames")
+  expect offered.any(corner => face_each_other(Rect.at(corner, 40 * cm, 40 * cm), at_pin, 5 * cm))
+  expect face_each_other(chosen, television.rect, 5 * cm)
+}
