@@ -22,4 +22,9 @@ const opening = """
 const closing = "</body>\n</html>\n"
 
 // Each sheet is a finished SVG drawing, whose names are escaped already, so it goes in unchanged.
-pub fn bind(sheets: [Text]) -> Text { opening + sheets.join("") + closing }
+pub fn bind(sheets: [Text]) -> Text {
+  // Between its fixed ends, it has every sheet exactly once, in order, and nothing else.
+  claim result.bytes == opening.bytes + sheets.flat_map(sheet => sheet.bytes) + closing.bytes
+
+  opening + sheets.join("") + closing
+}

@@ -22,11 +22,13 @@ pub proof fn every_sheet_is_a_drawing(number: Int) {
   claim is_drawing(sheet_name(number)) and is_drawing(preview_name) and is_drawing(booklet_name)
 }
 
+fn path_of(folder: Path, name: Str) -> Path { "{folder}/{name}" }
+
 fn remove_from(folder: Path, name: Str) {
   proved require is_drawing(name)
   claim if succeeds { io.remove returned _ }
 
-  io.remove("{folder}/{name}")
+  io.remove(path_of(folder, name))
 }
 
 pub fn save(folder: Path, preview: Str, sheets: [Text], is_one_file: Bool) {
@@ -42,6 +44,13 @@ pub fn save(folder: Path, preview: Str, sheets: [Text], is_one_file: Bool) {
     }
   }
 
+  // With one file, just the preview and that are saved, and it's bound from all of the sheets.
+  claim if is_one_file and succeeds {
+    io.save.calls.size == 2
+      and io.save(path_of(folder, preview_name), preview.bytes, _) returned _
+      and io.save(path_of(folder, booklet_name), booklet.bind(sheets).bytes, _) returned _
+  }
+
   io.make_folders(folder)
   _lock = io.lock("{folder}/")
   found = io.list_names(folder)
@@ -53,11 +62,11 @@ pub fn save(folder: Path, preview: Str, sheets: [Text], is_one_file: Bool) {
     if is_drawing(name) { remove_from(folder, name) }
   }
 
-  io.save("{folder}/{preview_name}", preview)
+  io.save(path_of(folder, preview_name), preview)
   if is_one_file {
-    io.save("{folder}/{booklet_name}", booklet.bind(sheets))
+    io.save(path_of(folder, booklet_name), booklet.bind(sheets))
   } else {
-    for index, sheet in sheets { io.save("{folder}/{sheet_name(index + 1)}", sheet) }
+    for index, sheet in sheets { io.save(path_of(folder, sheet_name(index + 1)), sheet) }
   }
 }
 
