@@ -1,4 +1,6 @@
 // Reads a job file, and refuses measurements that can't be right.
+part file_order
+
 import ./block { Block, Pin, frames_of }
 import ./geometry { Point, Rect }
 import ./job { Frame, Hanger, HookCount, Job, Obstacle, Wall, nail_cover, stud_width }
@@ -22,6 +24,7 @@ spec fn has_everything(job: Job, all: [Section]) -> Bool {
 
 pub fn parse(text: Str) -> Job {
   claim if succeeds { has_everything(result, sections.parse(text)) }
+  claim if succeeds { keeps_order(result.blocks, sections.parse(text)) }
   claim if succeeds { result.frames().size > 0 }
 
   // A sixteenth of an inch ends in half a micrometer, so lengths that were rounded up can overrun a
@@ -37,6 +40,7 @@ data TooClose { mistake: Mistake }
 
 fn read_job(all: [Section], rounding: Round) -> Job {
   claim if succeeds { has_everything(result, all) and result.frames().size > 0 }
+  claim if succeeds { keeps_order(result.blocks, all) }
 
   [wall_section] = all.filter(section => section.kind == "wall")
     else fail Mistake { line: none, message: "there has to be exactly one [wall]" }
@@ -48,12 +52,19 @@ fn read_job(all: [Section], rounding: Round) -> Job {
   for at, section in all {
     invariant listed.map(each => each.frame.name) == names_of(all[..at], "frame")
     invariant wall.obstacles.map(obstacle => obstacle.name) == names_of(all[..at], "obstacle")
+    invariant has_distinct_sets(all, at)
+    invariant is_listed_in_order(listed, all, at)
 
+    proof skipping_keeps_order(listed, all, at)
     form = Form { section, units, rounding }
     match section.kind {
       "wall" => {}
       "obstacle" => wall.obstacles.push(form.obstacle(wall))
-      "frame" => listed.push(Listed { frame: form.frame(), owner: form.find_set(all) else at })
+      "frame" => {
+        entry = Listed { frame: form.frame(), owner: form.find_set(all) else at }
+        proof listing_keeps_order(listed, entry, all, at)
+        listed.push(entry)
+      }
       "set" => form.check_set_name(all[..at])
       else => fail form.mistake("expected [wall], [obstacle NAME], [set NAME] or [frame NAME]")
     }
@@ -73,6 +84,7 @@ data Listed { frame: Frame, owner: Int }
 
 fn owned_by(listed: [Listed], at: Int) -> List<Frame> {
   claim is_permutation(owned_before(listed, at) + result, owned_before(listed, at + 1))
+  claim result.map(frame => frame.name) == names_owned(listed, at)
 
   frames = listed.filter(each => each.owner == at).map(each => each.frame)
   prove every frame: Frame {
@@ -107,6 +119,8 @@ fn read_blocks(
   rounding: Round,
 ) -> List<Block> {
   proved require every each in listed { 0 <= each.owner < all.size }
+  proved require has_distinct_sets(all, all.size) and is_listed_in_order(listed, all, all.size)
+  claim if succeeds { keeps_order(result, all) }
   claim if succeeds {
     is_permutation(frames_of(result), listed.map(each => each.frame))
   }
@@ -114,10 +128,13 @@ fn read_blocks(
   var blocks = List<Block>()
   for at, section in all {
     invariant is_permutation(frames_of(blocks), owned_before(listed, at))
+    invariant keeps_order_of(blocks, all[..at], all)
 
     form = Form { section, units, rounding }
     frames = owned_by(listed, at)
-    block = form.block(frames, wall.gap) else continue
+    found = form.block(frames, wall.gap)
+    proof adding_keeps_order(blocks, found, all, at)
+    block = found else continue
     form.check_pin(block, wall, blocks)
     blocks.push(block)
   }
@@ -213,6 +230,14 @@ fn Form.block(self, frames: [Frame], gap: Length) -> Block? {
     if result is some(block) { block.frames() == frames } else { frames.is_empty() }
   }
 
+  claim if succeeds {
+    if @section.kind == "set" {
+      result is some(block) and block.is_set() and block.name == @section.name
+    } else {
+      if result is some(block) { not block.is_set() }
+    }
+  }
+
   if @section.kind == "set" { return @set(frames, gap) }
 
   match frames {
@@ -278,12 +303,23 @@ fn Form.set(self, frames: [Frame], gap: Length) -> Block {
 
 // The position of the set that this frame joins. With both declared, "set = Bay #2" isn't "Bay".
 fn Form.find_set(self, all: [Section]) -> Int? {
-  claim if succeeds and result is some(at) { 0 <= at < all.size }
+  claim if succeeds { (result is not none) == @section.has("set") }
+  claim if succeeds and result is some(at) { is_set_of(@section, all, at) }
 
   if not @section.has("set") { return none }
 
   var found: Int? = none
   for at, other in all {
+    invariant if found is some(best) {
+      0 <= best < at and all[best].kind == "set" and @section.says("set", all[best].name)
+    }
+
+    invariant every seen in all[..at] {
+      if seen.kind == "set" and @section.says("set", seen.name) {
+        found is some(best) and seen.name.size <= all[best].name.size
+      }
+    }
+
     if other.kind != "set" or not @section.says("set", other.name) { continue }
     if found is some(best) and all[best].name.size >= other.name.size { continue }
     found = at

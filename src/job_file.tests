@@ -244,6 +244,30 @@ test "a set takes its frames in the file's order, wherever it's declared" {
   expect grouping(lines) == ["Bay: Y", "Bay: Bay", "bay: Z A"]
 }
 
+table Home | line: Str {
+  loose    | ""
+  bay      | "set = Bay"
+  bay_2    | "set = Bay #2"
+}
+
+// The claim about order goes by names, so here each frame is known by its width.
+test "frames that share a name keep the file's order too" (more: [Home; 6]) {
+  homes: List<Home> = Home.all.map(home => home) + more.map(home => home)
+  var text = wall_lines + "[set Bay #2]\n"
+  for at, home in homes {
+    text.add(small_frame("Print", home.line).replace("20 x", "{at + 1} x"))
+  }
+
+  blocks = parse(text + "[set Bay]").blocks
+  for home in Home.all {
+    own = blocks.filter(
+      block => home.line == if block.is_set() { "set = {block.name}" } else { "" }
+    )
+    positions = own.flat_map(block => block.frames()).map(frame => frame.width / (10 * mm) - 1)
+    expect positions == List.filled_by(homes.size, at => at).filter(at => homes[at] == home)
+  }
+}
+
 test "a set's name may have a #, and a comment may follow it" {
   lines = "[set Bay]\n[set Bay #2]\n"
     + small_frame("A", "set = Bay #2")
