@@ -39,7 +39,7 @@ pub fn parse(text: Str) -> Job {
 data TooClose { mistake: Mistake }
 
 fn read_job(all: [Section], rounding: Round) -> Job {
-  claim if succeeds { has_everything(result, all) and result.frames().size > 0 }
+  claim if succeeds { has_everything(result, all) and frames_of(result.blocks).size > 0 }
   claim if succeeds { keeps_order(result.blocks, all) }
 
   [wall_section] = all.filter(section => section.kind == "wall")
@@ -76,6 +76,7 @@ fn read_job(all: [Section], rounding: Round) -> Job {
 
   blocks = read_blocks(all, listed, wall, units, rounding)
   prove listed.map(each => each.frame).map(frame => frame.name) == names_of(all, "frame")
+  prove frames_of(blocks).size == listed.size
   Job { units, wall, blocks }
 }
 
