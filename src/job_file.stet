@@ -39,7 +39,10 @@ pub fn parse(text: Str) -> Job {
 data TooClose { mistake: Mistake }
 
 fn read_job(all: [Section], rounding: Round) -> Job {
-  claim if succeeds { has_everything(result, all) and frames_of(result.blocks).size > 0 }
+  claim if succeeds {
+    has_everything(result, all) and frames_of(result.blocks).size > 0
+  }
+
   claim if succeeds { keeps_order(result.blocks, all) }
 
   [wall_section] = all.filter(section => section.kind == "wall")
@@ -53,6 +56,8 @@ fn read_job(all: [Section], rounding: Round) -> Job {
     invariant listed.map(each => each.frame.name) == names_of(all[..at], "frame")
     invariant wall.obstacles.map(obstacle => obstacle.name) == names_of(all[..at], "obstacle")
     invariant has_distinct_sets(all, at)
+
+    // Each section owns just the frames that the file has given it so far, in the file's order.
     invariant is_listed_in_order(listed, all, at)
 
     proof skipping_keeps_order(listed, all, at)

@@ -70,10 +70,6 @@ pub fn Section.says(self, key: Str, name: Str) -> Bool {
   setting.with_comment.strip_prefix(name) is some(rest) and rest.cut('#').0.trim().is_empty()
 }
 
-pub proof fn says_one_of_each_size(section: Section, key: Str, a: Str, b: Str) {
-  claim if section.says(key, a) and section.says(key, b) and a.size == b.size { a == b }
-}
-
 // A mistake in one setting, which is reported at the heading if the setting is missing.
 pub fn Section.mistake(self, key: Str, problem: Str) -> Mistake {
   Mistake { line: @settings.get(key)?.line else @line, message: "\"{key}\" {problem}" }
