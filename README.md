@@ -7,11 +7,13 @@ and full-size paper strips to tape up.
     stet build -o tmp/nailplan
     tmp/nailplan examples/living-room.txt tmp/living-room
     tmp/nailplan examples/living-room.txt tmp/living-room --seed 4 --tries 5000
+    tmp/nailplan examples/living-room.txt tmp/living-room --one-file
 
 It builds `--tries` arrangements (1,000 by default) and keeps the best balanced. If you don't like
 that one, try another `--seed`. Twenty-five frames take about a second, and a hundred about twenty.
 
-The folder gets `preview.svg`, and `sheet-01.svg` onward. Each run replaces the last one's. So a job
+The folder gets `preview.svg`, and `sheet-01.svg` onward, or with `--one-file` a single `sheets.html`
+in place of the separate sheets. Each run replaces the last one's, whichever kind they were. So a job
 file with one of those names is refused, whatever folder it's in. Only the name that you type is
 checked, letter for letter. Links aren't followed, so a job that's a link to `FOLDER/preview.svg` would
 still be lost, and so would `FOLDER/Preview.svg` on a disk that ignores capitals.
@@ -27,6 +29,25 @@ still be lost, and so would `FOLDER/Preview.svg` on a disk that ignores capitals
 
 It exits with 1 if it finds no room for the frames, with 2 for a mistake in the job or the command,
 and with 3 if it can't save or print.
+
+## Printing all the sheets in one go
+
+Add `--one-file`, open `sheets.html` in a browser, and print it (Ctrl+P, or Cmd+P on a Mac). It needs no
+other file, script or network, so you can mail it to a print shop, along with these settings. Some
+are under "More settings".
+
+| Setting | Choose |
+|-|-|
+| Paper size | Letter or A4, whichever is in the printer |
+| Layout | Landscape, if the browser hasn't chosen that for you |
+| Scale | 100%, and never "Fit to page" or "Shrink to fit" |
+| Margins | Default. If the browser asks for figures, 10 mm (0.4 in) all around |
+| Pages per sheet | 1 |
+| Two-sided | Off, since you'll cut the sheets out |
+| Headers and footers | Off |
+
+The browser should count as many pages as the command's last line has sheets. Measure the bar on the
+paper, and go on with the steps above. The preview isn't in the file, so print that by itself.
 
 ## The job file
 
@@ -165,14 +186,21 @@ Proved of the strips, up to the point where their pieces are drawn:
 Proved of the command:
 - Once the file is split into sections, each frame's and obstacle's name is in the job, once for each
   of its sections.
+- The loose frames are read in the file's order. Each set has exactly the frames that name it, in the
+  file's order too. These proofs know a frame by its name.
 - The table, the preview and the sheets are made from one plan, with the seed and tries that you gave.
   The table is printed only after the drawings are saved.
+- `--one-file` never moves a frame or a nail: the table, the preview and the sheets are the same.
+- With it, a run that succeeds saves just the preview and `sheets.html`. Between a fixed opening and
+  closing, that has every sheet exactly once, in order, and nothing else.
 - No drawing is saved until the step that removes an old one has succeeded for each that's in the
   folder. That step is only ever given a drawing's name.
 
 Only tested:
-- Splitting the job file, and reading its measurements, its pins, and which frames each set has and in
-  what order.
+- Splitting the job file, and reading its measurements, its pins, and the name in `set = NAME`. That
+  frames which share a name keep their order.
+- That `sheets.html` needs nothing else, and prints one landscape page for each sheet, true to size, on
+  Letter and A4. That's measured in PDFs from Chromium, if it's installed. No other browser was tried.
 - That a pin that's too close is refused, with the right line and names. The check itself is proved to
   find exactly those pins.
 - That the preview shows outlines and pins without hiding a number, name or mark.
