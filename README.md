@@ -160,22 +160,27 @@ a pinned frame, a triptych and two loose frames:
 
 ## What's proved, and what's tested
 
-Proved of the plan, for every job once its measurements have been read:
+The proofs are about your measurements as they were read, to the micrometer. An odd sixteenth of an inch
+has to be rounded, so a fit or a nail that's exactly at a limit can fall on either side of it.
+
+Proved of every plan:
 - Every frame is in the plan exactly once, with one nail for each hanging point. They run from left
   to right.
-- Frames are on the wall, at least the gap from its edges, each other and every obstacle.
+- Frames are on the wall, at least the gap from its edges, each other and every obstacle. They keep
+  each obstacle's clearance too.
 - Whatever is pinned has its left and top edges at its pin.
 - A set hangs whole, with its frames in order and in their rows, exactly one gap apart, and level and
   centered to the micrometer. Its outline keeps the gap and clearances, and every other frame is at
   least the gap outside it.
 - Each nail of a frame over the limit is within 1/2 inch of a stud's middle, or flagged for an anchor.
   Exactly the anchors less than 1/2 inch from a stud's edge are flagged "may hit wood".
-- The nails are centered on their frame, at the height that its drop, hook and wire call for. The rise
-  is the micrometer at which the formula says that this frame's wire takes this frame's weight, over
-  these nails. The formula never lets a slack wire bear anything.
+- The nails are centered on their frame, at the height that its drop, hook and wire call for. Each
+  wire's rise comes from a formula, given that frame's own wire, weight and hooks. The formula always
+  takes up all of the slack. The stretch that it adds is only tested.
 - Each nail is at least 3 mm inside each edge of its frame, and none is inside an obstacle.
 - The plan is one of the arrangements that were tried, and none of them has a better balance score.
-  If any had room, there's a plan. If there'd be a plan without your list of studs, there's one with it.
+- If any try had room, there's a plan, and listing your studs never costs you one. But every try can
+  miss an arrangement that fits, so "no room" doesn't prove that there's none.
 
 Proved of the strips, up to the point where their pieces are drawn:
 - Each hanging point has exactly one mark, at its nail, with its own frame's number and name.
@@ -184,21 +189,20 @@ Proved of the strips, up to the point where their pieces are drawn:
   Their corners are at whole centimeters or half inches.
 
 Proved of the command:
-- Once the file is split into sections, each frame's and obstacle's name is in the job, once for each
-  of its sections.
+- Once the file is split into sections, no frame or obstacle is skipped or read twice.
 - The loose frames are read in the file's order. Each set has exactly the frames that name it, in the
-  file's order too. These proofs know a frame by its name.
+  file's order too. The order of frames that share a name is only tested.
 - The table, the preview and the sheets are made from one plan, with the seed and tries that you gave.
   The table is printed only after the drawings are saved.
 - `--one-file` never moves a frame or a nail: the table, the preview and the sheets are the same.
-- With it, a run that succeeds saves just the preview and `sheets.html`. Between a fixed opening and
-  closing, that has every sheet exactly once, in order, and nothing else.
-- No drawing is saved until the step that removes an old one has succeeded for each that's in the
-  folder. That step is only ever given a drawing's name.
+- With it, a run that prints its table has saved just the preview and `sheets.html`. That file has
+  every sheet that was drawn exactly once, in order. That every piece gets a sheet is only tested.
+- Nothing is saved until a file has been removed for each old drawing in the folder. That it's the
+  right file, and that your other files are left alone, is only tested.
 
 Only tested:
-- Splitting the job file, and reading its measurements, its pins, and the name in `set = NAME`. That
-  frames which share a name keep their order.
+- Splitting the job file, and reading every setting: measurements, weights, studs, pins, `per row`,
+  `align`, and the name in `set = NAME`.
 - That `sheets.html` needs nothing else, and prints one landscape page for each sheet, true to size, on
   Letter and A4. That's measured in PDFs from Chromium, if it's installed. No other browser was tried.
 - That a pin that's too close is refused, with the right line and names. The check itself is proved to
@@ -215,12 +219,11 @@ Only tested:
 - The rest of the wire's formula, against figures worked by hand and a second model. How stiff a real
   wire is hasn't been measured.
 - That the score measures balance, that gaps come out even, that the rest gather around a pin, that
-  heavy frames and sets seek studs, how far a lone one moves, and that a seed repeats. The search can
-  miss a fit on a very crowded wall.
+  heavy frames and sets seek studs, how far a lone one moves, and that a seed repeats.
+- That the search finds a fit, unless the wall is very crowded. REVIEWS.md has other jobs that it misses.
 - That the right files are removed and saved, so that drawings from two plans are never mixed, even
   after a failure or with two runs at once.
 - That a sound job is accepted, and that a run finishes. The proofs are about the runs that do.
 
-Overflow and indexes are checked as the program runs. So is each frame as it's read, to see that its
-nails would be 3 mm inside it, and each set, to see that it was laid out with the wall's gap. The proofs
-rely on both.
+Checked on every run, which stops if a check fails: that no number overflows, that each frame's nails
+would be 3 mm inside it, and that each set was laid out with the wall's gap. The proofs rely on these.
