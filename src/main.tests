@@ -1065,3 +1065,36 @@ test "whatever fails, the one file is never left beside another plan's drawings"
     }
   })
 }
+
+const lighthouse = pier_in_inches.replace("Pier", "Lighthouse") + "drop = 2\n"
+
+const contact_sheets = """
+  <!doctype html>
+  <html lang="en">
+  <head>
+  <meta charset="utf-8">
+  <title>Contact sheets</title>
+  </head>
+  <body>Proofs of the harbor prints</body>
+  </html>
+
+  """
+
+const logo = """
+  <svg xmlns="http://www.w3.org/2000/svg" width="100" height="100">
+  <title>My logo</title>
+  <circle cx="50" cy="50" r="40"/>
+  </svg>
+
+  """
+
+test "her own page or logo with a drawing's name is kept, and the run exits with 3" with scenarios {
+  (name, contents, options) =
+    each(("sheets.html", contact_sheets, ""), ("preview.svg", logo, "--one-file"))
+  with_job(lighthouse, () => {
+    write_file("out/{name}", contents)
+    result = run_command("job out {options}")
+    expect read_file("out/{name}") == contents
+    expect result.exit_code == 3 and result.stdout == "" and result.stderr.contains(name)
+  })
+}
