@@ -22,6 +22,7 @@ None.
 13. The one file has every sheet of the plan exactly once, in order.
 14. `--one-file` never moves a frame or a nail.
 15. Reading my job keeps its frames in the file's order, within each set and among the loose frames.
+16. A file that doesn't begin as one of the program's drawings is never removed or replaced.
 
 Rules 1 to 10 cover pinned frames, the frames of a set and the pages of the one file too.
 
@@ -71,5 +72,7 @@ Rules 1 to 10 cover pinned frames, the frames of a set and the pages of the one 
 - A decimal comma is refused in every measurement.
 - An unknown or repeated setting is refused. `#` starts a comment, except on a heading's line, or
   where it's part of a declared set's name in `set = NAME`.
-- In the folder, only `preview.svg`, `sheet-NN.svg` and `sheets.html` are removed. Every run removes
-  all three kinds, with or without `--one-file`, to keep rule 7. A refused job removes nothing.
+- Every run removes the program's own `preview.svg`, `sheet-NN.svg` and `sheets.html`, with or without
+  `--one-file`, to keep rule 7. A refused job removes nothing.
+- An empty or unreadable file, a folder, a pipe, or a link that's broken or leaves the folder is never
+  the program's own. With a drawing's name, each stops the run with exit 3.

@@ -14,9 +14,13 @@ that one, try another `--seed`. Twenty-five frames take about a second, and a hu
 
 The folder gets `preview.svg`, and `sheet-01.svg` onward, or with `--one-file` a single `sheets.html`
 in place of the separate sheets. Each run replaces the last one's, whichever kind they were. So a job
-file with one of those names is refused, whatever folder it's in. Only the name that you type is
-checked, letter for letter. Links aren't followed, so a job that's a link to `FOLDER/preview.svg` would
-still be lost, and so would `FOLDER/Preview.svg` on a disk that ignores capitals.
+file with one of those names is refused, whatever folder it's in.
+
+A file with one of those names is the program's own only if it begins as that kind of drawing does, as
+far as "Wall", "Sheet" or "Nail strips" in its title. If the folder has one that doesn't, the run names
+it and exits with 3, and prints, removes and saves nothing. Move it, or choose another folder. Only the
+beginning is checked, so a drawing that you've edited further down is still replaced. To keep one,
+rename it.
 
 1. Print the sheets landscape at 100%, on Letter or A4, and check the measuring bar on each. Check
    that they all bear the preview's code, such as "Plan 3F09C2". It changes when any drawing does.
@@ -28,7 +32,7 @@ still be lost, and so would `FOLDER/Preview.svg` on a disk that ignores capitals
    there are several strips, the first piece of each says so, and how many.
 
 It exits with 1 if it finds no room for the frames, with 2 for a mistake in the job or the command,
-and with 3 if it can't save or print.
+and with 3 if it can't save or print, or a file of yours is in the way.
 
 ## Printing all the sheets in one go
 
@@ -197,8 +201,10 @@ Proved of the command:
 - `--one-file` never moves a frame or a nail: the table, the preview and the sheets are the same.
 - With it, a run that prints its table has saved just the preview and `sheets.html`. That file has
   every sheet that was drawn exactly once, in order. That every piece gets a sheet is only tested.
-- Nothing is saved until a file has been removed for each old drawing in the folder. That it's the
-  right file, and that your other files are left alone, is only tested.
+- A file is removed only if it began as its kind of drawing does when it was read, and only once every
+  file with a drawing's name has passed that check. No file is ever saved over. That the program knows
+  its own drawings, old and new, and names the files that are in the way, is only tested.
+- Nothing is saved until a file has been removed for each old drawing in the folder.
 
 Only tested:
 - Splitting the job file, and reading every setting: measurements, weights, studs, pins, `per row`,

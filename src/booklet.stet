@@ -1,13 +1,18 @@
 // All of a plan's sheets in one HTML document, which a browser prints one to a page.
 
-// The paper's size is left to the printer, and these margins leave room for a sheet at full size on
-// both Letter and A4. Breaks only come between sheets, so that no page is blank.
-const opening = """
+// The next run knows the document by this.
+pub const beginning = """
   <!doctype html>
   <html lang="en">
   <head>
   <meta charset="utf-8">
   <title>Nail strips</title>
+  """
+
+// The paper's size is left to the printer, and these margins leave room for a sheet at full size on
+// both Letter and A4. Breaks only come between sheets, so that no page is blank.
+const opening = """
+  {beginning}
   <style>
   @page \{ size: landscape; margin: 10mm }
   body \{ margin: 0 }

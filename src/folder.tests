@@ -49,3 +49,19 @@ test "one file that doesn't begin as its kind of drawing does keeps the whole fo
   expect hers.is_empty() and Fs.files.size == 2
   expect Fs.files.all((_, contents) => contents.contains("new "))
 }
+
+test "a folder with a drawing's name is kept, even if it's empty" {
+  io.make_folders("out/sheets.html")
+  expect save("out", "new preview", ["new sheet"], each(false, true)) fails InTheWay {
+    paths: ["out/sheets.html"],
+  }
+
+  expect io.list_names("out") == ["sheets.html"]
+}
+
+test "on a disk that ignores capitals, her Preview.svg isn't saved over" {
+  Fs.ignores_case = true
+  Fs.files["out/Preview.svg"] = copy "mine".bytes
+  expect save("out", "new preview", ["new sheet"], false) fails io.Error { reason: :exists, .. }
+  expect io.read_text("out/Preview.svg") == "mine"
+}

@@ -394,13 +394,15 @@ test "a job file survives whatever it's called and wherever it is" with scenario
     each(("out/", "out/"), ("out/", "./out/../out//"), ("", ""), ("preview.svg/", "preview.svg/"))
 
   with_tool(() => {
-    write_file("out/sheet-07.svg", "old")
+    expect run_command("hall earlier --tries 1").exit_code == 0
+    old_sheet = read_file("earlier/sheet-01.svg") else panic("a sheet")
+    write_file("out/sheet-07.svg", old_sheet)
     write_file("{place}{name.file}", hall)
     result = run_command("{spelling}{name.file} out --tries 1")
     expect read_file("{place}{name.file}") == hall
     if name.is_refused {
       expect result.exit_code == 2 and result.stdout == "" and result.stderr.contains("rename")
-      expect read_file("out/sheet-07.svg") == "old" and read_file("out/sheet-02.svg") is none
+      expect read_file("out/sheet-07.svg") == old_sheet and read_file("out/sheet-02.svg") is none
     } else {
       expect result.exit_code == 0
     }

@@ -16,6 +16,7 @@ pub fn size(length: Int) -> Text { Decimal3.units(length).text().without_trailin
 
 type Decimal3 = Decimal(3)
 
+// The next run knows a drawing by its first line and its title's first word (folder.beginning_of).
 pub fn page(title: Str, body: [Html]) -> Text {
   width = size(page_width)
   height = size(page_height)

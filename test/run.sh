@@ -28,3 +28,20 @@ for seed in $(seq 20); do
   awk '{ left[$2] = $3 }
     END { exit !(left["Noon"] == left["Morning"] + 14 && left["Evening"] == left["Noon"] + 22) }' hallway
 done
+
+# A pipe or a link with a drawing's name is kept too, and so is a job that's read through a link.
+mkdir e
+cp "$example" e/mine
+cp "$example" outside
+ln -s e/sheets.html linked
+for make in mkfifo 'ln -s missing' 'ln -s mine' 'ln -s ../outside' 'cp outside'; do
+  $make e/sheets.html
+  if test "$make" = 'cp outside'; then job=linked; else job=outside; fi
+  status=0
+  "$PROGRAM" "$job" e --tries 1 > printed 2> complaint || status=$?
+  test "$status" = 3
+  test ! -s printed
+  grep -q sheets.html complaint
+  test "$(echo e/*)" = 'e/mine e/sheets.html'
+  rm e/sheets.html
+done
