@@ -1100,3 +1100,62 @@ test "her own page or logo with a drawing's name is kept, and the run exits with
     expect result.exit_code == 3 and result.stdout == "" and result.stderr.contains(name)
   })
 }
+
+fn wall_in_inches(size: Str = "120 x 96", gap: Str = "2") -> Text {
+  "[wall]\nunits = in\nsize = {size}\ngap = {gap}\nweight limit = 15\n"
+}
+
+fn light_frame(name: Str, size: Str, more: Str = "") -> Text {
+  "[frame {name}]\nsize = {size}\nweight = 5\ndrop = 2\n{more}\n"
+}
+
+fn triptych_on(size: Str) -> Text {
+  frames = ["Morning", "Noon", "Evening"].map(name => {
+    light_frame(name, "12 1/16 x 16", "hooks = 2\nhook spacing = 8 1/16\nset = Bay")
+  })
+
+  wall_in_inches(size) + "[set Bay]\n" + frames.join("")
+}
+
+test "a set that fits exactly in sixteenths is hung" with scenarios {
+  with_job(triptych_on("44 3/16 x 96"), () => {
+    expect_plan("""
+      3 frames in a group 40 3/16 x 16 in (seed 1).
+      The group balances at eye level, and on the center line.
+      Measure in inches, from the wall's left end and up from the floor.
+
+      #  Frame    Left edge  Top edge  Wire rise  Nail across  Nail up  Fixing
+      1  Morning  2          65        -          4            63       nail
+                                                  12 1/16      63       nail
+      2  Noon     16 1/16    65        -          18 1/16      63       nail
+                                                  26 1/8       63       nail
+      3  Evening  30 1/8     65        -          32 1/8       63       nail
+                                                  40 3/16      63       nail
+
+      Saved the preview and 5 sheets of strips.
+
+      """)
+  })
+}
+
+test "a set that's 1/16 inch too wide exits with 1" with scenarios {
+  with_job(triptych_on("44 1/8 x 96"), () => {
+    expect_refusal(1, "the set Bay doesn't fit anywhere on this wall, even by itself")
+  })
+}
+
+test "a lone frame that fits exactly between gaps in sixteenths is hung" with scenarios {
+  with_job(wall_in_inches("40 x 96", "2 1/16") + light_frame("Panorama", "35 7/8 x 20"), () => {
+    expect_plan("""
+      1 frame in a group 35 7/8 x 20 in (seed 1).
+      The group balances at eye level, and on the center line.
+      Measure in inches, from the wall's left end and up from the floor.
+
+      #  Frame     Left edge  Top edge  Wire rise  Nail across  Nail up  Fixing
+      1  Panorama  2 1/16     67        -          20           65       nail
+
+      Saved the preview and 1 sheet of strips.
+
+      """)
+  })
+}
