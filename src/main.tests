@@ -1159,3 +1159,68 @@ test "a lone frame that fits exactly between gaps in sixteenths is hung" with sc
       """)
   })
 }
+
+type Sixteenths = Int where 40 <= it <= 400
+type FrameCount = Int where 1 <= it <= 4
+
+fn inches(sixteenths: Int) -> Text { "{sixteenths / 16} {sixteenths % 16}/16" }
+
+// A frame, or a set in one row or column, and an opening that's just its size with the gaps. The
+// opening is in the wall's top right corner, beside a door and above paneling.
+data Opening {
+  frame: (Sixteenths, Sixteenths),
+  count: FrameCount,
+  is_column: Bool,
+  is_pinned: Bool,
+  gap: Sixteenths,
+  door: Sixteenths,
+  paneling: Sixteenths,
+  clearance: Sixteenths,
+}
+
+// The left and top edges of what fills it.
+fn Opening.place(self) -> (Int, Int) {
+  rows: Int = if @is_column { @count } else { 1 }
+  (@door + @gap, @paneling + max(@clearance, @gap) + rows * (@frame.1 + @gap) - @gap)
+}
+
+// The wall is `short` of what's needed, across and up.
+fn Opening.job_file(self, short: (Int, Int)) -> Text {
+  (left, top) = @place()
+  per_row: Int = if @is_column { 1 } else { @count }
+  (width, height) = (left + per_row * (@frame.0 + @gap) - short.0, top + @gap - short.1)
+  pin = if @is_pinned { "left = {inches(left)}\ntop = {inches(top)}" } else { "" }
+  size = "{inches(@frame.0)} x {inches(@frame.1)}"
+  wall = wall_in_inches("{inches(width)} x {inches(height)}", inches(@gap)) + """
+    eye level = 1
+    [obstacle Door]
+    left = 0
+    bottom = 0
+    size = {inches(@door)} x 500
+    [obstacle Paneling]
+    left = 0
+    bottom = 0
+    size = 500 x {inches(@paneling)}
+    clearance = {inches(@clearance)}
+
+    """
+  if @count == 1 { return wall + light_frame("A", size, pin) }
+  "{wall}[set S]\nper row = {per_row}\n{pin}\n{light_frame("A", size, "set = S").repeat(@count)}"
+}
+
+test "in any sixteenths, what fits exactly is hung, and what's 1/16 too large is refused" (
+  opening: Opening,
+) {
+  made = plan.make(job_file.parse(opening.job_file((0, 0))), 1, 1) else panic("it fits")
+  outline = made.blocks[0].outline()
+  (left, top) = opening.place()
+  expect made.units.number(outline.x.low) == made.units.number(left * inch / 16)
+  expect made.units.number(outline.y.high) == made.units.number(top * inch / 16)
+
+  too_small = job_file.parse(opening.job_file(each((1, 0), (0, 1)))) catch mistake {
+    expect opening.is_pinned and mistake.message.contains("too close")
+    return
+  }
+
+  expect not opening.is_pinned and plan.make(too_small, 1, 1) is none
+}
