@@ -165,7 +165,8 @@ a pinned frame, a triptych and two loose frames:
 ## What's proved, and what's tested
 
 The proofs are about your measurements as they were read, to the micrometer. An odd sixteenth of an inch
-has to be rounded, so a fit or a nail that's exactly at a limit can fall on either side of it.
+is rounded down. That never loses an exact fit, but a nail that's exactly at a stud's limit can fall on
+either side of it.
 
 Proved of every plan:
 - Every frame is in the plan exactly once, with one nail for each hanging point. They run from left
@@ -213,6 +214,7 @@ Only tested:
   Letter and A4. That's measured in PDFs from Chromium, if it's installed. No other browser was tried.
 - That a pin that's too close is refused, with the right line and names. The check itself is proved to
   find exactly those pins.
+- That a frame or set that fits exactly in sixteenths is hung, and one that's 1/16 too large is refused.
 - That the preview shows outlines and pins without hiding a number, name or mark.
 - That what's drawn and printed shows the plan. One test runs the command on generated jobs, in inches
   and in cm. It tapes the sheets together at their drawn joins, reads the number beside each mark, and

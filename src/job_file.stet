@@ -27,18 +27,10 @@ pub fn parse(text: Str) -> Job {
   claim if succeeds { keeps_order(result.blocks, sections.parse(text)) }
   claim if succeeds { result.frames().size > 0 }
 
-  // A sixteenth of an inch ends in half a micrometer, so lengths that were rounded up can overrun a
-  // gap that's exact on the tape. Rounded down they can't, so a pin is only refused if it's still
-  // too close then.
-  all = sections.parse(text)
-  read_job(all, :half_up) catch TooClose(_) {
-    read_job(all, :floor) catch TooClose(close) { fail close.mistake }
-  }
+  read_job(sections.parse(text))
 }
 
-data TooClose { mistake: Mistake }
-
-fn read_job(all: [Section], rounding: Round) -> Job {
+fn read_job(all: [Section]) -> Job {
   claim if succeeds {
     has_everything(result, all) and frames_of(result.blocks).size > 0
   }
@@ -51,7 +43,7 @@ fn read_job(all: [Section], rounding: Round) -> Job {
     Units.all.filter(each_unit => each_unit.length_name == name).first()
   })
 
-  var wall = Form { section: wall_section, units, rounding }.wall(), listed = List<Listed>()
+  var wall = Form { section: wall_section, units }.wall(), listed = List<Listed>()
   for at, section in all {
     invariant listed.map(each => each.frame.name) == names_of(all[..at], "frame")
     invariant wall.obstacles.map(obstacle => obstacle.name) == names_of(all[..at], "obstacle")
@@ -61,7 +53,7 @@ fn read_job(all: [Section], rounding: Round) -> Job {
     invariant is_listed_in_order(listed, all, at)
 
     proof skipping_keeps_order(listed, all, at)
-    form = Form { section, units, rounding }
+    form = Form { section, units }
     match section.kind {
       "wall" => {}
       "obstacle" => wall.obstacles.push(form.obstacle(wall))
@@ -79,7 +71,7 @@ fn read_job(all: [Section], rounding: Round) -> Job {
     fail Mistake { line: none, message: "there's no [frame NAME] to hang" }
   }
 
-  blocks = read_blocks(all, listed, wall, units, rounding)
+  blocks = read_blocks(all, listed, wall, units)
   prove listed.map(each => each.frame).map(frame => frame.name) == names_of(all, "frame")
   prove frames_of(blocks).size == listed.size
   Job { units, wall, blocks }
@@ -117,13 +109,7 @@ proof fn count_for_one_more_owner(listed: [Listed], at: Int, frame: Frame) {
   }
 }
 
-fn read_blocks(
-  all: [Section],
-  listed: [Listed],
-  wall: Wall,
-  units: Units,
-  rounding: Round,
-) -> List<Block> {
+fn read_blocks(all: [Section], listed: [Listed], wall: Wall, units: Units) -> List<Block> {
   proved require every each in listed { 0 <= each.owner < all.size }
   proved require has_distinct_sets(all, all.size) and is_listed_in_order(listed, all, all.size)
   claim if succeeds { keeps_order(result, all) }
@@ -136,7 +122,7 @@ fn read_blocks(
     invariant is_permutation(frames_of(blocks), owned_before(listed, at))
     invariant keeps_order_of(blocks, all[..at], all)
 
-    form = Form { section, units, rounding }
+    form = Form { section, units }
     frames = owned_by(listed, at)
     found = form.block(frames, wall.gap)
     proof adding_keeps_order(blocks, found, all, at)
@@ -148,8 +134,8 @@ fn read_blocks(
   blocks
 }
 
-// A section, with the units that its numbers are in and how its lengths are rounded.
-type Form { section: read Section, units: Units, rounding: Round }
+// A section, with the units that its numbers are in.
+type Form { section: read Section, units: Units }
 
 fn Form.wall(self) -> Wall {
   claim if succeeds { result.obstacles.is_empty() }
@@ -265,19 +251,17 @@ fn Form.pin(self) -> Pin? {
 // A negative one is read too, so that it's refused like any other pin that leaves the wall.
 fn Form.position(self, key: Str) -> Int {
   @section.get(key, @length_hint(), text => {
-    distance = Int(try @units.read_length(text.trim_prefix("-"), @rounding))
+    distance = Int(try @units.read_length(text.trim_prefix("-")))
     if text.starts_with("-") { -distance } else { distance }
   })
 }
 
 fn Form.check_pin(self, block: Block, wall: Wall, earlier: [Block]) {
   clash = pins.find_clash(wall, block, earlier) else return
-  mistake = @section.mistake(
+  fail @section.mistake(
     if clash.axis is :x { "left" } else { "top" },
     "pins {block.title()} over or too close to {clash.name}: leave {@units.show(clash.margin)} or more",
   )
-
-  fail TooClose { mistake }
 }
 
 fn Form.check_set_name(self, earlier: [Section]) {
@@ -377,7 +361,7 @@ fn Form.frame(self) -> Frame {
     fail @nail_shows("hook length", "would put the nail above the frame, or too near its top")
   }
 
-  hanger = Hanger { hooks, spacing, drop, wire: @wire(width, spread), hook_length }
+  hanger = Hanger { hooks, spacing, drop, wire: @wire(width, hooks, spacing), hook_length }
   name = @name()
   Frame.of(name, width, height, weight, hanger) catch shows {
     fail match shows {
@@ -426,7 +410,7 @@ fn Form.hooks(self) -> (HookCount, Length) {
   (hooks, spacing)
 }
 
-fn Form.wire(self, frame_width: Length, spread: Int) -> Wire? {
+fn Form.wire(self, frame_width: Length, hooks: HookCount, spacing: Length) -> Wire? {
   if not @section.has("wire length") and not @section.has("wire span") { return none }
 
   length = @length("wire length")
@@ -435,7 +419,8 @@ fn Form.wire(self, frame_width: Length, spread: Int) -> Wire? {
     fail @section.mistake("wire span", "is wider than the frame")
   }
 
-  if span <= spread {
+  // Multiplying the spacing instead would multiply its rounding, and let an equal span pass.
+  if span / max(hooks - 1, 1) <= spacing {
     fail @section.mistake("wire span", "has to reach past the hooks")
   }
 
@@ -459,8 +444,8 @@ fn Form.name(self) -> Text {
 fn Form.size(self) -> (Length, Length) {
   @section.get("size", "a width and a height above 0 and up to 100 m, like 16 x 20", text => {
     (across, up) = text.cut('x')
-    width = try @units.read_length(across, @rounding)
-    height = try @units.read_length(try up, @rounding)
+    width = try @units.read_length(across)
+    height = try @units.read_length(try up)
     if width > 0 and height > 0 { (width, height) } else { none }
   })
 }
@@ -468,7 +453,7 @@ fn Form.size(self) -> (Length, Length) {
 fn Form.length_hint(self) -> Text { "a number of {@units.plural} up to 100 m, like 2.5 or 2 1/2" }
 
 fn Form.length(self, key: Str) -> Length {
-  @section.get(key, @length_hint(), text => @units.read_length(text, @rounding))
+  @section.get(key, @length_hint(), text => @units.read_length(text))
 }
 
 fn Form.length_or(self, key: Str, usual: Length) -> Length {

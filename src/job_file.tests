@@ -1,4 +1,4 @@
-import ./sketches { Sketch }
+import ./sketches { Sketch, inches }
 import ./units { kg, mm }
 
 const wall_lines = "[wall]\nunits = cm\nsize = 300 x 240\ngap = 5\nweight limit = 7\n"
@@ -356,8 +356,6 @@ test "half a pin is refused, and so is any on a frame that's in a set" {
 
 type Sixteenths = Int where 32 <= it <= 200
 
-fn inches(sixteenths: Int) -> Text { "{sixteenths / 16} {sixteenths % 16}/16" }
-
 // A set of three and a frame fill the wall above a sofa, and the wall is `short` of what they need.
 fn tight_job(sizes: [Sixteenths; 5], short: (Int, Int)) -> Text {
   [gap, width, height, sofa, extra] = sizes
@@ -388,4 +386,11 @@ fn tight_job(sizes: [Sixteenths; 5], short: (Int, Int)) -> Text {
 test "exactly the gap is fine in sixteenths of an inch too" (sizes: [Sixteenths; 5]) {
   expect parse(tight_job(sizes, (0, 0))).blocks.size == 2
   expect parse(tight_job(sizes, each((1, 0), (0, 1)))) fails Mistake { .. }
+}
+
+test "in sixteenths too, a wire that ends at its outer hooks is refused" (spacing: Sixteenths) {
+  start = wall_lines.replace("cm", "in") + frame_lines
+  hooks = "hooks = 3\nhook spacing = {inches(spacing)}\nwire length = {inches(2 * spacing + 8)}\n"
+  expect parse("{start}{hooks}wire span = {inches(2 * spacing + 1)}").blocks.size == 1
+  expect parse("{start}{hooks}wire span = {inches(2 * spacing)}") fails Mistake { line: 13, .. }
 }

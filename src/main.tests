@@ -3,7 +3,7 @@ import sim
 import server/scenarios { CommandResult, check_concurrent, read_file, run_command, write_file }
 import ./agreement { Hung }
 import ./groupings { Grouping }
-import ./sketches { Sketch }
+import ./sketches { Sketch, inches }
 import ./svg_reading { labels, outlines, pages }
 import ./taping { tape_up_and_nail, uncovered_labels }
 import ./units { Units, inch }
@@ -1162,8 +1162,6 @@ test "a lone frame that fits exactly between gaps in sixteenths is hung" with sc
 
 type Sixteenths = Int where 40 <= it <= 400
 type FrameCount = Int where 1 <= it <= 4
-
-fn inches(sixteenths: Int) -> Text { "{sixteenths / 16} {sixteenths % 16}/16" }
 
 // A frame, or a set in one row or column, and an opening that's just its size with the gaps. The
 // opening is in the wall's top right corner, beside a door and above paneling.

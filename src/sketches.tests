@@ -139,6 +139,8 @@ pub fn length(ticks: Int, units: Units) -> Text {
   }
 }
 
+pub fn inches(sixteenths: Int) -> Text { "{sixteenths / 16} {sixteenths % 16}/16" }
+
 fn weight(steps: Int, units: Units) -> Text {
   match units {
     :imperial => "{steps / 2}.{steps % 2 * 5}"
