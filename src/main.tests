@@ -4,7 +4,7 @@ import server/scenarios { CommandResult, check_concurrent, read_file, run_comman
 import ./agreement { Hung }
 import ./groupings { Grouping }
 import ./sketches { Sketch, inches }
-import ./svg_reading { labels, outlines, pages }
+import ./svg_reading { labels, obstacle_outlines, outlines, pages, unhidden }
 import ./taping { tape_up_and_nail, uncovered_labels }
 import ./units { Units, inch }
 
@@ -1221,4 +1221,32 @@ test "in any sixteenths, what fits exactly is hung, and what's 1/16 too large is
   }
 
   expect not opening.is_pinned and plan.make(too_small, 1, 1) is none
+}
+
+fn furniture(name: Str, left: Int, bottom: Int, size: Str) -> Text {
+  "[obstacle {name}]\nleft = {left}\nbottom = {bottom}\nsize = {size}\n"
+}
+
+test "an obstacle along the floor leaves the sofa and the switch in the preview" with scenarios {
+  job = lighthouse
+    + furniture("Sofa", 18, 0, "84 x 32")
+    + furniture("Switch", 6, 40, "4 1/2 x 4 1/2")
+    + furniture("Keep up", 0, 0, "120 x 52")
+  with_job(job, () => {
+    expect_plan("""
+      1 frame in a group 16 x 20 in (seed 1).
+      The group balances 7 in above eye level, and on the center line.
+      Measure in inches, from the wall's left end and up from the floor.
+
+      #  Frame       Left edge  Top edge  Wire rise  Nail across  Nail up  Fixing
+      1  Lighthouse  52         74        -          60           72       nail
+
+      Saved the preview and 1 sheet of strips.
+
+      """)
+
+    showing = unhidden(read_file("out/preview.svg") else panic("a preview"))
+    for name in ["Sofa", "Switch", "Keep up"] { expect showing.contains(">{name}<") }
+    expect obstacle_outlines(showing).size == 3
+  })
 }

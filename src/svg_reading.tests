@@ -32,6 +32,25 @@ pub fn outlines(svg: Str) -> List<Area> {
   boxes_with(svg, `fill="none" stroke="#a23a94" stroke-width="0.2"`)
 }
 
+pub fn obstacle_outlines(svg: Str) -> List<Area> { boxes_with(svg, `stroke="#6b6f76"`) }
+
+// A preview without the boxes and labels that an obstacle is later painted over, even in part.
+pub fn unhidden(svg: Str) -> Text {
+  var showing = List<Str>()
+  for line in svg.lines() {
+    for paint in boxes(line, "#d5d7db") {
+      showing.retain(earlier => {
+        areas = boxes_with(earlier, "") + labels(earlier).map(each => each.area())
+        areas.all(area => area.overlap(paint) == 0)
+      })
+    }
+
+    showing.push(line)
+  }
+
+  showing.join("\n")
+}
+
 fn boxes_with(svg: Str, style: Str) -> List<Area> {
   found = svg.lines().filter(line => line.starts_with("<rect x=") and line.contains(style))
   found.map(line => Area {
