@@ -4,7 +4,9 @@ import ./plan
 import ./samples {
   Letter, NameLength, at, bare_wall, cm, frame, loose, name_of, obstacle, pin, set_of,
 }
-import ./svg_reading { boxes, labels, mark_areas, nail_marks, outlines, strokes }
+import ./svg_reading {
+  boxes, labels, mark_areas, nail_marks, obstacle_outlines, outlines, strokes, unhidden,
+}
 
 fn drawn(wall: Wall, frames: [Frame]) -> Text { drawn_blocks(wall, loose(frames)) }
 
@@ -173,4 +175,20 @@ test "wherever its nails are, a pinned frame's tag is clear of every number, nam
 
 test "a tag finds room when a switch's name takes the top edge, and nails take the bottom" {
   expect_clear_tag(13, 17, depth: 81, hooks: 3, has_switch: true)
+}
+
+type Place = Int where 0 <= it <= 100
+type Extent = Int where 1 <= it <= 150
+type Things = List<(Place, Place, Extent, Extent)> where it.size <= 6
+
+test "however obstacles overlap, and in any order, each one's outline and name show" (
+  things: Things,
+  has_pin: Bool,
+) {
+  obstacles = things.map(((x, y, across, up)) => obstacle(at(x, y), across, up))
+  lone = Block.of_frame(frame(40, 60), if has_pin { pin(300, 200) } else { none })
+  svg = drawn_blocks(Wall { ..bare_wall(400, 300), obstacles }, [lone])
+  showing = unhidden(svg)
+  expect obstacle_outlines(showing) == boxes(svg, "#d5d7db")
+  expect obstacle_outlines(showing).size == things.size and showing.count(">Thing<") == things.size
 }
