@@ -54,6 +54,7 @@ Rules 1 to 10 cover pinned frames, the frames of a set and the pages of the one 
 - A pinned set that's too large for the wall is a mistake in its pin, so it exits with 2 and not 1.
 - The preview draws a set's outline just outside its frames, so that it shows. "pinned" is a tag
   inside the frame, or inside a set's largest frame, and it shrinks to fit.
+- In the preview, no obstacle covers another's outline or name. Names in the same place may overlap.
 - Frames are never turned. They're numbered from left to right, and two may share a name.
 - An obstacle may run past the wall's right end or top, but has to start on the wall.
 - Lengths go up to 100 m, weights to 1,000 kg, hooks to 10 and `--tries` to a million.

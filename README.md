@@ -215,7 +215,8 @@ Only tested:
 - That a pin that's too close is refused, with the right line and names. The check itself is proved to
   find exactly those pins.
 - That a frame or set that fits exactly in sixteenths is hung, and one that's 1/16 too large is refused.
-- That the preview shows outlines and pins without hiding a number, name or mark.
+- That the preview shows outlines and pins without hiding a number, name or mark, and that no obstacle
+  covers another's outline or name.
 - That what's drawn and printed shows the plan. One test runs the command on generated jobs, in inches
   and in cm. It tapes the sheets together at their drawn joins, reads the number beside each mark, and
   hangs each frame on those nails. The table and the preview have to show it where it lands, and the

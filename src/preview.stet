@@ -54,9 +54,8 @@ pub fn draw(plan: Plan, code: Str) -> Text {
 
   parts.push(line(view.point(0, wall.eye.y), view.point(wall.width, wall.eye.y), guide))
   parts.push(line(view.point(wall.eye.x, 0), view.point(wall.eye.x, wall.height), guide))
-  obstacles = wall.obstacles.map(each => draw_obstacle(each, view.box(each.rect.clipped(whole))))
   frames = List.filled_by(plan.hangings.size, at => draw_frame(view, at + 1, plan.hangings[at]))
-  figures = obstacles + frames
+  figures = [draw_obstacles(view, wall.obstacles, whole)] + frames
   parts.extend(stack(figures, set_outlines(plan, view) + pin_tags(plan, view, figures)))
   parts.push(box(view.box(whole), "none", Pen { color: paper.ink, width: mm / 3 }))
   paper.page(title, parts + legend(plan))
@@ -73,7 +72,7 @@ fn caption(text: Str, at: (Int, Int), height: Int, color: Str = paper.ink) -> Wr
   }
 }
 
-// An obstacle or a frame.
+// A frame, or all of the obstacles.
 data Figure { shapes: List<Html>, writing: List<Writing> }
 
 fn Figure.written(self) -> List<Html> { @writing.map(each => each.html) }
@@ -128,12 +127,21 @@ fn pin_tag(frame: Area, taken: [Area]) -> List<Html> {
   [box(tag, "#fbe9f8"), label("pinned", baseline, tag.height * 5 / 6, :middle, accent)]
 }
 
-fn draw_obstacle(obstacle: Obstacle, area: Area) -> Figure {
+// Obstacles may overlap, so all of them are filled before any is outlined or named.
+fn draw_obstacles(view: View, obstacles: [Obstacle], whole: Rect) -> Figure {
+  areas = obstacles.map(each => view.box(each.rect.clipped(whole)))
+  fills = areas.map(area => box(area, "#d5d7db"))
+  edges = areas.map(area => box(area, "none", Pen { color: faint }))
+  names = List.filled_by(areas.size, index => name_obstacle(obstacles[index], areas[index]))
+  Figure { shapes: fills + edges, writing: names }
+}
+
+fn name_obstacle(obstacle: Obstacle, area: Area) -> Writing {
   height = 5 * mm / 2
   middle = area.left + area.width / 2
 
   // A switch is too small to hold its name, which goes below it.
-  name = if area.width < 12 * mm or area.height < 2 * height {
+  if area.width < 12 * mm or area.height < 2 * height {
     caption(
       shorten(obstacle.name, 20 * mm, height),
       (middle, area.top + area.height + height),
@@ -147,8 +155,6 @@ fn draw_obstacle(obstacle: Obstacle, area: Area) -> Figure {
       height,
     )
   }
-
-  Figure { shapes: [box(area, "#d5d7db", Pen { color: faint })], writing: [name] }
 }
 
 fn draw_frame(view: View, number: Int, hanging: Hanging) -> Figure {

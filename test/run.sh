@@ -18,8 +18,13 @@ sed 's/^wire length = 12$/wire length = 13/' "$example" > corrected
 "$PROGRAM" corrected c > third
 test "$(cat a/*.svg c/*.svg | grep -oE '>Plan [0-9A-F]{6}<' | uniq -c | grep -c '^ *14 ')" = 2
 
-# With no sets or pins, a job's drawings are the ones that it had before there were any.
-grep -q '>Plan EA09C5<' a/preview.svg
+# With no obstacles, sets or pins, a job's drawings are the ones that earlier versions saved.
+sed '/^\[obstacle/,/^$/d' "$example" > bare
+"$PROGRAM" bare c > fourth
+grep -q '>Plan F07EBB<' c/preview.svg
+
+# The example's code changes only if its drawings do.
+grep -q '>Plan BF1BD9<' a/preview.svg
 
 # Whatever the seed, the hallway's pin holds, and its triptych is one gap apart and in order.
 for seed in $(seq 20); do
