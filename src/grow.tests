@@ -1,5 +1,5 @@
 import ./job { Hanger }
-import ./samples { at, bare_wall, cm, frame, loose, obstacle, pin, set_of }
+import ./samples { at, bare_wall, cm, face_each_other, frame, loose, obstacle, pin, set_of }
 import ./units { Length }
 
 type Seed = Int where 0 <= it < 1000
@@ -55,13 +55,6 @@ test "frames go on both sides of a door if they have to" (seed: Seed) {
   }
 
   expect arranged(wall, [frame(40, 40), frame(40, 40)], seed) is not none
-}
-
-fn face_each_other(a: Rect, b: Rect, gap: Int) -> Bool {
-  is_level = a.y.low < b.y.high and b.y.low < a.y.high
-  is_stacked = a.x.low < b.x.high and b.x.low < a.x.high
-  (is_level and [a.x.low - b.x.high, b.x.low - a.x.high].has(gap))
-    or (is_stacked and [a.y.low - b.y.high, b.y.low - a.y.high].has(gap))
 }
 
 test "on an open wall, each frame is exactly one gap from an earlier one" (

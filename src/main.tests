@@ -3,6 +3,7 @@ import sim
 import server/scenarios { CommandResult, check_concurrent, read_file, run_command, write_file }
 import ./agreement { Hung }
 import ./groupings { Grouping }
+import ./samples { face_each_other }
 import ./sketches { Sketch, inches }
 import ./svg_reading { labels, obstacle_outlines, outlines, pages, unhidden }
 import ./taping { tape_up_and_nail, uncovered_labels }
@@ -1249,4 +1250,41 @@ test "an obstacle along the floor leaves the sofa and the switch in the preview"
     for name in ["Sofa", "Switch", "Keep up"] { expect showing.contains(">{name}<") }
     expect obstacle_outlines(showing).size == 3
   })
+}
+
+test "two frames stay together beside a post, though one on each side would balance better"
+    with scenarios {
+  job = wall_in_inches("62 x 77")
+    + "center = 25\n"
+    + furniture("Paneling", 0, 0, "62 x 37")
+    + furniture("Post", 20, 0, "4 x 77")
+    + light_frame("Birch", "16 x 36").repeat(2)
+  with_job(job, () => {
+    expect_plan("""
+      2 frames in a group 34 x 36 in (seed 1).
+      The group balances at eye level, and 18 in right of the center line.
+      Measure in inches, from the wall's left end and up from the floor.
+
+      #  Frame  Left edge  Top edge  Wire rise  Nail across  Nail up  Fixing
+      1  Birch  26         75        -          34           73       nail
+      2  Birch  44         75        -          52           73       nail
+
+      Saved the preview and 3 sheets of strips.
+
+      """)
+  })
+}
+
+// Three frames are one group if each is one gap from another.
+fn expect_group_of_three(job: Str, seed: Int) {
+  made = plan.make(job_file.parse(job), seed, 1000) else panic("there's room")
+  rects = made.hangings.map(each => each.placed.rect())
+  expect rects.size == 3
+  expect rects.all(rect => rects.any(other => face_each_other(rect, other, 2 * inch)))
+}
+
+test "no frame hangs alone beyond a door when there's room beside the others" {
+  frames = ["30 x 40", "24 x 18", "12 x 36"].map(size => light_frame("Print", size))
+  job = wall_in_inches() + furniture("Door", 18, 0, "32 x 80") + frames.join("")
+  expect_group_of_three(job, seed: each(1..=50))
 }

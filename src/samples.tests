@@ -60,6 +60,13 @@ pub fn obstacle(corner: Point, width: Int, height: Int, clearance: Int = 0) -> O
   }
 }
 
+pub fn face_each_other(a: Rect, b: Rect, gap: Int) -> Bool {
+  is_level = a.y.low < b.y.high and b.y.low < a.y.high
+  is_stacked = a.x.low < b.x.high and b.x.low < a.x.high
+  (is_level and [a.x.low - b.x.high, b.x.low - a.x.high].has(gap))
+    or (is_stacked and [a.y.low - b.y.high, b.y.low - a.y.high].has(gap))
+}
+
 pub type Letter = Int where 32 <= it <= 126
 pub type NameLength = Int where 1 <= it <= 40
 
