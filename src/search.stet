@@ -1,6 +1,7 @@
 // Builds many arrangements, and keeps the best balanced.
 import random
 import ./balance
+import ./groups
 import ./grow
 import ./job { Job }
 import ./layout { Layout }
@@ -17,6 +18,12 @@ pub fn attempt(job: Job, seed: Int, index: Int) -> Layout? {
 
 pub fn imbalance(layout: Layout) -> Int { balance.imbalance(layout.rects(), layout.wall.eye) }
 
+// Staying together comes before balance.
+spec fn is_as_good(a: Layout, b: Layout) -> Bool {
+  groups.count(a) <= groups.count(b)
+    and if groups.count(a) == groups.count(b) { imbalance(a) <= imbalance(b) }
+}
+
 // Returns none only if no attempt found room for every frame.
 fn best_attempt(job: Job, seed: Int, tries: Size) -> Layout? {
   claim if result is some(best) {
@@ -29,7 +36,7 @@ fn best_attempt(job: Job, seed: Int, tries: Size) -> Layout? {
 
   claim every index in 0..tries {
     if attempt(job, seed, index) is some(other) {
-      result is some(best) and imbalance(best) <= imbalance(other)
+      result is some(best) and is_as_good(best, other)
     }
   }
 
