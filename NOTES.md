@@ -10,7 +10,8 @@ None.
 4. A frame hung on its marks lands where the preview shows it, once its wire has taken the load.
 5. Every nail is at least 3 mm inside each edge of its frame, and none goes into a switch or the
    furniture.
-6. I get the best balanced of the arrangements that were tried, and the same one for the same seed.
+6. No arrangement that was tried has fewer groups than mine, or as few and a better balance. I get the
+   same one for the same seed.
 7. The paper strips are true to size, and never mixed with sheets from an earlier plan.
 8. Pieces taped at their joins put each mark on its nail, and the table, the preview and the sheets
    give each frame the same number and place.
@@ -31,8 +32,8 @@ Rules 1 to 10 cover pinned frames, the frames of a set and the pages of the one 
   on the center line, plus how scattered they are. Weight plays no part, and there's no lowest height.
 - Every wire is taken to be braided steel that lengthens by 0.25% under a pull of 10 kg.
 - Each nail of a heavy frame is judged alone: one in a stud is marked so, and the others get anchors.
-- Heavy frames are steered to studs as each arrangement is built, but the winner is chosen on balance
-  alone. So it may need an anchor that another seed avoids, or sit a little off center to use a stud.
+- Heavy frames are steered to studs as each arrangement is built, but studs don't choose the winner.
+  So it may need an anchor that another seed avoids, or sit a little off center to use a stud.
 - If going to studs leaves no room in any try, the tries are made again without regard to studs, and
   the heavy frames get anchors wherever they miss one.
 - A lone heavy frame or set moves at most 5 cm sideways to reach a stud. In a larger group it moves
@@ -41,6 +42,9 @@ Rules 1 to 10 cover pinned frames, the frames of a set and the pages of the one 
 - An anchor less than 1/2 inch from a stud's edge gets a warning. Studs are 1 1/2 inches wide.
 - Each frame is exactly one gap from a neighbor, unless there was no room beside the group. Other
   spaces can be wider, since sizes differ. Two frames that meet at a corner keep the gap on one axis.
+- In counting groups, neighbors face each other across the gap along any length of edge, so meeting at
+  a corner isn't enough. A set counts by its outline, and an obstacle at the eye point by its clearance.
+  That obstacle is a group even with nothing beside it.
 - An obstacle that covers the eye point, such as a television, counts as a neighbor to group around.
   A frame that's beside it stays there, even if moving the group would balance better.
 - A pin and such an obstacle both count as neighbors, and balance decides which the rest gather around.

@@ -9,8 +9,10 @@ and full-size paper strips to tape up.
     tmp/nailplan examples/living-room.txt tmp/living-room --seed 4 --tries 5000
     tmp/nailplan examples/living-room.txt tmp/living-room --one-file
 
-It builds `--tries` arrangements (1,000 by default) and keeps the best balanced. If you don't like
-that one, try another `--seed`. Twenty-five frames take about a second, and a hundred about twenty.
+It builds `--tries` arrangements (1,000 by default), takes those in the fewest separate groups, and
+keeps the best balanced of them. Neighbors one gap apart are in one group. All pins and any obstacle at
+the eye point count as a single group, with whatever hangs beside them. If you don't like the result,
+try another `--seed`. Twenty-five frames take about a second, and a hundred about twenty.
 
 The folder gets `preview.svg`, and `sheet-01.svg` onward, or with `--one-file` a single `sheets.html`
 in place of the separate sheets. Each run replaces the last one's, whichever kind they were. So a job
@@ -183,7 +185,8 @@ Proved of every plan:
   wire's rise comes from a formula, given that frame's own wire, weight and hooks. The formula always
   takes up all of the slack. The stretch that it adds is only tested.
 - Each nail is at least 3 mm inside each edge of its frame, and none is inside an obstacle.
-- The plan is one of the arrangements that were tried, and none of them has a better balance score.
+- The plan is one of the arrangements that were tried. None of them has fewer groups, or as few and a
+  better balance score. That groups are counted rightly is only tested.
 - If any try had room, there's a plan, and listing your studs never costs you one. But every try can
   miss an arrangement that fits, so "no room" doesn't prove that there's none.
 

@@ -1,4 +1,4 @@
-// Builds many arrangements, and keeps the best balanced.
+// Builds many arrangements, and keeps the best balanced of those in the fewest groups.
 import random
 import ./balance
 import ./groups
@@ -24,6 +24,9 @@ spec fn is_as_good(a: Layout, b: Layout) -> Bool {
     and if groups.count(a) == groups.count(b) { imbalance(a) <= imbalance(b) }
 }
 
+// Lower is better.
+fn rank(layout: Layout) -> (Int, Int) { (groups.count(layout), imbalance(layout)) }
+
 // Returns none only if no attempt found room for every frame.
 fn best_attempt(job: Job, seed: Int, tries: Size) -> Layout? {
   claim if result is some(best) {
@@ -35,9 +38,7 @@ fn best_attempt(job: Job, seed: Int, tries: Size) -> Layout? {
   }
 
   claim every index in 0..tries {
-    if attempt(job, seed, index) is some(other) {
-      result is some(best) and is_as_good(best, other)
-    }
+    if attempt(job, seed, index) is some(other) { result is some(best) and is_as_good(best, other) }
   }
 
   var best: Layout? = none
@@ -48,7 +49,7 @@ fn best_attempt(job: Job, seed: Int, tries: Size) -> Layout? {
     }
 
     layout = attempt(job, seed, index) else continue
-    if best is some(kept) and imbalance(kept) <= imbalance(layout) { continue }
+    if best is some(kept) and rank(kept) <= rank(layout) { continue }
     best = layout
   }
 
