@@ -1288,3 +1288,52 @@ test "no frame hangs alone beyond a door when there's room beside the others" {
   job = wall_in_inches() + furniture("Door", 18, 0, "32 x 80") + frames.join("")
   expect_group_of_three(job, seed: each(1..=50))
 }
+
+test "two panoramas hang together above a pin or a television" {
+  middle = each(
+    light_frame("Favorite", "24 x 20", "left = 48\ntop = 67"),
+    furniture("Television", 48, 47, "24 x 20"),
+  )
+
+  job = wall_in_inches()
+    + furniture("Sofa", 18, 0, "84 x 32")
+    + middle
+    + light_frame("Panorama", "48 x 16").repeat(2)
+  made = plan.make(job_file.parse(job), each(1..=3), each(1, 1000)) else panic("there's room")
+  outlines = made.blocks.filter(each => each.block.pin is none).map(each => each.outline())
+  expect outlines.map(rect => (rect.x.low, rect.y.high))
+    == [(11 * inch, 85 * inch), (61 * inch, 85 * inch)]
+}
+
+test "two frames find room below a window" with scenarios {
+  job = wall_in_inches("96 x 96")
+    + furniture("Window", 30, 34, "36 x 48")
+    + light_frame("Print", "36 x 24").repeat(2)
+  with_job(job, () => {
+    result = run_command("job out")
+    expect result.exit_code == 0 and result.stdout.starts_with("2 frames in a group 74 x 24 in")
+    expect result.stdout.contains("37 in below eye level, and on the center line")
+  })
+}
+
+test "two panoramas that fill the wall above a pin are hung" with scenarios {
+  job = wall_in_inches("108 x 91", "4")
+    + furniture("Sofa", 12, 0, "84 x 32")
+    + light_frame("Favorite", "10 x 20", "left = 49\ntop = 67")
+    + light_frame("Panorama", "48 x 16").repeat(2)
+  with_job(job, () => {
+    expect_plan("""
+      3 frames in a group 100 x 40 in (seed 1).
+      The group balances 19 7/16 in above eye level, and on the center line.
+      Measure in inches, from the wall's left end and up from the floor.
+
+      #  Frame     Left edge  Top edge  Wire rise  Nail across  Nail up  Fixing
+      1  Panorama  4          87        -          28           85       nail
+      2  Favorite  49         67        -          54           65       nail
+      3  Panorama  56         87        -          80           85       nail
+
+      Saved the preview and 3 sheets of strips.
+
+      """)
+  })
+}
