@@ -1,5 +1,7 @@
+import ./block { Block }
+import ./geometry { Rect }
 import ./job { Frame, Wall }
-import ./samples { at, bare_wall, cm, frame, loose, obstacle }
+import ./samples { at, bare_wall, cm, frame, loose, obstacle, pin, set_of }
 
 fn best_of(wall: Wall, frames: [Frame], seed: Int = 1, tries: Size = 100) -> Layout {
   best_layout(Job { units: :metric, wall, blocks: loose(frames) }, seed, tries)
@@ -58,4 +60,51 @@ test "there's no layout if a frame can't fit" {
   }
 
   expect best_layout(job, 1, 20) is none
+}
+
+type Cell = Int where 0 <= it <= 40
+type Cells = Int where 1 <= it <= 16
+type Clearance = Int where 0 <= it <= 8
+type Things = List<(Cell, Cell, Cells, Cells, Clearance)> where it.size <= 3
+
+data Piece { width: Cells, height: Cells, is_heavy: Bool, is_set: Bool }
+
+fn Piece.block(self) -> Block {
+  print = frame(@width + 4, @height + 4, if @is_heavy { 9 } else { 1 })
+  if @is_set { set_of([print, frame(1, 1)]) } else { Block.of_frame(print) }
+}
+
+// Every measurement is in whole centimeters, so trying each of those leaves out no fit.
+fn every_place(layout: Layout, block: Block) -> List<Rect> {
+  corners = List.filled_by(50 * 40, cell => at(cell % 50, cell / 50))
+  corners
+    .filter(corner => layout.has_room(block, corner))
+    .map(corner => Rect.at(corner, block.width, block.height))
+}
+
+test "one or two unpinned frames or sets get a layout exactly when they fit" (
+  first: Piece,
+  second: Piece?,
+  things: Things,
+  pinned: (Cells, Cells)?,
+  stud: Cell,
+  seed: Int,
+) {
+  obstacles =
+    things.map(((x, y, across, up, clearance)) => obstacle(at(x, y), across, up, clearance))
+  wall = Wall { ..bare_wall(50, 40), obstacles, studs: [stud * cm] }
+  var fixed = Layout.new(wall)
+  if pinned is some((x, y)) {
+    (block, corner) = (Block.of_frame(frame(4, 4), pin(3 * x, 2 * y + 4)), at(3 * x, 2 * y))
+    if fixed.has_room(block, corner) { fixed.add(block, corner) }
+  }
+
+  var blocks = fixed.blocks() + [first.block()], places = every_place(fixed, first.block())
+  if second is some(piece) {
+    blocks.push(piece.block())
+    others = every_place(fixed, piece.block())
+    places.retain(place => others.any(other => place.is_clear_of(other, 5 * cm)))
+  }
+
+  expect (best_layout(Job { units: :metric, wall, blocks }, seed, 1) is none) == places.is_empty()
 }
