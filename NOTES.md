@@ -24,6 +24,7 @@ None.
 14. `--one-file` never moves a frame or a nail.
 15. Reading my job keeps its frames in the file's order, within each set and among the loose frames.
 16. A file that doesn't begin as one of the program's drawings is never removed or replaced.
+17. With one or two unpinned frames or sets, I get a plan whenever they fit.
 
 Rules 1 to 10 cover pinned frames, the frames of a set and the pages of the one file too.
 
@@ -36,6 +37,8 @@ Rules 1 to 10 cover pinned frames, the frames of a set and the pages of the one 
   So it may need an anchor that another seed avoids, or sit a little off center to use a stud.
 - If going to studs leaves no room in any try, the tries are made again without regard to studs, and
   the heavy frames get anchors wherever they miss one.
+- If no try has room for two unpinned frames or sets, all their places are searched, whatever the seed.
+  The winner is chosen by the same rule, and only one of the two is steered to studs.
 - A lone heavy frame or set moves at most 5 cm sideways to reach a stud. In a larger group it moves
   further. Each heavy frame of a set draws it toward a stud as hard as that frame alone would be drawn.
 - A frame that weighs exactly the limit isn't over it. The limit is for the frame, not for each nail.

@@ -36,6 +36,9 @@ rename it.
 It exits with 1 if it finds no room for the frames, with 2 for a mistake in the job or the command,
 and with 3 if it can't save or print, or a file of yours is in the way.
 
+With one or two unpinned frames or sets, "no room" means that there's none, for any seed and tries. With
+more, a fit may still be missed. Try another seed or more tries, or pin some until only two are left.
+
 ## Printing all the sheets in one go
 
 Add `--one-file`, open `sheets.html` in a browser, and print it (Ctrl+P, or Cmd+P on a Mac). It needs no

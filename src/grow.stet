@@ -54,6 +54,85 @@ fn grow_about_eye(wall: Wall, blocks: [Block], edit rng: Rng) -> Layout? {
   layout
 }
 
+// For exactly two unpinned blocks: hangs one in each of its openings, and the other where it then
+// suits best. Unlike `arrange`, this can't miss a fit.
+pub fn arrange_pair(wall: Wall, blocks: [Block]) -> List<Layout> {
+  claim every layout in result {
+    layout.wall == wall and is_permutation(layout.blocks(), blocks)
+  }
+
+  [a, b] = blocks.filter(block => block.pin is none) else return []
+  pinned = hang_pins(wall, blocks) else return []
+  prove is_permutation(pinned.blocks() + blocks.filter(block => block.pin is none), blocks)
+  prove is_permutation(pinned.blocks() + [a, b], blocks)
+  prove is_permutation(pinned.blocks() + [b, a], blocks)
+
+  // Either may go first, and the one with fewer openings takes less time.
+  if openings(pinned, a, b).size <= openings(pinned, b, a).size {
+    add_pair(pinned, a, b)
+  } else {
+    add_pair(pinned, b, a)
+  }
+}
+
+fn hang_pins(wall: Wall, blocks: [Block]) -> Layout? {
+  claim if result is some(pinned) {
+    pinned.wall == wall and pinned.blocks() == blocks.filter(block => block.pin is not none)
+  }
+
+  var layout = Layout.new(wall)
+  for at, block in blocks {
+    invariant layout.wall == wall
+    invariant layout.blocks() == blocks[..at].filter(each => each.pin is not none)
+
+    corner = block.pinned_corner() else continue
+    if not layout.has_room(block, corner) { return none }
+    layout.add(block, corner)
+  }
+
+  layout
+}
+
+fn add_pair(pinned: Layout, first: Block, second: Block) -> List<Layout> {
+  proved require first.pin is none
+  claim every layout in result {
+    layout.wall == pinned.wall and layout.blocks() == pinned.blocks() + [first, second]
+  }
+
+  var layouts = List<Layout>()
+  for corner in openings(pinned, first, second) {
+    var begun = copy pinned
+    begun.add(first, corner)
+    var layout = add_plainly(begun, second) else continue
+    recenter(edit layout)
+    layouts.push(layout)
+  }
+
+  layouts
+}
+
+// Where the first of a pair has room, up against something or so that the two could be centered.
+fn openings(layout: Layout, first: Block, second: Block) -> List<Point> {
+  (eye, gap) = (layout.wall.eye, layout.wall.gap)
+  around = Surroundings.of(layout)
+  var corners = Set<Point>()
+  for axis in Axis.all {
+    for side in [-1, 1] {
+      focus = eye.plus(Point.along(axis, side * (second.size(axis) + gap) / 2, 0))
+      corners.extend(around.anywhere(first, focus, []))
+    }
+  }
+
+  corners.keys().filter(corner => layout.has_room(first, corner))
+}
+
+// Adds a block where it suits best, and leaves nothing to chance.
+fn add_plainly(take layout: Layout, block: Block) -> Layout? {
+  var rng = random.new(0)
+  layout.add(block, try choose_spot(layout, block, Taste.plain(layout.wall.eye), edit rng))
+  layout
+}
+
 pub fn fits_alone(wall: Wall, block: Block) -> Bool {
   empty = Layout.new(wall)
   Surroundings.of(empty).anywhere(block, wall.eye, []).any(corner => empty.has_room(block, corner))
@@ -111,6 +190,17 @@ fn stud_lefts(wall: Wall, block: Block) -> List<Int> {
   })
 
   wall.studs.flat_map(stud => offsets.map(offset => stud - offset))
+}
+
+fn Taste.plain(eye: Point) -> Taste {
+  Taste {
+    focus: eye,
+    start: eye,
+    upright_cost: 1.0,
+    balance_cost: 1.0,
+    whim: 0.0,
+    stud_detour: F64(least_stud_detour),
+  }
 }
 
 fn Taste.draw(eye: Point, order: [Block], edit rng: Rng) -> Taste {

@@ -58,7 +58,7 @@ fn best_attempt(job: Job, seed: Int, tries: Size) -> Layout? {
 
 // Studs draw heavy frames to them, which can leave no room for the rest. If that spoils every
 // attempt, they're all made again without regard to studs.
-pub fn best_layout(job: Job, seed: Int, tries: Size) -> Layout? {
+fn best_random_layout(job: Job, seed: Int, tries: Size) -> Layout? {
   claim if result is some(best) {
     best.wall == job.wall and is_permutation(best.blocks(), job.blocks)
   }
@@ -76,4 +76,31 @@ pub fn best_layout(job: Job, seed: Int, tries: Size) -> Layout? {
   if best_attempt(job, seed, tries) is some(best) { return best }
   if job.wall.studs.is_empty() { return none }
   (try best_attempt(job.without_studs(), seed, tries)).with_studs(job.wall.studs)
+}
+
+// Every attempt may put one of two blocks in the other's way, so then all their places are tried.
+pub fn best_layout(job: Job, seed: Int, tries: Size) -> Layout? {
+  claim if result is some(best) {
+    best.wall == job.wall and is_permutation(best.blocks(), job.blocks)
+  }
+
+  claim match best_random_layout(job, seed, tries) {
+    some(best) => result == best
+    none => result == best_pair(job)
+  }
+
+  claim every index in 0..tries {
+    if attempt(job.without_studs(), seed, index) is not none { result is not none }
+  }
+
+  best_random_layout(job, seed, tries) else best_pair(job)
+}
+
+fn best_pair(job: Job) -> Layout? {
+  claim if result is some(best) { grow.arrange_pair(job.wall, job.blocks).has(best) }
+  claim every other in grow.arrange_pair(job.wall, job.blocks) {
+    result is some(best) and is_as_good(best, other)
+  }
+
+  grow.arrange_pair(job.wall, job.blocks).min_by(layout => rank(layout))
 }
