@@ -41,10 +41,13 @@ fn is_open_wall(wall: Wall, rect: Rect) -> Bool {
     and wall.obstacles.all(obstacle => rect.is_clear_of(obstacle.rect, wall.margin(obstacle)))
 }
 
+pub spec fn Layout.admits(self, block: Block, corner: Point) -> Bool {
+  next = Edges.at(corner, block.width, block.height)
+  suits(@wall, next) and every other in @placed { are_apart(next, other.edges(), @wall.gap) }
+}
+
 pub fn Layout.has_room(self, block: Block, corner: Point) -> Bool {
-  spec next = PlacedBlock { block, corner }.edges()
-  claim result
-    == (suits(@wall, next) and every other in @placed { are_apart(next, other.edges(), @wall.gap) })
+  claim result == @admits(block, corner)
 
   rect = Rect.at(corner, block.width, block.height)
   is_open_wall(@wall, rect) and @placed.all(other => rect.is_clear_of(other.outline(), @wall.gap))

@@ -93,6 +93,11 @@ pub fn best_layout(job: Job, seed: Int, tries: Size) -> Layout? {
     if attempt(job.without_studs(), seed, index) is not none { result is not none }
   }
 
+  // With two unpinned blocks, "no room" means that there's none.
+  claim every fit: Layout {
+    if grow.is_pair_fit(fit, job.wall, job.blocks) { result is not none }
+  }
+
   best_random_layout(job, seed, tries) else best_pair(job)
 }
 
