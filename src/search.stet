@@ -5,6 +5,7 @@ import ./groups
 import ./grow
 import ./job { Job }
 import ./layout { Layout }
+import ./pair
 
 // Each attempt has its own generator, so more tries only ever add to the same arrangements.
 pub fn attempt(job: Job, seed: Int, index: Int) -> Layout? {
@@ -95,17 +96,17 @@ pub fn best_layout(job: Job, seed: Int, tries: Size) -> Layout? {
 
   // With two unpinned blocks, "no room" means that there's none.
   claim every fit: Layout {
-    if grow.is_pair_fit(fit, job.wall, job.blocks) { result is not none }
+    if pair.is_fit(fit, job.wall, job.blocks) { result is not none }
   }
 
   best_random_layout(job, seed, tries) else best_pair(job)
 }
 
 fn best_pair(job: Job) -> Layout? {
-  claim if result is some(best) { grow.arrange_pair(job.wall, job.blocks).has(best) }
-  claim every other in grow.arrange_pair(job.wall, job.blocks) {
+  claim if result is some(best) { pair.arrangements(job.wall, job.blocks).has(best) }
+  claim every other in pair.arrangements(job.wall, job.blocks) {
     result is some(best) and is_as_good(best, other)
   }
 
-  grow.arrange_pair(job.wall, job.blocks).min_by(layout => rank(layout))
+  pair.arrangements(job.wall, job.blocks).min_by(layout => rank(layout))
 }
