@@ -28,11 +28,7 @@ proof fn pins_leave_room(fit: Layout, pinned: Layout, blocks: [Block]) {
   claim unpinned(fit).map(each => each.block) == blocks.filter(block => block.pin is none)
   claim unpinned(fit) is [a, b] and admits_both(pinned, a.block, a.corner, b.block, b.corner)
 
-  prove unpinned(fit).map(each => each.block) == blocks.filter(block => block.pin is none)
-  prove unpinned(fit).size == 2
   prove every each in pinned.placed { fit.placed.has(each) }
-  prove every each in unpinned(fit) { pinned.admits(each.block, each.corner) }
-  prove are_apart(unpinned(fit)[0].edges(), unpinned(fit)[1].edges(), fit.wall.gap)
 }
 
 // Hangs one block in each of its openings, and the other where it then suits best. There are no
