@@ -56,8 +56,8 @@ Rules 1 to 10 cover pinned frames, the frames of a set and the pages of the one 
   for the rest balances it.
 - A pin that's too close to something is reported at `left` or `top`, whichever needs the smaller
   change to clear it on the wall. Of two pins that clash, the later in the file is reported.
-- Lengths are rounded down to the micrometer as they're read, so what fits exactly on the tape fits
-  here too. A place that's just halfway between two sixteenths may be printed as either.
+- Lengths are read to the nearest micrometer. If that leaves a pin too close to something, or closes a
+  space that frames fill exactly, they're rounded down instead. So exactly the gap is fine in sixteenths.
 - A pinned set that's too large for the wall is a mistake in its pin, so it exits with 2 and not 1.
 - The preview draws a set's outline just outside its frames, so that it shows. "pinned" is a tag
   inside the frame, or inside a set's largest frame, and it shrinks to fit.

@@ -2,6 +2,7 @@
 part file_order
 
 import ./block { Block, Pin, frames_of }
+import ./exact_fit
 import ./geometry { Point, Rect }
 import ./job { Frame, Hanger, HookCount, Job, Obstacle, Wall, nail_cover, stud_width }
 import ./pins
@@ -27,10 +28,22 @@ pub fn parse(text: Str) -> Job {
   claim if succeeds { keeps_order(result.blocks, sections.parse(text)) }
   claim if succeeds { result.frames().size > 0 }
 
-  read_job(sections.parse(text))
+  // A sixteenth of an inch ends in half a micrometer, so lengths that were rounded up can overrun a
+  // space that they fill exactly on the tape. Rounded down they can't, so that reading is used when
+  // a pin or a fit depends on it. Using it always would change which arrangement a seed gives.
+  all = sections.parse(text)
+  nearest = read_job(all, :half_up) catch TooClose(_) {
+    return read_job(all, :floor) catch TooClose(close) { fail close.mistake }
+  }
+
+  // A nail that's only just hidden may show once it's rounded down.
+  rounded_down = read_job(all, :floor) catch _ { return nearest }
+  if exact_fit.is_lost(nearest, rounded_down) { rounded_down } else { nearest }
 }
 
-fn read_job(all: [Section]) -> Job {
+data TooClose { mistake: Mistake }
+
+fn read_job(all: [Section], rounding: Round) -> Job {
   claim if succeeds {
     has_everything(result, all) and frames_of(result.blocks).size > 0
   }
@@ -43,7 +56,7 @@ fn read_job(all: [Section]) -> Job {
     Units.all.filter(each_unit => each_unit.length_name == name).first()
   })
 
-  var wall = Form { section: wall_section, units }.wall(), listed = List<Listed>()
+  var wall = Form { section: wall_section, units, rounding }.wall(), listed = List<Listed>()
   for at, section in all {
     invariant listed.map(each => each.frame.name) == names_of(all[..at], "frame")
     invariant wall.obstacles.map(obstacle => obstacle.name) == names_of(all[..at], "obstacle")
@@ -53,7 +66,7 @@ fn read_job(all: [Section]) -> Job {
     invariant is_listed_in_order(listed, all, at)
 
     proof skipping_keeps_order(listed, all, at)
-    form = Form { section, units }
+    form = Form { section, units, rounding }
     match section.kind {
       "wall" => {}
       "obstacle" => wall.obstacles.push(form.obstacle(wall))
@@ -71,7 +84,7 @@ fn read_job(all: [Section]) -> Job {
     fail Mistake { line: none, message: "there's no [frame NAME] to hang" }
   }
 
-  blocks = read_blocks(all, listed, wall, units)
+  blocks = read_blocks(all, listed, wall, units, rounding)
   prove listed.map(each => each.frame).map(frame => frame.name) == names_of(all, "frame")
   prove frames_of(blocks).size == listed.size
   Job { units, wall, blocks }
@@ -109,7 +122,13 @@ proof fn count_for_one_more_owner(listed: [Listed], at: Int, frame: Frame) {
   }
 }
 
-fn read_blocks(all: [Section], listed: [Listed], wall: Wall, units: Units) -> List<Block> {
+fn read_blocks(
+  all: [Section],
+  listed: [Listed],
+  wall: Wall,
+  units: Units,
+  rounding: Round,
+) -> List<Block> {
   proved require every each in listed { 0 <= each.owner < all.size }
   proved require has_distinct_sets(all, all.size) and is_listed_in_order(listed, all, all.size)
   claim if succeeds { keeps_order(result, all) }
@@ -122,7 +141,7 @@ fn read_blocks(all: [Section], listed: [Listed], wall: Wall, units: Units) -> Li
     invariant is_permutation(frames_of(blocks), owned_before(listed, at))
     invariant keeps_order_of(blocks, all[..at], all)
 
-    form = Form { section, units }
+    form = Form { section, units, rounding }
     frames = owned_by(listed, at)
     found = form.block(frames, wall.gap)
     proof adding_keeps_order(blocks, found, all, at)
@@ -134,8 +153,8 @@ fn read_blocks(all: [Section], listed: [Listed], wall: Wall, units: Units) -> Li
   blocks
 }
 
-// A section, with the units that its numbers are in.
-type Form { section: read Section, units: Units }
+// A section, with the units that its numbers are in and how its lengths are rounded.
+type Form { section: read Section, units: Units, rounding: Round }
 
 fn Form.wall(self) -> Wall {
   claim if succeeds { result.obstacles.is_empty() }
@@ -251,17 +270,19 @@ fn Form.pin(self) -> Pin? {
 // A negative one is read too, so that it's refused like any other pin that leaves the wall.
 fn Form.position(self, key: Str) -> Int {
   @section.get(key, @length_hint(), text => {
-    distance = Int(try @units.read_length(text.trim_prefix("-")))
+    distance = Int(try @units.read_length(text.trim_prefix("-"), @rounding))
     if text.starts_with("-") { -distance } else { distance }
   })
 }
 
 fn Form.check_pin(self, block: Block, wall: Wall, earlier: [Block]) {
   clash = pins.find_clash(wall, block, earlier) else return
-  fail @section.mistake(
+  mistake = @section.mistake(
     if clash.axis is :x { "left" } else { "top" },
     "pins {block.title()} over or too close to {clash.name}: leave {@units.show(clash.margin)} or more",
   )
+
+  fail TooClose { mistake }
 }
 
 fn Form.check_set_name(self, earlier: [Section]) {
@@ -361,7 +382,7 @@ fn Form.frame(self) -> Frame {
     fail @nail_shows("hook length", "would put the nail above the frame, or too near its top")
   }
 
-  hanger = Hanger { hooks, spacing, drop, wire: @wire(width, hooks, spacing), hook_length }
+  hanger = Hanger { hooks, spacing, drop, wire: @wire(width, spread), hook_length }
   name = @name()
   Frame.of(name, width, height, weight, hanger) catch shows {
     fail match shows {
@@ -410,7 +431,7 @@ fn Form.hooks(self) -> (HookCount, Length) {
   (hooks, spacing)
 }
 
-fn Form.wire(self, frame_width: Length, hooks: HookCount, spacing: Length) -> Wire? {
+fn Form.wire(self, frame_width: Length, spread: Int) -> Wire? {
   if not @section.has("wire length") and not @section.has("wire span") { return none }
 
   length = @length("wire length")
@@ -419,8 +440,7 @@ fn Form.wire(self, frame_width: Length, hooks: HookCount, spacing: Length) -> Wi
     fail @section.mistake("wire span", "is wider than the frame")
   }
 
-  // Multiplying the spacing instead would multiply its rounding, and let an equal span pass.
-  if span / max(hooks - 1, 1) <= spacing {
+  if span <= spread {
     fail @section.mistake("wire span", "has to reach past the hooks")
   }
 
@@ -444,8 +464,8 @@ fn Form.name(self) -> Text {
 fn Form.size(self) -> (Length, Length) {
   @section.get("size", "a width and a height above 0 and up to 100 m, like 16 x 20", text => {
     (across, up) = text.cut('x')
-    width = try @units.read_length(across)
-    height = try @units.read_length(try up)
+    width = try @units.read_length(across, @rounding)
+    height = try @units.read_length(try up, @rounding)
     if width > 0 and height > 0 { (width, height) } else { none }
   })
 }
@@ -453,7 +473,7 @@ fn Form.size(self) -> (Length, Length) {
 fn Form.length_hint(self) -> Text { "a number of {@units.plural} up to 100 m, like 2.5 or 2 1/2" }
 
 fn Form.length(self, key: Str) -> Length {
-  @section.get(key, @length_hint(), text => @units.read_length(text))
+  @section.get(key, @length_hint(), text => @units.read_length(text, @rounding))
 }
 
 fn Form.length_or(self, key: Str, usual: Length) -> Length {

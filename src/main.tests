@@ -1224,6 +1224,39 @@ test "in any sixteenths, what fits exactly is hung, and what's 1/16 too large is
   expect not opening.is_pinned and plan.make(too_small, 1, 1) is none
 }
 
+type Width = Int where 160 <= it <= 400
+type Widths = List<Width> where 1 <= it.size <= 3
+type Gap = Int where 0 <= it <= 48
+
+test "loose frames that fill a niche exactly hang in it, though there's room above" (
+  widths: Widths,
+  gap: Gap,
+  is_pinned: Bool,
+) {
+  end = 30 * 16 + widths.sum(width => width + gap) + gap
+  far_side = if is_pinned {
+    light_frame("Favorite", "20 x 20", "left = {inches(end)}\ntop = 25")
+  } else {
+    "[obstacle Chest]\nleft = {inches(end)}\nbottom = 0\nsize = 20 x 30\n"
+  }
+
+  job = wall_in_inches("{inches(end + 20 * 16 + gap)} x 150", inches(gap))
+    + "eye level = 15\ncenter = 32\n"
+    + furniture("Cupboard", 0, 0, "30 x 30")
+    + furniture("Shelves", 0, 30, "200 x 80")
+    + far_side
+    + widths.map(width => light_frame("A", "{inches(width)} x 20")).join("")
+  made = plan.make(job_file.parse(job), 1, 50) else panic("there's room")
+  expect made.blocks.all(each => each.outline().y.high <= 30 * inch)
+}
+
+test "odd sixteenths aren't rounded down unless a fit depends on it" with scenarios {
+  job = wall_in_inches() + light_frame("Pier", "12 1/16 x 20", "left = 10\ntop = 67")
+  with_job(job + light_frame("Dunes", "16 x 20"), () => {
+    expect run_command("job out --tries 5").stdout.contains("  16 1/16  ")
+  })
+}
+
 fn furniture(name: Str, left: Int, bottom: Int, size: Str) -> Text {
   "[obstacle {name}]\nleft = {left}\nbottom = {bottom}\nsize = {size}\n"
 }

@@ -19,10 +19,8 @@ pub table Units | plural: Str | length_name: Str | weight_name: Str | length: In
   metric   | "cm"     | "cm" | "kg" | 10 * mm | kg      | 10 * mm
 }
 
-// An odd sixteenth of an inch ends in half a micrometer. Lengths that fill another exactly could
-// overrun it if they were rounded up, and rounded down they never do.
-pub fn Units.read_length(self, text: Str) -> Length? {
-  Length.of(try read_scaled(text, @length, :floor))
+pub fn Units.read_length(self, text: Str, rounding: Round = :half_up) -> Length? {
+  Length.of(try read_scaled(text, @length, rounding))
 }
 
 pub fn Units.read_weight(self, text: Str) -> Weight? {
