@@ -33,6 +33,13 @@ rename it.
 5. Take the strip down before you put up the next, since one strip can hide another's marks. If
    there are several strips, the first piece of each says so, and how many.
 
+A strip can cross an obstacle or pass the ceiling, and nothing warns you of it:
+- Don't bend it over anything that sticks out, such as a sconce, since that pulls the marks beyond it
+  short. Leave the pieces apart there, cut away any paper that's in the way, and put up each side by
+  itself. Every piece gives its own height and distance.
+- At the ceiling, fold or trim the top of the paper, once you've read its heading and code. Don't lower
+  the strip. Its height is measured to its bottom edge.
+
 It exits with 1 if it finds no room for the frames, with 2 for a mistake in the job or the command,
 and with 3 if it can't save or print, or a file of yours is in the way.
 
@@ -170,8 +177,7 @@ a pinned frame, a triptych and two loose frames:
 ## What's proved, and what's tested
 
 The proofs are about your measurements as they were read, to the micrometer. An odd sixteenth of an inch
-is rounded down. That never loses an exact fit, but a nail that's exactly at a stud's limit can fall on
-either side of it.
+has to be rounded, so a nail that's exactly at a limit can fall on either side of it.
 
 Proved of every plan:
 - Every frame is in the plan exactly once, with one nail for each hanging point. They run from left
@@ -190,8 +196,9 @@ Proved of every plan:
 - Each nail is at least 3 mm inside each edge of its frame, and none is inside an obstacle.
 - The plan is one of the arrangements that were tried. None of them has fewer groups, or as few and a
   better balance score. That groups are counted rightly is only tested.
-- If any try had room, there's a plan, and listing your studs never costs you one. But every try can
-  miss an arrangement that fits, so "no room" doesn't prove that there's none.
+- If any try had room, there's a plan, and listing your studs never costs you one.
+- With exactly two unpinned frames or sets, there's a plan whenever they fit, for any seed and tries.
+  With one, that's only tested. With more, a fit can be missed.
 
 Proved of the strips, up to the point where their pieces are drawn:
 - Each hanging point has exactly one mark, at its nail, with its own frame's number and name.
@@ -235,7 +242,7 @@ Only tested:
   wire is hasn't been measured.
 - That the score measures balance, that gaps come out even, that the rest gather around a pin, that
   heavy frames and sets seek studs, how far a lone one moves, and that a seed repeats.
-- That the search finds a fit, unless the wall is very crowded. REVIEWS.md has other jobs that it misses.
+- That three or more unpinned frames get a plan on a roomy wall.
 - That the right files are removed and saved, so that drawings from two plans are never mixed, even
   after a failure or with two runs at once.
 - That a sound job is accepted, and that a run finishes. The proofs are about the runs that do.
