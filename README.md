@@ -216,8 +216,8 @@ Proved of the command:
 - With it, a run that prints its table has saved just the preview and `sheets.html`. That file has
   every sheet that was drawn exactly once, in order. That every piece gets a sheet is only tested.
 - A file is removed only if it began as its kind of drawing does when it was read, and only once every
-  file with a drawing's name has passed that check. No file is ever saved over. That the program knows
-  its own drawings, old and new, and names the files that are in the way, is only tested.
+  file with a drawing's name has passed that check. No file is ever saved over. That those beginnings
+  are the right ones, for old drawings too, and that files in the way are named, is only tested.
 - Nothing is saved until a file has been removed for each old drawing in the folder.
 
 Only tested:

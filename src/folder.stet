@@ -59,6 +59,7 @@ pub InTheWay is Shown {
 
 fn remove_from(folder: Path, name: Str) {
   proved require is_drawing(name)
+  claim never uses files except [io.remove]
   claim if succeeds { io.remove returned _ }
 
   io.remove(path_of(folder, name))
