@@ -1,7 +1,8 @@
+import ./job_text { wall_in_cm }
 import ./sketches { Sketch, inches }
 import ./units { kg, mm }
 
-const wall_lines = "[wall]\nunits = cm\nsize = 300 x 240\ngap = 5\nweight limit = 7\n"
+const wall_lines = wall_in_cm("300 x 240")
 const frame_lines = "[frame Pier]\nsize = 50 x 60\nweight = 10\ndrop = 20\n"
 
 // The wall's extra lines start at line 6. If there are none, the frame's start at line 11.

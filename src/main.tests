@@ -3,40 +3,61 @@ import sim
 import server/scenarios { CommandResult, check_concurrent, read_file, run_command, write_file }
 import ./agreement { Hung }
 import ./groupings { Grouping }
+import ./job_text { furniture, hall, light_frame, lighthouse, wall_in_cm, wall_in_inches }
 import ./samples { face_each_other }
 import ./sketches { Sketch, inches }
 import ./svg_reading { labels, obstacle_outlines, outlines, pages, unhidden }
 import ./taping { tape_up_and_nail, uncovered_labels }
 import ./units { Units, inch }
 
-const hall = """
-  [wall]
-  units = cm
-  size = 300 x 240
-  eye level = 150
-  gap = 5
-  weight limit = 7
-  studs = 130
+// Runs `scene` on a machine that has the program, and `text` in a file named "job".
+fn with_job(text: Str, scene: fn()) {
+  scenarios.run(main, autostart: false, files: [("job", text)], scene)
+}
 
-  [frame Pier]
-  size = 50 x 60
-  weight = 10
-  drop = 20
-  hooks = 2
-  hook spacing = 38
-  wire span = 46
-  wire length = 48
+fn saved_preview() -> Text { read_file("out/preview.svg") else panic("a preview") }
 
-  """
+fn saved_sheets() -> List<Text> {
+  var saved = List<Text>()
+  while read_file("out/sheet-{(saved.size + 1).zero_pad(2)}.svg") is some(sheet) {
+    saved.push(sheet)
+  }
 
-fn with_tool(scene: fn()) {
-  scenarios.run(main, autostart: false, files: [("hall", hall)], scene)
+  saved
+}
+
+fn saved_pages() -> List<Text> {
+  pages(read_file("out/sheets.html") else panic("the one file"))
+}
+
+// Returns the preview's code, which has to show on every piece too once the strips are taped.
+fn saved_code() -> Text {
+  [caption] =
+    labels(saved_preview()).filter(each => each.text.starts_with("Plan ")) else panic("one code")
+  for sheet in saved_sheets() {
+    expect uncovered_labels(sheet).any(each => each.text == caption.text)
+  }
+
+  code = caption.text.trim_prefix("Plan ")
+  expect code.size == 6 and code.bytes.all(byte => byte.is_digit() or byte.is_letter())
+  code
+}
+
+fn expect_plan(printed: Str, options: Str = "") {
+  expect run_command("job out {options}") == CommandResult { stdout: printed }
+  agreement.expect_sheets_mark_table(saved_sheets(), printed)
+}
+
+fn expect_refusal(exit_code: u8, message: Str) {
+  write_file("out/sheet-01.svg", "old")
+  expect run_command("job out") == CommandResult { exit_code, stderr: "nailplan: {message}\n" }
+  expect saved_sheets() == ["old"] and read_file("out/preview.svg") is none
 }
 
 // By hand: the wire's slack alone gives a rise of 3 cm, and 10 kg stretches that to 3.1.
 test "the plan gives each nail, and warns of anchors" with scenarios {
-  with_tool(() => {
-    expect run_command("hall out") == CommandResult {
+  with_job(hall, () => {
+    expect run_command("job out") == CommandResult {
       stdout: """
         1 frame in a group 50 x 60 cm (seed 1).
         The group balances at eye level, and on the center line.
@@ -56,17 +77,15 @@ test "the plan gives each nail, and warns of anchors" with scenarios {
 }
 
 test "a frame that's barely over the limit is said to weigh more than it" with scenarios {
-  with_tool(() => {
-    write_file("job", hall.replace("weight = 10", "weight = 7.04"))
+  with_job(hall.replace("weight = 10", "weight = 7.04"), () => {
     expect run_command("job out --tries 5").stdout
       .contains("at 7.04 kg, it's over the limit of 7 kg")
   })
 }
 
 test "the plan says when the wall keeps the group from eye level" with scenarios {
-  with_tool(() => {
-    write_file("high", hall + "[obstacle Sideboard]\nleft = 0\nbottom = 0\nsize = 300 x 125")
-    expect run_command("high out").stdout.contains("The group balances 10 cm above eye level")
+  with_job(hall + furniture("Sideboard", 0, 0, "300 x 125"), () => {
+    expect run_command("job out").stdout.contains("The group balances 10 cm above eye level")
   })
 }
 
@@ -77,8 +96,7 @@ test "the plan says which way the group is pushed" with scenarios {
     (160, 0, "140 x 240", "at eye level, and 20 cm left of the center line"),
   )
 
-  with_tool(() => {
-    write_file("job", hall + "[obstacle Cupboard]\nleft = {left}\nbottom = {bottom}\nsize = {size}")
+  with_job(hall + furniture("Cupboard", left, bottom, size), () => {
     expect run_command("job out --tries 5").stdout.contains("The group balances {words}.")
   })
 }
@@ -86,40 +104,16 @@ test "the plan says which way the group is pushed" with scenarios {
 // The stud's edge is 1.905 cm from its middle, and an anchor needs 1.27 cm more.
 test "the warning stops half an inch from a stud's edge" with scenarios {
   (stud, is_close) = each(("172.1749", true), ("172.175", false))
-  with_tool(() => {
-    write_file("job", hall.replace("studs = 130", "studs = 131, {stud}"))
+  with_job(hall.replace("studs = 130", "studs = 131, {stud}"), () => {
     printed = run_command("job out --tries 5").stdout
     expect printed.contains("needs 1 anchor") and printed.contains("close to a stud") == is_close
   })
 }
 
 test "an anchor that's just beside a stud gets a warning" with scenarios {
-  with_tool(() => {
-    write_file("close", hall.replace("studs = 130", "studs = 131, 171"))
-    expect run_command("close out").stdout.contains("The one at 169 cm is close to a stud's edge")
+  with_job(hall.replace("studs = 130", "studs = 131, 171"), () => {
+    expect run_command("job out").stdout.contains("The one at 169 cm is close to a stud's edge")
   })
-}
-
-fn saved_sheets() -> List<Text> {
-  var saved = List<Text>()
-  while read_file("out/sheet-{(saved.size + 1).zero_pad(2)}.svg") is some(sheet) {
-    saved.push(sheet)
-  }
-
-  saved
-}
-
-// Returns the preview's code, which has to show on every piece too once the strips are taped.
-fn saved_code() -> Text {
-  picture = read_file("out/preview.svg") else panic("a preview")
-  [caption] = labels(picture).filter(each => each.text.starts_with("Plan ")) else panic("one code")
-  for sheet in saved_sheets() {
-    expect uncovered_labels(sheet).any(each => each.text == caption.text)
-  }
-
-  code = caption.text.trim_prefix("Plan ")
-  expect code.size == 6 and code.bytes.all(byte => byte.is_digit() or byte.is_letter())
-  code
 }
 
 // Returns the code, and all the drawings with the code taken out.
@@ -127,8 +121,7 @@ fn code_and_paper(job: Str, options: Str) -> (Text, Text) {
   write_file("job", job)
   expect run_command("job out {options}").exit_code == 0
   code = saved_code()
-  picture = read_file("out/preview.svg") else panic("a preview")
-  (code, (picture + saved_sheets().join("")).replace("Plan {code}", ""))
+  (code, (saved_preview() + saved_sheets().join("")).replace("Plan {code}", ""))
 }
 
 table Edit     | from: Str     | to: Str           | options: Str         | shows: Bool {
@@ -144,7 +137,7 @@ table Edit     | from: Str     | to: Str           | options: Str         | show
 
 test "the code changes exactly when something else on the paper does" with scenarios {
   change = each(Edit.all)
-  with_tool(() => {
+  with_job(hall, () => {
     (old_code, old_paper) = code_and_paper(hall, "--tries 1")
     (new_code, new_paper) = code_and_paper(hall.replace(change.from, change.to), change.options)
     expect (new_paper != old_paper) == change.shows
@@ -156,8 +149,7 @@ test "an anchor that may hit wood says so on its sheet, and the stud beside it d
     with scenarios {
   heavy =
     pier_in_inches.replace("[frame", "studs = 53, 68\n[frame").replace("weight = 5", "weight = 20")
-  with_tool(() => {
-    write_file("job", heavy + "drop = 2\nhooks = 2\nhook spacing = 14\n")
+  with_job(heavy + "drop = 2\nhooks = 2\nhook spacing = 14\n", () => {
     expect run_command("job out") == CommandResult {
       stdout: """
         1 frame in a group 16 x 20 in (seed 1).
@@ -186,8 +178,7 @@ test "an anchor that may hit wood says so on its sheet, and the stud beside it d
 }
 
 // Runs the command, and returns where the sketch's prints land.
-fn expect_outputs_agree(job: Str, sketch: Sketch, units: Units, seed: u8) -> List<Hung> {
-  write_file("job", job)
+fn expect_outputs_agree(sketch: Sketch, units: Units, seed: u8) -> List<Hung> {
   result = run_command("job out --tries 2 --seed {seed}")
   expect result.exit_code == 0
   expect not result.stdout.contains(saved_code())
@@ -198,7 +189,7 @@ fn expect_outputs_agree(job: Str, sketch: Sketch, units: Units, seed: u8) -> Lis
   agreement.expect_table_shows(group, units, result.stdout)
   agreement.expect_anchor_warnings(group, result.stdout)
   agreement.expect_wood_warnings(group, units, result.stdout)
-  agreement.expect_preview_shows(group, read_file("out/preview.svg") else panic("a preview"))
+  agreement.expect_preview_shows(group, saved_preview())
   group
 }
 
@@ -207,9 +198,7 @@ test "the table, the preview and the sheets agree on which frame goes where" (
   units: Units,
   seed: u8,
 ) with scenarios {
-  with_tool(() => {
-    _ = expect_outputs_agree(sketch.job_file(units), sketch, units, seed)
-  })
+  with_job(sketch.job_file(units), () => { _ = expect_outputs_agree(sketch, units, seed) })
 }
 
 test "hung on the sheets' marks, sets have their shape and a pin is where it was put" (
@@ -218,21 +207,21 @@ test "hung on the sheets' marks, sets have their shape and a pin is where it was
   units: Units,
   seed: u8,
 ) with scenarios {
-  with_tool(() => {
-    group = expect_outputs_agree(grouping.job_file(sketch, units), sketch, units, seed)
+  with_job(grouping.job_file(sketch, units), () => {
+    group = expect_outputs_agree(sketch, units, seed)
     grouping.expect_kept(group, sketch, units)
 
-    picture = read_file("out/preview.svg") else panic("a preview")
+    picture = saved_preview()
     expect outlines(picture).size == grouping.set_count(sketch)
     expect picture.count(">pinned<") == if grouping.pin is none { 0 } else { 1 }
   })
 }
 
 test "a job that can't be read exits with 2" with scenarios {
-  with_tool(() => {
+  with_job(hall, () => {
     expect run_command("x out")
       == CommandResult { exit_code: 2, stderr: "nailplan: \"x\": no such file or folder\n" }
-    expect run_command("hall out --tries 0").exit_code == 2
+    expect run_command("job out --tries 0").exit_code == 2
     write_file("bad", hall + "color = red")
     result = run_command("bad out")
     expect result.exit_code == 2
@@ -241,12 +230,7 @@ test "a job that can't be read exits with 2" with scenarios {
 }
 
 // The frame's next setting is on line 9.
-const pier_in_inches = """
-  [wall]
-  units = in
-  size = 120 x 96
-  gap = 2
-  weight limit = 15
+const pier_in_inches = wall_in_inches() + """
   [frame Pier]
   size = 16 x 20
   weight = 5
@@ -254,13 +238,8 @@ const pier_in_inches = """
   """
 
 // The frame's next setting is on line 10.
-const pier_in_cm = """
-  [wall]
-  units = cm
-  size = 300 x 250
+const pier_in_cm = wall_in_cm() + """
   eye level = 150
-  gap = 5
-  weight limit = 7
   [frame Pier]
   size = 40 x 50
   weight = 2
@@ -279,8 +258,7 @@ test "a frame whose nail would show exits with 2, and gives the line to change" 
     (pier_in_inches, "drop = 2\nhooks = 2\nhook spacing = 15 7/8", `11: "hook spacing"`),
   )
 
-  with_tool(() => {
-    write_file("job", start + hanger)
+  with_job(start + hanger, () => {
     result = run_command("job out --tries 5")
     expect result.exit_code == 2 and result.stdout == "" and read_file("out/preview.svg") is none
     expect result.stderr.starts_with("nailplan: job: line {setting}")
@@ -289,8 +267,7 @@ test "a frame whose nail would show exits with 2, and gives the line to change" 
 }
 
 test "a nail that's exactly 3 mm inside its frame is accepted" with scenarios {
-  with_tool(() => {
-    write_file("job", pier_in_cm + "drop = 0.3")
+  with_job(pier_in_cm + "drop = 0.3", () => {
     expect run_command("job out") == CommandResult {
       stdout: """
         1 frame in a group 40 x 50 cm (seed 1).
@@ -308,11 +285,8 @@ test "a nail that's exactly 3 mm inside its frame is accepted" with scenarios {
 }
 
 test "a loaded wire may bring its nail to 1/8 inch from the top" with scenarios {
-  with_tool(() => {
-    write_file(
-      "job",
-      pier_in_inches + "drop = 4 5/8\nwire span = 13\nwire length = 15\nhook length = 3/4",
-    )
+  hanger = "drop = 4 5/8\nwire span = 13\nwire length = 15\nhook length = 3/4"
+  with_job(pier_in_inches + hanger, () => {
     expect run_command("job out") == CommandResult {
       stdout: """
         1 frame in a group 16 x 20 in (seed 1).
@@ -330,9 +304,8 @@ test "a loaded wire may bring its nail to 1/8 inch from the top" with scenarios 
 }
 
 test "frames that don't fit exit with 1, and say why" with scenarios {
-  with_tool(() => {
-    write_file("huge", hall + "[frame Mural]\nsize = 291 x 50\nweight = 1\ndrop = 1")
-    expect run_command("huge out --tries 9") == CommandResult {
+  with_job(hall + "[frame Mural]\nsize = 291 x 50\nweight = 1\ndrop = 1", () => {
+    expect run_command("job out --tries 9") == CommandResult {
       exit_code: 1,
       stderr: "nailplan: Mural doesn't fit anywhere on this wall, even by itself\n",
     }
@@ -347,13 +320,13 @@ test "frames that don't fit exit with 1, and say why" with scenarios {
 const longer_hall = hall + "[frame Dunes]\nsize = 90 x 30\nweight = 1\ndrop = 1"
 
 test "a new plan replaces every old drawing, and nothing else" with scenarios {
-  with_tool(() => {
+  with_job(hall, () => {
     write_file("long", longer_hall)
     expect run_command("long out --tries 5").exit_code == 0
     expect read_file("out/sheet-03.svg") is not none
 
     write_file("out/sheet-music.svg", "mine")
-    expect run_command("hall out --tries 5").exit_code == 0
+    expect run_command("job out --tries 5").exit_code == 0
     expect read_file("out/sheet-01.svg") is some(sheet) and sheet.contains("Sheet 1 of 2")
     expect read_file("out/preview.svg") is some(drawing) and not drawing.contains("Dunes")
     expect read_file("out/sheet-03.svg") is none and read_file("out/sheet-music.svg") == "mine"
@@ -361,15 +334,15 @@ test "a new plan replaces every old drawing, and nothing else" with scenarios {
 }
 
 test "a refused job leaves the last drawings alone" with scenarios {
-  with_tool(() => {
-    expect run_command("hall out --tries 5").exit_code == 0
+  with_job(hall, () => {
+    expect run_command("job out --tries 5").exit_code == 0
     expect run_command("x out").exit_code == 2
     expect read_file("out/sheet-01.svg") is not none
   })
 }
 
 test "a job file that the preview would replace is refused, and kept" with scenarios {
-  with_tool(() => {
+  with_job(hall, () => {
     write_file("out/preview.svg", pier_in_inches + "drop = 2\n")
     result = run_command("out/preview.svg out")
     expect read_file("out/preview.svg") == pier_in_inches + "drop = 2\n"
@@ -394,8 +367,8 @@ test "a job file survives whatever it's called and wherever it is" with scenario
   (place, spelling) =
     each(("out/", "out/"), ("out/", "./out/../out//"), ("", ""), ("preview.svg/", "preview.svg/"))
 
-  with_tool(() => {
-    expect run_command("hall earlier --tries 1").exit_code == 0
+  with_job(hall, () => {
+    expect run_command("job earlier --tries 1").exit_code == 0
     old_sheet = read_file("earlier/sheet-01.svg") else panic("a sheet")
     write_file("out/sheet-07.svg", old_sheet)
     write_file("{place}{name.file}", hall)
@@ -411,24 +384,24 @@ test "a job file survives whatever it's called and wherever it is" with scenario
 }
 
 test "a folder that can't be made exits with 3, and prints no plan" with scenarios {
-  with_tool(() => {
-    result = run_command("hall hall --tries 5")
-    expect result.exit_code == 3 and result.stdout == "" and read_file("hall") == hall
+  with_job(hall, () => {
+    result = run_command("job job --tries 5")
+    expect result.exit_code == 3 and result.stdout == "" and read_file("job") == hall
   })
 }
 
 test "two runs into one folder act as if one ran after the other" with scenarios {
-  with_tool(() => {
+  with_job(hall, () => {
     write_file("long", longer_hall)
-    check_concurrent("long out --tries 2", "hall out --tries 2")
+    check_concurrent("long out --tries 2", "job out --tries 2")
   })
 }
 
 test "whatever fails, drawings from two plans are never mixed" with scenarios {
-  with_tool(() => {
+  with_job(hall, () => {
     write_file("long", longer_hall)
     expect run_command("long out --tries 2 --seed 1").exit_code == 0
-    exit_code = simulate(() => run_command("hall out --tries 2 --seed 2").exit_code)
+    exit_code = simulate(() => run_command("job out --tries 2 --seed 2").exit_code)
     drawings = ["preview", "sheet-01", "sheet-02", "sheet-03"].filter_map(
       name => read_file("out/{name}.svg")
     )
@@ -492,27 +465,7 @@ test "extreme measurements give a plan or a refusal, and never a crash" (
   expect drawn.sheets.size >= 1
 }
 
-fn with_job(text: Str, scene: fn()) {
-  scenarios.run(main, autostart: false, files: [("job", text)], scene)
-}
-
-fn expect_plan(printed: Str, options: Str = "") {
-  expect run_command("job out {options}") == CommandResult { stdout: printed }
-  agreement.expect_sheets_mark_table(saved_sheets(), printed)
-}
-
-fn expect_refusal(exit_code: u8, message: Str) {
-  write_file("out/sheet-01.svg", "old")
-  expect run_command("job out") == CommandResult { exit_code, stderr: "nailplan: {message}\n" }
-  expect saved_sheets() == ["old"] and read_file("out/preview.svg") is none
-}
-
-const bay = """
-  [wall]
-  units = in
-  size = 120 x 96
-  gap = 2
-  weight limit = 15
+const bay = wall_in_inches() + """
 
   [set Bay]
 
@@ -563,12 +516,7 @@ test "a triptych hangs in order, and each of its wires has its own rise" with sc
   })
 }
 
-const river = """
-  [wall]
-  units = in
-  size = 120 x 96
-  gap = 2
-  weight limit = 15
+const river = wall_in_inches() + """
   studs = 13, 29, 61, 93
 
   [set River]
@@ -612,12 +560,7 @@ test "a set moves as a whole to put its heavy frame on a stud" with scenarios {
   })
 }
 
-const panorama = """
-  [wall]
-  units = in
-  size = 66 x 96
-  gap = 2
-  weight limit = 15
+const panorama = wall_in_inches("66 x 96") + """
 
   [set Panorama]
 
@@ -647,12 +590,7 @@ test "a set that fits nowhere exits with 1, and is named" with scenarios {
   })
 }
 
-const trees = """
-  [wall]
-  units = cm
-  size = 300 x 250
-  gap = 5
-  weight limit = 7
+const trees = wall_in_cm() + """
 
   [frame Oak]
   size = 30 x 40
@@ -710,17 +648,12 @@ test "a pinned set hangs in its rows, and is numbered from left to right" with s
 
       """)
 
-    picture = read_file("out/preview.svg") else panic("a preview")
+    picture = saved_preview()
     expect outlines(picture).size == 1 and picture.count(">pinned<") == 1
   })
 }
 
-const pinned_pier = """
-  [wall]
-  units = in
-  size = 120 x 96
-  gap = 2
-  weight limit = 15
+const pinned_pier = wall_in_inches() + """
   studs = 20, 36, 52, 84
 
   [frame Dunes]
@@ -757,12 +690,7 @@ test "a pinned frame stays off a stud, and a loose one balances it" with scenari
   })
 }
 
-const two_pins = """
-  [wall]
-  units = in
-  size = 120 x 96
-  gap = 2
-  weight limit = 15
+const two_pins = wall_in_inches() + """
   [obstacle Sofa]
   left = 0
   bottom = 0
@@ -811,12 +739,7 @@ test "a pin that's 1/16 inch too near the sofa exits with 2" with scenarios {
   })
 }
 
-const harbor = """
-  [wall]
-  units = in
-  size = 120 x 96
-  gap = 2
-  weight limit = 15
+const harbor = wall_in_inches() + """
 
   [set Harbor]
   align = top
@@ -859,10 +782,6 @@ test "if everything is pinned, every seed gives the same places" (seed: Int) {
   expect plan.make(job, seed, 3) == plan.Plan { ..first, seed }
 }
 
-fn saved_pages() -> List<Text> {
-  pages(read_file("out/sheets.html") else panic("the one file"))
-}
-
 fn expect_plan_in_one_file(printed: Str, options: Str = "--one-file") {
   expect run_command("job out {options}") == CommandResult { stdout: printed }
   expect read_file("out/preview.svg") is not none and saved_sheets().is_empty()
@@ -871,7 +790,7 @@ fn expect_plan_in_one_file(printed: Str, options: Str = "--one-file") {
 }
 
 test "the one file may have just one sheet" with scenarios {
-  with_job(pier_in_inches.replace("Pier", "Lighthouse") + "drop = 2", () => {
+  with_job(lighthouse, () => {
     expect_plan_in_one_file("""
       1 frame in a group 16 x 20 in (seed 1).
       The group balances at eye level, and on the center line.
@@ -886,12 +805,7 @@ test "the one file may have just one sheet" with scenarios {
   })
 }
 
-const bay_and_gulls = """
-  [wall]
-  units = in
-  size = 120 x 96
-  gap = 2
-  weight limit = 15
+const bay_and_gulls = wall_in_inches() + """
 
   [frame Morning]
   size = 12 x 16
@@ -950,12 +864,7 @@ test "--one-file works between a seed and tries, and changes only the last line"
   })
 }
 
-const salt_and_sea = """
-  [wall]
-  units = cm
-  size = 300 x 250
-  gap = 5
-  weight limit = 7
+const salt_and_sea = wall_in_cm() + """
   eye level = 150
   studs = 30 every 40
 
@@ -995,7 +904,7 @@ test "with --one-file too, a refused job saves and removes nothing" with scenari
     ("Panorama", "size = 117 x 20\nweight = 8\ndrop = 2", 1),
   )
 
-  with_job("{pier_in_inches.cut_text("[frame").0}[frame {name}]\n{settings}", () => {
+  with_job("{wall_in_inches()}[frame {name}]\n{settings}", () => {
     write_file("out/sheets.html", "old")
     result = run_command("job out --one-file")
     expect result.exit_code == exit_code and result.stdout == "" and result.stderr.contains(name)
@@ -1021,21 +930,20 @@ test "the one file has exactly the separate sheets, beside the same preview and 
 }
 
 test "--one-file takes no value" with scenarios {
-  with_tool(() => {
-    expect run_command("hall out --one-file{each(" yes", "=yes", "=true", "=false")}").exit_code
-      == 2
+  with_job(hall, () => {
+    expect run_command("job out --one-file{each(" yes", "=yes", "=true", "=false")}").exit_code == 2
     expect read_file("out/preview.svg") is none
-    expect run_command("--one-file hall out --tries 1").exit_code == 0
+    expect run_command("--one-file job out --tries 1").exit_code == 0
   })
 }
 
 test "a new plan replaces an old one's sheets, whichever way each is saved" with scenarios {
   (first, second) = (each("", " --one-file"), each("", " --one-file"))
-  with_tool(() => {
+  with_job(hall, () => {
     write_file("long", longer_hall)
     write_file("out/index.html", "mine")
     expect run_command("long out --tries 2{first}").exit_code == 0
-    expect run_command("hall out --tries 2{second}").exit_code == 0
+    expect run_command("job out --tries 2{second}").exit_code == 0
     expect read_file("out/index.html") == "mine" and read_file("out/sheet-03.svg") is none
     if second.is_empty() {
       expect saved_sheets().size == 2 and read_file("out/sheets.html") is none
@@ -1046,17 +954,17 @@ test "a new plan replaces an old one's sheets, whichever way each is saved" with
 }
 
 test "two runs at once, of which one has --one-file, act as if they took turns" with scenarios {
-  with_tool(() => {
+  with_job(hall, () => {
     write_file("long", longer_hall)
-    check_concurrent("long out --tries 2", "hall out --tries 2 --one-file")
+    check_concurrent("long out --tries 2", "job out --tries 2 --one-file")
   })
 }
 
 test "whatever fails, the one file is never left beside another plan's drawings" with scenarios {
   (first, second, file_count) = each(("", " --one-file", 2), (" --one-file", "", 3))
-  with_tool(() => {
-    expect run_command("hall out --tries 2 --seed 1{first}").exit_code == 0
-    exit_code = simulate(() => run_command("hall out --tries 2 --seed 2{second}").exit_code)
+  with_job(hall, () => {
+    expect run_command("job out --tries 2 --seed 1{first}").exit_code == 0
+    exit_code = simulate(() => run_command("job out --tries 2 --seed 2{second}").exit_code)
     drawings = ["preview.svg", "sheets.html", "sheet-01.svg", "sheet-02.svg"].filter_map(
       name => read_file("out/{name}")
     )
@@ -1068,8 +976,6 @@ test "whatever fails, the one file is never left beside another plan's drawings"
     }
   })
 }
-
-const lighthouse = pier_in_inches.replace("Pier", "Lighthouse") + "drop = 2\n"
 
 const contact_sheets = """
   <!doctype html>
@@ -1100,14 +1006,6 @@ test "her own page or logo with a drawing's name is kept, and the run exits with
     expect read_file("out/{name}") == contents
     expect result.exit_code == 3 and result.stdout == "" and result.stderr.contains(name)
   })
-}
-
-fn wall_in_inches(size: Str = "120 x 96", gap: Str = "2") -> Text {
-  "[wall]\nunits = in\nsize = {size}\ngap = {gap}\nweight limit = 15\n"
-}
-
-fn light_frame(name: Str, size: Str, more: Str = "") -> Text {
-  "[frame {name}]\nsize = {size}\nweight = 5\ndrop = 2\n{more}\n"
 }
 
 fn triptych_on(size: Str) -> Text {
@@ -1257,10 +1155,6 @@ test "odd sixteenths aren't rounded down unless a fit depends on it" with scenar
   })
 }
 
-fn furniture(name: Str, left: Int, bottom: Int, size: Str) -> Text {
-  "[obstacle {name}]\nleft = {left}\nbottom = {bottom}\nsize = {size}\n"
-}
-
 test "an obstacle along the floor leaves the sofa and the switch in the preview" with scenarios {
   job = lighthouse
     + furniture("Sofa", 18, 0, "84 x 32")
@@ -1279,7 +1173,7 @@ test "an obstacle along the floor leaves the sofa and the switch in the preview"
 
       """)
 
-    showing = unhidden(read_file("out/preview.svg") else panic("a preview"))
+    showing = unhidden(saved_preview())
     for name in ["Sofa", "Switch", "Keep up"] { expect showing.contains(">{name}<") }
     expect obstacle_outlines(showing).size == 3
   })
