@@ -1,9 +1,12 @@
 // These tests run the real main on a simulated machine.
-import sim
-import server/scenarios { CommandResult, check_concurrent, read_file, run_command, write_file }
+import server/scenarios { CommandResult, read_file, run_command, write_file }
 import ./agreement { Hung }
+import ./drawings
 import ./groupings { Grouping }
+import ./job_file
 import ./job_text { furniture, hall, light_frame, lighthouse, wall_in_cm, wall_in_inches }
+import ./plan
+import ./report
 import ./samples { face_each_other }
 import ./sketches { Sketch, inches }
 import ./svg_reading { labels, obstacle_outlines, outlines, pages, unhidden }
@@ -11,13 +14,13 @@ import ./taping { tape_up_and_nail, uncovered_labels }
 import ./units { Units, inch }
 
 // Runs `scene` on a machine that has the program, and `text` in a file named "job".
-fn with_job(text: Str, scene: fn()) {
+pub fn with_job(text: Str, scene: fn()) {
   scenarios.run(main, autostart: false, files: [("job", text)], scene)
 }
 
 fn saved_preview() -> Text { read_file("out/preview.svg") else panic("a preview") }
 
-fn saved_sheets() -> List<Text> {
+pub fn saved_sheets() -> List<Text> {
   var saved = List<Text>()
   while read_file("out/sheet-{(saved.size + 1).zero_pad(2)}.svg") is some(sheet) {
     saved.push(sheet)
@@ -26,7 +29,7 @@ fn saved_sheets() -> List<Text> {
   saved
 }
 
-fn saved_pages() -> List<Text> {
+pub fn saved_pages() -> List<Text> {
   pages(read_file("out/sheets.html") else panic("the one file"))
 }
 
@@ -314,102 +317,6 @@ test "frames that don't fit exit with 1, and say why" with scenarios {
     result = run_command("full out --tries 9")
     expect result.exit_code == 1
       and result.stderr.starts_with("nailplan: no room for every frame in 9 tries")
-  })
-}
-
-const longer_hall = hall + "[frame Dunes]\nsize = 90 x 30\nweight = 1\ndrop = 1"
-
-test "a new plan replaces every old drawing, and nothing else" with scenarios {
-  with_job(hall, () => {
-    write_file("long", longer_hall)
-    expect run_command("long out --tries 5").exit_code == 0
-    expect read_file("out/sheet-03.svg") is not none
-
-    write_file("out/sheet-music.svg", "mine")
-    expect run_command("job out --tries 5").exit_code == 0
-    expect read_file("out/sheet-01.svg") is some(sheet) and sheet.contains("Sheet 1 of 2")
-    expect read_file("out/preview.svg") is some(drawing) and not drawing.contains("Dunes")
-    expect read_file("out/sheet-03.svg") is none and read_file("out/sheet-music.svg") == "mine"
-  })
-}
-
-test "a refused job leaves the last drawings alone" with scenarios {
-  with_job(hall, () => {
-    expect run_command("job out --tries 5").exit_code == 0
-    expect run_command("x out").exit_code == 2
-    expect read_file("out/sheet-01.svg") is not none
-  })
-}
-
-test "a job file that the preview would replace is refused, and kept" with scenarios {
-  with_job(hall, () => {
-    write_file("out/preview.svg", pier_in_inches + "drop = 2\n")
-    result = run_command("out/preview.svg out")
-    expect read_file("out/preview.svg") == pier_in_inches + "drop = 2\n"
-    expect result.exit_code == 2 and result.stdout == "" and result.stderr.contains("rename")
-  })
-}
-
-table JobName   | file: Str         | is_refused: Bool {
-  preview       | "preview.svg"     | true
-  saved_sheet   | "sheet-01.svg"    | true
-  removed_sheet | "sheet-100.svg"   | true
-  one_file      | "sheets.html"     | true
-  other_page    | "sheet.html"      | false
-  unpadded      | "sheet-1.svg"     | false
-  sheet_zero    | "sheet-00.svg"    | false
-  prefixed      | "my-preview.svg"  | false
-  suffixed      | "preview.svg.txt" | false
-}
-
-test "a job file survives whatever it's called and wherever it is" with scenarios {
-  name = each(JobName.all)
-  (place, spelling) =
-    each(("out/", "out/"), ("out/", "./out/../out//"), ("", ""), ("preview.svg/", "preview.svg/"))
-
-  with_job(hall, () => {
-    expect run_command("job earlier --tries 1").exit_code == 0
-    old_sheet = read_file("earlier/sheet-01.svg") else panic("a sheet")
-    write_file("out/sheet-07.svg", old_sheet)
-    write_file("{place}{name.file}", hall)
-    result = run_command("{spelling}{name.file} out --tries 1")
-    expect read_file("{place}{name.file}") == hall
-    if name.is_refused {
-      expect result.exit_code == 2 and result.stdout == "" and result.stderr.contains("rename")
-      expect read_file("out/sheet-07.svg") == old_sheet and read_file("out/sheet-02.svg") is none
-    } else {
-      expect result.exit_code == 0
-    }
-  })
-}
-
-test "a folder that can't be made exits with 3, and prints no plan" with scenarios {
-  with_job(hall, () => {
-    result = run_command("job job --tries 5")
-    expect result.exit_code == 3 and result.stdout == "" and read_file("job") == hall
-  })
-}
-
-test "two runs into one folder act as if one ran after the other" with scenarios {
-  with_job(hall, () => {
-    write_file("long", longer_hall)
-    check_concurrent("long out --tries 2", "job out --tries 2")
-  })
-}
-
-test "whatever fails, drawings from two plans are never mixed" with scenarios {
-  with_job(hall, () => {
-    write_file("long", longer_hall)
-    expect run_command("long out --tries 2 --seed 1").exit_code == 0
-    exit_code = simulate(() => run_command("job out --tries 2 --seed 2").exit_code)
-    drawings = ["preview", "sheet-01", "sheet-02", "sheet-03"].filter_map(
-      name => read_file("out/{name}.svg")
-    )
-    expect drawings.all(svg => svg.contains("seed 1<"))
-      or drawings.all(svg => svg.contains("seed 2<"))
-    if exit_code == 0 {
-      expect drawings.size == 3 and drawings[0].contains("seed 2<")
-    }
   })
 }
 
@@ -898,20 +805,6 @@ test "the one file marks a stud and an anchor, for a name that looks like markup
   })
 }
 
-test "with --one-file too, a refused job saves and removes nothing" with scenarios {
-  (name, settings, exit_code) = each(
-    ("Gulls", "size = 16 x 12\nweight = 2\ndrop = 1\nleft = 1\ntop = 54", 2),
-    ("Panorama", "size = 117 x 20\nweight = 8\ndrop = 2", 1),
-  )
-
-  with_job("{wall_in_inches()}[frame {name}]\n{settings}", () => {
-    write_file("out/sheets.html", "old")
-    result = run_command("job out --one-file")
-    expect result.exit_code == exit_code and result.stdout == "" and result.stderr.contains(name)
-    expect read_file("out/sheets.html") == "old" and read_file("out/preview.svg") is none
-  })
-}
-
 test "the one file has exactly the separate sheets, beside the same preview and table" (
   sketch: Sketch,
   grouping: Grouping,
@@ -934,77 +827,6 @@ test "--one-file takes no value" with scenarios {
     expect run_command("job out --one-file{each(" yes", "=yes", "=true", "=false")}").exit_code == 2
     expect read_file("out/preview.svg") is none
     expect run_command("--one-file job out --tries 1").exit_code == 0
-  })
-}
-
-test "a new plan replaces an old one's sheets, whichever way each is saved" with scenarios {
-  (first, second) = (each("", " --one-file"), each("", " --one-file"))
-  with_job(hall, () => {
-    write_file("long", longer_hall)
-    write_file("out/index.html", "mine")
-    expect run_command("long out --tries 2{first}").exit_code == 0
-    expect run_command("job out --tries 2{second}").exit_code == 0
-    expect read_file("out/index.html") == "mine" and read_file("out/sheet-03.svg") is none
-    if second.is_empty() {
-      expect saved_sheets().size == 2 and read_file("out/sheets.html") is none
-    } else {
-      expect saved_pages().size == 2 and saved_sheets().is_empty()
-    }
-  })
-}
-
-test "two runs at once, of which one has --one-file, act as if they took turns" with scenarios {
-  with_job(hall, () => {
-    write_file("long", longer_hall)
-    check_concurrent("long out --tries 2", "job out --tries 2 --one-file")
-  })
-}
-
-test "whatever fails, the one file is never left beside another plan's drawings" with scenarios {
-  (first, second, file_count) = each(("", " --one-file", 2), (" --one-file", "", 3))
-  with_job(hall, () => {
-    expect run_command("job out --tries 2 --seed 1{first}").exit_code == 0
-    exit_code = simulate(() => run_command("job out --tries 2 --seed 2{second}").exit_code)
-    drawings = ["preview.svg", "sheets.html", "sheet-01.svg", "sheet-02.svg"].filter_map(
-      name => read_file("out/{name}")
-    )
-    expect drawings.all(text => text.contains("seed 1<"))
-      or drawings.all(text => text.contains("seed 2<"))
-    if read_file("out/sheets.html") is not none { expect saved_pages().size == 2 }
-    if exit_code == 0 {
-      expect drawings.size == file_count and drawings[0].contains("seed 2<")
-    }
-  })
-}
-
-const contact_sheets = """
-  <!doctype html>
-  <html lang="en">
-  <head>
-  <meta charset="utf-8">
-  <title>Contact sheets</title>
-  </head>
-  <body>Proofs of the harbor prints</body>
-  </html>
-
-  """
-
-const logo = """
-  <svg xmlns="http://www.w3.org/2000/svg" width="100" height="100">
-  <title>My logo</title>
-  <circle cx="50" cy="50" r="40"/>
-  </svg>
-
-  """
-
-test "her own page or logo with a drawing's name is kept, and the run exits with 3" with scenarios {
-  (name, contents, options) =
-    each(("sheets.html", contact_sheets, ""), ("preview.svg", logo, "--one-file"))
-  with_job(lighthouse, () => {
-    write_file("out/{name}", contents)
-    result = run_command("job out {options}")
-    expect read_file("out/{name}") == contents
-    expect result.exit_code == 3 and result.stdout == "" and result.stderr.contains(name)
   })
 }
 

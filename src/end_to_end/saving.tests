@@ -1,0 +1,187 @@
+// What the command saves in its folder, and what it removes and keeps. How a drawing is told from a
+// file of hers is tested in folder.tests.
+import sim
+import server/scenarios { check_concurrent, read_file, run_command, write_file }
+import ../job_text { hall, lighthouse, wall_in_inches }
+import ../main { saved_pages, saved_sheets, with_job }
+
+const longer_hall = hall + "[frame Dunes]\nsize = 90 x 30\nweight = 1\ndrop = 1"
+
+test "a new plan replaces every old drawing, and nothing else" with scenarios {
+  with_job(hall, () => {
+    write_file("long", longer_hall)
+    expect run_command("long out --tries 5").exit_code == 0
+    expect read_file("out/sheet-03.svg") is not none
+
+    write_file("out/sheet-music.svg", "mine")
+    expect run_command("job out --tries 5").exit_code == 0
+    expect read_file("out/sheet-01.svg") is some(sheet) and sheet.contains("Sheet 1 of 2")
+    expect read_file("out/preview.svg") is some(drawing) and not drawing.contains("Dunes")
+    expect read_file("out/sheet-03.svg") is none and read_file("out/sheet-music.svg") == "mine"
+  })
+}
+
+test "a new plan replaces an old one's sheets, whichever way each is saved" with scenarios {
+  (first, second) = (each("", " --one-file"), each("", " --one-file"))
+  with_job(hall, () => {
+    write_file("long", longer_hall)
+    write_file("out/index.html", "mine")
+    expect run_command("long out --tries 2{first}").exit_code == 0
+    expect run_command("job out --tries 2{second}").exit_code == 0
+    expect read_file("out/index.html") == "mine" and read_file("out/sheet-03.svg") is none
+    if second.is_empty() {
+      expect saved_sheets().size == 2 and read_file("out/sheets.html") is none
+    } else {
+      expect saved_pages().size == 2 and saved_sheets().is_empty()
+    }
+  })
+}
+
+test "two runs into one folder act as if one ran after the other" with scenarios {
+  with_job(hall, () => {
+    write_file("long", longer_hall)
+    check_concurrent("long out --tries 2", "job out --tries 2")
+  })
+}
+
+test "two runs at once, of which one has --one-file, act as if they took turns" with scenarios {
+  with_job(hall, () => {
+    write_file("long", longer_hall)
+    check_concurrent("long out --tries 2", "job out --tries 2 --one-file")
+  })
+}
+
+test "whatever fails, drawings from two plans are never mixed" with scenarios {
+  with_job(hall, () => {
+    write_file("long", longer_hall)
+    expect run_command("long out --tries 2 --seed 1").exit_code == 0
+    exit_code = simulate(() => run_command("job out --tries 2 --seed 2").exit_code)
+    drawings = ["preview", "sheet-01", "sheet-02", "sheet-03"].filter_map(
+      name => read_file("out/{name}.svg")
+    )
+    expect drawings.all(svg => svg.contains("seed 1<"))
+      or drawings.all(svg => svg.contains("seed 2<"))
+    if exit_code == 0 {
+      expect drawings.size == 3 and drawings[0].contains("seed 2<")
+    }
+  })
+}
+
+test "whatever fails, the one file is never left beside another plan's drawings" with scenarios {
+  (first, second, file_count) = each(("", " --one-file", 2), (" --one-file", "", 3))
+  with_job(hall, () => {
+    expect run_command("job out --tries 2 --seed 1{first}").exit_code == 0
+    exit_code = simulate(() => run_command("job out --tries 2 --seed 2{second}").exit_code)
+    drawings = ["preview.svg", "sheets.html", "sheet-01.svg", "sheet-02.svg"].filter_map(
+      name => read_file("out/{name}")
+    )
+    expect drawings.all(text => text.contains("seed 1<"))
+      or drawings.all(text => text.contains("seed 2<"))
+    if read_file("out/sheets.html") is not none { expect saved_pages().size == 2 }
+    if exit_code == 0 {
+      expect drawings.size == file_count and drawings[0].contains("seed 2<")
+    }
+  })
+}
+
+test "a refused job leaves the last drawings alone" with scenarios {
+  with_job(hall, () => {
+    expect run_command("job out --tries 5").exit_code == 0
+    expect run_command("x out").exit_code == 2
+    expect read_file("out/sheet-01.svg") is not none
+  })
+}
+
+test "with --one-file too, a refused job saves and removes nothing" with scenarios {
+  (name, settings, exit_code) = each(
+    ("Gulls", "size = 16 x 12\nweight = 2\ndrop = 1\nleft = 1\ntop = 54", 2),
+    ("Panorama", "size = 117 x 20\nweight = 8\ndrop = 2", 1),
+  )
+
+  with_job("{wall_in_inches()}[frame {name}]\n{settings}", () => {
+    write_file("out/sheets.html", "old")
+    result = run_command("job out --one-file")
+    expect result.exit_code == exit_code and result.stdout == "" and result.stderr.contains(name)
+    expect read_file("out/sheets.html") == "old" and read_file("out/preview.svg") is none
+  })
+}
+
+test "a folder that can't be made exits with 3, and prints no plan" with scenarios {
+  with_job(hall, () => {
+    result = run_command("job job --tries 5")
+    expect result.exit_code == 3 and result.stdout == "" and read_file("job") == hall
+  })
+}
+
+const contact_sheets = """
+  <!doctype html>
+  <html lang="en">
+  <head>
+  <meta charset="utf-8">
+  <title>Contact sheets</title>
+  </head>
+  <body>Proofs of the harbor prints</body>
+  </html>
+
+  """
+
+const logo = """
+  <svg xmlns="http://www.w3.org/2000/svg" width="100" height="100">
+  <title>My logo</title>
+  <circle cx="50" cy="50" r="40"/>
+  </svg>
+
+  """
+
+test "her own page or logo with a drawing's name is kept, and the run exits with 3" with scenarios {
+  (name, contents, options) =
+    each(("sheets.html", contact_sheets, ""), ("preview.svg", logo, "--one-file"))
+  with_job(lighthouse, () => {
+    write_file("out/{name}", contents)
+    result = run_command("job out {options}")
+    expect read_file("out/{name}") == contents
+    expect result.exit_code == 3 and result.stdout == "" and result.stderr.contains(name)
+  })
+}
+
+test "a job file that the preview would replace is refused, and kept" with scenarios {
+  with_job(hall, () => {
+    write_file("out/preview.svg", lighthouse)
+    result = run_command("out/preview.svg out")
+    expect read_file("out/preview.svg") == lighthouse
+    expect result.exit_code == 2 and result.stdout == "" and result.stderr.contains("rename")
+  })
+}
+
+table JobName   | file: Str         | is_refused: Bool {
+  preview       | "preview.svg"     | true
+  saved_sheet   | "sheet-01.svg"    | true
+  removed_sheet | "sheet-100.svg"   | true
+  one_file      | "sheets.html"     | true
+  other_page    | "sheet.html"      | false
+  unpadded      | "sheet-1.svg"     | false
+  sheet_zero    | "sheet-00.svg"    | false
+  prefixed      | "my-preview.svg"  | false
+  suffixed      | "preview.svg.txt" | false
+}
+
+test "a job file survives whatever it's called and wherever it is" with scenarios {
+  name = each(JobName.all)
+  (place, spelling) =
+    each(("out/", "out/"), ("out/", "./out/../out//"), ("", ""), ("preview.svg/", "preview.svg/"))
+
+  with_job(hall, () => {
+    expect run_command("job earlier --tries 1").exit_code == 0
+    old_sheet = read_file("earlier/sheet-01.svg") else panic("a sheet")
+    write_file("out/sheet-07.svg", old_sheet)
+    write_file("{place}{name.file}", hall)
+    result = run_command("{spelling}{name.file} out --tries 1")
+    expect read_file("{place}{name.file}") == hall
+    if name.is_refused {
+      expect result.exit_code == 2 and result.stdout == "" and result.stderr.contains("rename")
+      expect read_file("out/sheet-07.svg") == old_sheet and read_file("out/sheet-02.svg") is none
+    } else {
+      expect result.exit_code == 0
+    }
+  })
+}
