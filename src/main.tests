@@ -18,7 +18,7 @@ pub fn with_job(text: Str, scene: fn()) {
   scenarios.run(main, autostart: false, files: [("job", text)], scene)
 }
 
-fn saved_preview() -> Text { read_file("out/preview.svg") else panic("a preview") }
+pub fn saved_preview() -> Text { read_file("out/preview.svg") else panic("a preview") }
 
 pub fn saved_sheets() -> List<Text> {
   var saved = List<Text>()

@@ -2,79 +2,59 @@
 // file of hers is tested in folder.tests.
 import sim
 import server/scenarios { check_concurrent, read_file, run_command, write_file }
-import ../job_text { hall, lighthouse, wall_in_inches }
-import ../main { saved_pages, saved_sheets, with_job }
+import ../job_text { hall, light_frame, lighthouse, wall_in_inches }
+import ../main { saved_pages, saved_preview, saved_sheets, with_job }
 
 const longer_hall = hall + "[frame Dunes]\nsize = 90 x 30\nweight = 1\ndrop = 1"
 
-test "a new plan replaces every old drawing, and nothing else" with scenarios {
-  with_job(hall, () => {
-    write_file("long", longer_hall)
-    expect run_command("long out --tries 5").exit_code == 0
-    expect read_file("out/sheet-03.svg") is not none
-
-    write_file("out/sheet-music.svg", "mine")
-    expect run_command("job out --tries 5").exit_code == 0
-    expect read_file("out/sheet-01.svg") is some(sheet) and sheet.contains("Sheet 1 of 2")
-    expect read_file("out/preview.svg") is some(drawing) and not drawing.contains("Dunes")
-    expect read_file("out/sheet-03.svg") is none and read_file("out/sheet-music.svg") == "mine"
-  })
+// Those of either hall's drawings that are in the folder.
+fn saved_drawings() -> List<Text> {
+  names = ["preview.svg", "sheets.html", "sheet-01.svg", "sheet-02.svg", "sheet-03.svg"]
+  names.filter_map(name => read_file("out/{name}"))
 }
 
-test "a new plan replaces an old one's sheets, whichever way each is saved" with scenarios {
-  (first, second) = (each("", " --one-file"), each("", " --one-file"))
+fn sheets_saved_with(option: Str) -> List<Text> {
+  if option == "--one-file" { saved_pages() } else { saved_sheets() }
+}
+
+test "a new plan replaces every old drawing and nothing else, whichever way each is saved"
+    with scenarios {
+  first = each("", "--one-file")
+  (second, file_count) = each(("", 3), ("--one-file", 2))
   with_job(hall, () => {
     write_file("long", longer_hall)
-    write_file("out/index.html", "mine")
-    expect run_command("long out --tries 2{first}").exit_code == 0
-    expect run_command("job out --tries 2{second}").exit_code == 0
-    expect read_file("out/index.html") == "mine" and read_file("out/sheet-03.svg") is none
-    if second.is_empty() {
-      expect saved_sheets().size == 2 and read_file("out/sheets.html") is none
-    } else {
-      expect saved_pages().size == 2 and saved_sheets().is_empty()
-    }
+    hers = ["out/index.html", "out/sheet-music.svg"]
+    for path in hers { write_file(path, "mine") }
+    expect run_command("long out --tries 5 {first}").exit_code == 0
+    expect sheets_saved_with(first).size >= 3
+
+    expect run_command("job out --tries 5 {second}").exit_code == 0
+    expect sheets_saved_with(second) is [sheet, _] and sheet.contains("Sheet 1 of 2")
+    expect saved_drawings().size == file_count and not saved_preview().contains("Dunes")
+    for path in hers { expect read_file(path) == "mine" }
   })
 }
 
 test "two runs into one folder act as if one ran after the other" with scenarios {
+  option = each("", "--one-file")
   with_job(hall, () => {
     write_file("long", longer_hall)
-    check_concurrent("long out --tries 2", "job out --tries 2")
-  })
-}
-
-test "two runs at once, of which one has --one-file, act as if they took turns" with scenarios {
-  with_job(hall, () => {
-    write_file("long", longer_hall)
-    check_concurrent("long out --tries 2", "job out --tries 2 --one-file")
+    check_concurrent("long out --tries 2", "job out --tries 2 {option}")
   })
 }
 
 test "whatever fails, drawings from two plans are never mixed" with scenarios {
+  (first, second, file_count) = each(
+    ("long out", "job out", 3),
+    ("job out", "job out --one-file", 2),
+    ("job out --one-file", "job out", 3),
+  )
+
   with_job(hall, () => {
     write_file("long", longer_hall)
-    expect run_command("long out --tries 2 --seed 1").exit_code == 0
-    exit_code = simulate(() => run_command("job out --tries 2 --seed 2").exit_code)
-    drawings = ["preview", "sheet-01", "sheet-02", "sheet-03"].filter_map(
-      name => read_file("out/{name}.svg")
-    )
-    expect drawings.all(svg => svg.contains("seed 1<"))
-      or drawings.all(svg => svg.contains("seed 2<"))
-    if exit_code == 0 {
-      expect drawings.size == 3 and drawings[0].contains("seed 2<")
-    }
-  })
-}
-
-test "whatever fails, the one file is never left beside another plan's drawings" with scenarios {
-  (first, second, file_count) = each(("", " --one-file", 2), (" --one-file", "", 3))
-  with_job(hall, () => {
-    expect run_command("job out --tries 2 --seed 1{first}").exit_code == 0
-    exit_code = simulate(() => run_command("job out --tries 2 --seed 2{second}").exit_code)
-    drawings = ["preview.svg", "sheets.html", "sheet-01.svg", "sheet-02.svg"].filter_map(
-      name => read_file("out/{name}")
-    )
+    expect run_command("{first} --tries 2 --seed 1").exit_code == 0
+    exit_code = simulate(() => run_command("{second} --tries 2 --seed 2").exit_code)
+    drawings = saved_drawings()
     expect drawings.all(text => text.contains("seed 1<"))
       or drawings.all(text => text.contains("seed 2<"))
     if read_file("out/sheets.html") is not none { expect saved_pages().size == 2 }
@@ -84,25 +64,26 @@ test "whatever fails, the one file is never left beside another plan's drawings"
   })
 }
 
-test "a refused job leaves the last drawings alone" with scenarios {
+test "a refused job saves and removes nothing" with scenarios {
+  option = each("", "--one-file")
+  has_old_plan = each(true, false)
+  (file, exit_code, complaint) =
+    each(("missing", 2, "no such file"), ("close", 2, "Gulls"), ("wide", 1, "Panorama"))
+
   with_job(hall, () => {
-    expect run_command("job out --tries 5").exit_code == 0
-    expect run_command("x out").exit_code == 2
-    expect read_file("out/sheet-01.svg") is not none
-  })
-}
+    write_file("close", wall_in_inches() + light_frame("Gulls", "16 x 12", "left = 1\ntop = 54"))
+    write_file("wide", wall_in_inches() + light_frame("Panorama", "117 x 20"))
+    if has_old_plan {
+      expect run_command("job out --tries 5").exit_code == 0
+    } else {
+      write_file("out/sheets.html", "old")
+    }
 
-test "with --one-file too, a refused job saves and removes nothing" with scenarios {
-  (name, settings, exit_code) = each(
-    ("Gulls", "size = 16 x 12\nweight = 2\ndrop = 1\nleft = 1\ntop = 54", 2),
-    ("Panorama", "size = 117 x 20\nweight = 8\ndrop = 2", 1),
-  )
-
-  with_job("{wall_in_inches()}[frame {name}]\n{settings}", () => {
-    write_file("out/sheets.html", "old")
-    result = run_command("job out --one-file")
-    expect result.exit_code == exit_code and result.stdout == "" and result.stderr.contains(name)
-    expect read_file("out/sheets.html") == "old" and read_file("out/preview.svg") is none
+    before = saved_drawings()
+    result = run_command("{file} out {option}")
+    expect result.exit_code == exit_code and result.stdout == ""
+    expect result.stderr.contains(complaint)
+    expect before.size > 0 and saved_drawings() == before
   })
 }
 
