@@ -1,17 +1,14 @@
 // These tests run the real main on a simulated machine.
 import server/scenarios { CommandResult, read_file, run_command, write_file }
-import ./agreement { Hung }
-import ./drawings
-import ./groupings { Grouping }
+import ./agreement
 import ./job_file
-import ./job_text { furniture, hall, light_frame, lighthouse, wall_in_cm, wall_in_inches }
+import ./job_text { furniture, hall, light_frame, wall_in_cm, wall_in_inches }
 import ./plan
-import ./report
 import ./samples { face_each_other }
-import ./sketches { Sketch, inches }
-import ./svg_reading { labels, obstacle_outlines, outlines, pages, unhidden }
+import ./sketches { inches }
+import ./svg_reading { labels, pages }
 import ./taping { tape_up_and_nail, uncovered_labels }
-import ./units { Units, inch }
+import ./units { inch }
 
 // Runs `scene` on a machine that has the program, and `text` in a file named "job".
 pub fn with_job(text: Str, scene: fn()) {
@@ -34,7 +31,7 @@ pub fn saved_pages() -> List<Text> {
 }
 
 // Returns the preview's code, which has to show on every piece too once the strips are taped.
-fn saved_code() -> Text {
+pub fn saved_code() -> Text {
   [caption] =
     labels(saved_preview()).filter(each => each.text.starts_with("Plan ")) else panic("one code")
   for sheet in saved_sheets() {
@@ -119,35 +116,6 @@ test "an anchor that's just beside a stud gets a warning" with scenarios {
   })
 }
 
-// Returns the code, and all the drawings with the code taken out.
-fn code_and_paper(job: Str, options: Str) -> (Text, Text) {
-  write_file("job", job)
-  expect run_command("job out {options}").exit_code == 0
-  code = saved_code()
-  (code, (saved_preview() + saved_sheets().join("")).replace("Plan {code}", ""))
-}
-
-table Edit     | from: Str     | to: Str           | options: Str         | shows: Bool {
-  comment      | "gap = 5"     | "gap = 5  # or 6" | "--tries 1"          | false
-  weight_limit | "limit = 7"   | "limit = 8"       | "--tries 1"          | false
-  more_tries   | "Pier"        | "Pier"            | "--tries 2"          | false
-  seed         | "Pier"        | "Pier"            | "--tries 1 --seed 2" | true
-  name         | "Pier"        | "Pear"            | "--tries 1"          | true
-  wire         | "length = 48" | "length = 49"     | "--tries 1"          | true
-  sheets_only  | "drop = 20"   | "drop = 20.0001"  | "--tries 1"          | true
-  preview_only | "studs = 130" | "studs = 10, 130" | "--tries 1"          | true
-}
-
-test "the code changes exactly when something else on the paper does" with scenarios {
-  change = each(Edit.all)
-  with_job(hall, () => {
-    (old_code, old_paper) = code_and_paper(hall, "--tries 1")
-    (new_code, new_paper) = code_and_paper(hall.replace(change.from, change.to), change.options)
-    expect (new_paper != old_paper) == change.shows
-    expect (new_code != old_code) == change.shows
-  })
-}
-
 test "an anchor that may hit wood says so on its sheet, and the stud beside it doesn't"
     with scenarios {
   heavy =
@@ -177,46 +145,6 @@ test "an anchor that may hit wood says so on its sheet, and the stud beside it d
 
     // Its two sheets make one strip.
     expect not saved_sheets().any(sheet => sheet.contains("down"))
-  })
-}
-
-// Runs the command, and returns where the sketch's prints land.
-fn expect_outputs_agree(sketch: Sketch, units: Units, seed: u8) -> List<Hung> {
-  result = run_command("job out --tries 2 --seed {seed}")
-  expect result.exit_code == 0
-  expect not result.stdout.contains(saved_code())
-
-  group = agreement.hang_by_sheets(sketch, units, saved_sheets())
-  agreement.expect_gaps_kept(group, sketch, units)
-  agreement.expect_safe_fixings(group, sketch, units)
-  agreement.expect_table_shows(group, units, result.stdout)
-  agreement.expect_anchor_warnings(group, result.stdout)
-  agreement.expect_wood_warnings(group, units, result.stdout)
-  agreement.expect_preview_shows(group, saved_preview())
-  group
-}
-
-test "the table, the preview and the sheets agree on which frame goes where" (
-  sketch: Sketch,
-  units: Units,
-  seed: u8,
-) with scenarios {
-  with_job(sketch.job_file(units), () => { _ = expect_outputs_agree(sketch, units, seed) })
-}
-
-test "hung on the sheets' marks, sets have their shape and a pin is where it was put" (
-  sketch: Sketch,
-  grouping: Grouping,
-  units: Units,
-  seed: u8,
-) with scenarios {
-  with_job(grouping.job_file(sketch, units), () => {
-    group = expect_outputs_agree(sketch, units, seed)
-    grouping.expect_kept(group, sketch, units)
-
-    picture = saved_preview()
-    expect outlines(picture).size == grouping.set_count(sketch)
-    expect picture.count(">pinned<") == if grouping.pin is none { 0 } else { 1 }
   })
 }
 
@@ -317,199 +245,6 @@ test "frames that don't fit exit with 1, and say why" with scenarios {
     result = run_command("full out --tries 9")
     expect result.exit_code == 1
       and result.stderr.starts_with("nailplan: no room for every frame in 9 tries")
-  })
-}
-
-// From one micrometer to the limit of 100 m.
-table Extreme | cm: Str {
-  least       | "0.0001"
-  tiny        | "0.0003"
-  least_frame | "0.6"
-  small       | "1"
-  usual       | "40"
-  huge        | "9999"
-  most        | "10000"
-}
-
-test "extreme measurements give a plan or a refusal, and never a crash" (
-  wall: [Extreme; 2],
-  sizes: [(Extreme, Extreme); 2],
-  gap: Extreme?,
-  eye: Extreme?,
-  is_set: Bool,
-) {
-  var text = """
-    [wall]
-    units = cm
-    size = {wall[0].cm} x {wall[1].cm}
-    eye level = {eye?.cm else "0"}
-    gap = {gap?.cm else "0"}
-    weight limit = 0
-    studs = 0
-    """
-  for (width, height) in sizes {
-    text.add("\n[frame A]\nsize = {width.cm} x {height.cm}\nweight = 1000\ndrop = 0.3")
-    if is_set { text.add("\nset = S") }
-  }
-
-  if is_set { text.add("\n[set S]") }
-
-  job = job_file.parse(text) catch mistake {
-    if eye is some(level) and Int(level) > Int(wall[1]) {
-      expect mistake.message.starts_with(`"eye level" is above`)
-    } else {
-      expect sizes.any(((width, height)) => width is :least | :tiny or height is :least | :tiny)
-      expect mistake.message.starts_with(`"size" is too small`)
-    }
-
-    return
-  }
-
-  made = plan.make(job, 1, 3) else return
-  expect report.text(made).starts_with("2 frames")
-  drawn = drawings.draw(made)
-  expect drawn.preview.ends_with("</svg>\n")
-  expect drawn.sheets.size >= 1
-}
-
-fn expect_plan_in_one_file(printed: Str, options: Str = "--one-file") {
-  expect run_command("job out {options}") == CommandResult { stdout: printed }
-  expect read_file("out/preview.svg") is not none and saved_sheets().is_empty()
-  expect printed.contains("Saved the preview and {saved_pages().size} sheet")
-  agreement.expect_sheets_mark_table(saved_pages(), printed)
-}
-
-test "the one file may have just one sheet" with scenarios {
-  with_job(lighthouse, () => {
-    expect_plan_in_one_file("""
-      1 frame in a group 16 x 20 in (seed 1).
-      The group balances at eye level, and on the center line.
-      Measure in inches, from the wall's left end and up from the floor.
-
-      #  Frame       Left edge  Top edge  Wire rise  Nail across  Nail up  Fixing
-      1  Lighthouse  52         67        -          60           65       nail
-
-      Saved the preview and 1 sheet of strips, in sheets.html.
-
-      """)
-  })
-}
-
-const bay_and_gulls = wall_in_inches() + """
-
-  [frame Morning]
-  size = 12 x 16
-  weight = 3
-  drop = 1
-  set = Bay
-
-  [frame Noon]
-  size = 20 x 16
-  weight = 6
-  drop = 2
-  set = Bay
-
-  [frame Evening]
-  size = 12 x 16
-  weight = 3
-  drop = 1
-  set = Bay
-
-  [frame Gulls]
-  size = 16 x 12
-  weight = 2
-  drop = 1
-  left = 52
-  top = 54
-
-  [set Bay]
-  left = 36
-  top = 72
-
-  """
-
-test "--one-file works between a seed and tries, and changes only the last line" with scenarios {
-  measurements = """
-    4 frames in a group 48 x 30 in (seed 7).
-    The group balances 3 9/16 in above eye level, and on the center line.
-    Measure in inches, from the wall's left end and up from the floor.
-
-    #  Frame    Left edge  Top edge  Wire rise  Nail across  Nail up  Fixing
-    1  Morning  36         72        -          42           71       nail
-    2  Noon     50         72        -          60           70       nail
-    3  Gulls    52         54        -          60           53       nail
-    4  Evening  72         72        -          78           71       nail
-
-    """
-
-  with_job(bay_and_gulls, () => {
-    expect_plan_in_one_file(
-      "{measurements}\nSaved the preview and 6 sheets of strips, in sheets.html.\n",
-      "--seed 7 --one-file --tries 50",
-    )
-    expect_plan(
-      "{measurements}\nSaved the preview and 6 sheets of strips.\n",
-      "--seed 7 --tries 50",
-    )
-  })
-}
-
-const salt_and_sea = wall_in_cm() + """
-  eye level = 150
-  studs = 30 every 40
-
-  [frame Salt & <Sea>]
-  size = 80 x 60
-  weight = 9
-  drop = 6
-  hooks = 2
-  hook spacing = 50
-  left = 95
-  top = 180
-
-  """
-
-test "the one file marks a stud and an anchor, for a name that looks like markup" with scenarios {
-  with_job(salt_and_sea, () => {
-    expect_plan_in_one_file("""
-      1 frame in a group 80 x 60 cm (seed 1).
-      The group balances at eye level, and 15 cm left of the center line.
-      Measure in cm, from the wall's left end and up from the floor.
-
-      #  Frame         Left edge  Top edge  Wire rise  Nail across  Nail up  Fixing
-      1  Salt & <Sea>  95         180       -          110          174      stud
-                                                       160          174      ANCHOR
-
-      Frame 1, Salt & <Sea>, needs 1 anchor: at 9 kg, it's over the limit of 7 kg.
-
-      Saved the preview and 3 sheets of strips, in sheets.html.
-
-      """)
-  })
-}
-
-test "the one file has exactly the separate sheets, beside the same preview and table" (
-  sketch: Sketch,
-  grouping: Grouping,
-  units: Units,
-  seed: u8,
-) with scenarios {
-  with_job(grouping.job_file(sketch, units), () => {
-    separate = run_command("job out --tries 2 --seed {seed}")
-    (picture, sheets) = (read_file("out/preview.svg"), saved_sheets())
-    expect_plan_in_one_file(
-      separate.stdout.replace("of strips.\n", "of strips, in sheets.html.\n"),
-      "--one-file --tries 2 --seed {seed}",
-    )
-    expect saved_pages() == sheets and read_file("out/preview.svg") == picture
-  })
-}
-
-test "--one-file takes no value" with scenarios {
-  with_job(hall, () => {
-    expect run_command("job out --one-file{each(" yes", "=yes", "=true", "=false")}").exit_code == 2
-    expect read_file("out/preview.svg") is none
-    expect run_command("--one-file job out --tries 1").exit_code == 0
   })
 }
 
@@ -657,30 +392,6 @@ test "odd sixteenths aren't rounded down unless a fit depends on it" with scenar
   job = wall_in_inches() + light_frame("Pier", "12 1/16 x 20", "left = 10\ntop = 67")
   with_job(job + light_frame("Dunes", "16 x 20"), () => {
     expect run_command("job out --tries 5").stdout.contains("  16 1/16  ")
-  })
-}
-
-test "an obstacle along the floor leaves the sofa and the switch in the preview" with scenarios {
-  job = lighthouse
-    + furniture("Sofa", 18, 0, "84 x 32")
-    + furniture("Switch", 6, 40, "4 1/2 x 4 1/2")
-    + furniture("Keep up", 0, 0, "120 x 52")
-  with_job(job, () => {
-    expect_plan("""
-      1 frame in a group 16 x 20 in (seed 1).
-      The group balances 7 in above eye level, and on the center line.
-      Measure in inches, from the wall's left end and up from the floor.
-
-      #  Frame       Left edge  Top edge  Wire rise  Nail across  Nail up  Fixing
-      1  Lighthouse  52         74        -          60           72       nail
-
-      Saved the preview and 1 sheet of strips.
-
-      """)
-
-    showing = unhidden(saved_preview())
-    for name in ["Sofa", "Switch", "Keep up"] { expect showing.contains(">{name}<") }
-    expect obstacle_outlines(showing).size == 3
   })
 }
 
