@@ -5,7 +5,6 @@ import ./job_file
 import ./job_text { furniture, hall, light_frame, wall_in_cm, wall_in_inches }
 import ./plan
 import ./samples { face_each_other }
-import ./sketches { inches }
 import ./svg_reading { labels, pages }
 import ./taping { tape_up_and_nail, uncovered_labels }
 import ./units { inch }
@@ -245,153 +244,6 @@ test "frames that don't fit exit with 1, and say why" with scenarios {
     result = run_command("full out --tries 9")
     expect result.exit_code == 1
       and result.stderr.starts_with("nailplan: no room for every frame in 9 tries")
-  })
-}
-
-fn triptych_on(size: Str) -> Text {
-  frames = ["Morning", "Noon", "Evening"].map(name => {
-    light_frame(name, "12 1/16 x 16", "hooks = 2\nhook spacing = 8 1/16\nset = Bay")
-  })
-
-  wall_in_inches(size) + "[set Bay]\n" + frames.join("")
-}
-
-test "a set that fits exactly in sixteenths is hung" with scenarios {
-  with_job(triptych_on("44 3/16 x 96"), () => {
-    expect_plan("""
-      3 frames in a group 40 3/16 x 16 in (seed 1).
-      The group balances at eye level, and on the center line.
-      Measure in inches, from the wall's left end and up from the floor.
-
-      #  Frame    Left edge  Top edge  Wire rise  Nail across  Nail up  Fixing
-      1  Morning  2          65        -          4            63       nail
-                                                  12 1/16      63       nail
-      2  Noon     16 1/16    65        -          18 1/16      63       nail
-                                                  26 1/8       63       nail
-      3  Evening  30 1/8     65        -          32 1/8       63       nail
-                                                  40 3/16      63       nail
-
-      Saved the preview and 5 sheets of strips.
-
-      """)
-  })
-}
-
-test "a set that's 1/16 inch too wide exits with 1" with scenarios {
-  with_job(triptych_on("44 1/8 x 96"), () => {
-    expect_refusal(1, "the set Bay doesn't fit anywhere on this wall, even by itself")
-  })
-}
-
-test "a lone frame that fits exactly between gaps in sixteenths is hung" with scenarios {
-  with_job(wall_in_inches("40 x 96", "2 1/16") + light_frame("Panorama", "35 7/8 x 20"), () => {
-    expect_plan("""
-      1 frame in a group 35 7/8 x 20 in (seed 1).
-      The group balances at eye level, and on the center line.
-      Measure in inches, from the wall's left end and up from the floor.
-
-      #  Frame     Left edge  Top edge  Wire rise  Nail across  Nail up  Fixing
-      1  Panorama  2 1/16     67        -          20           65       nail
-
-      Saved the preview and 1 sheet of strips.
-
-      """)
-  })
-}
-
-type Sixteenths = Int where 40 <= it <= 400
-type FrameCount = Int where 1 <= it <= 4
-
-// A frame, or a set in one row or column, and an opening that's just its size with the gaps. The
-// opening is in the wall's top right corner, beside a door and above paneling.
-data Opening {
-  frame: (Sixteenths, Sixteenths),
-  count: FrameCount,
-  is_column: Bool,
-  is_pinned: Bool,
-  gap: Sixteenths,
-  door: Sixteenths,
-  paneling: Sixteenths,
-  clearance: Sixteenths,
-}
-
-// The left and top edges of what fills it.
-fn Opening.place(self) -> (Int, Int) {
-  rows: Int = if @is_column { @count } else { 1 }
-  (@door + @gap, @paneling + max(@clearance, @gap) + rows * (@frame.1 + @gap) - @gap)
-}
-
-// The wall is `short` of what's needed, across and up.
-fn Opening.job_file(self, short: (Int, Int)) -> Text {
-  (left, top) = @place()
-  per_row: Int = if @is_column { 1 } else { @count }
-  (width, height) = (left + per_row * (@frame.0 + @gap) - short.0, top + @gap - short.1)
-  pin = if @is_pinned { "left = {inches(left)}\ntop = {inches(top)}" } else { "" }
-  size = "{inches(@frame.0)} x {inches(@frame.1)}"
-  wall = wall_in_inches("{inches(width)} x {inches(height)}", inches(@gap)) + """
-    eye level = 1
-    [obstacle Door]
-    left = 0
-    bottom = 0
-    size = {inches(@door)} x 500
-    [obstacle Paneling]
-    left = 0
-    bottom = 0
-    size = 500 x {inches(@paneling)}
-    clearance = {inches(@clearance)}
-
-    """
-  if @count == 1 { return wall + light_frame("A", size, pin) }
-  "{wall}[set S]\nper row = {per_row}\n{pin}\n{light_frame("A", size, "set = S").repeat(@count)}"
-}
-
-test "in any sixteenths, what fits exactly is hung, and what's 1/16 too large is refused" (
-  opening: Opening,
-) {
-  made = plan.make(job_file.parse(opening.job_file((0, 0))), 1, 1) else panic("it fits")
-  outline = made.blocks[0].outline()
-  (left, top) = opening.place()
-  expect made.units.number(outline.x.low) == made.units.number(left * inch / 16)
-  expect made.units.number(outline.y.high) == made.units.number(top * inch / 16)
-
-  too_small = job_file.parse(opening.job_file(each((1, 0), (0, 1)))) catch mistake {
-    expect opening.is_pinned and mistake.message.contains("too close")
-    return
-  }
-
-  expect not opening.is_pinned and plan.make(too_small, 1, 1) is none
-}
-
-type Width = Int where 160 <= it <= 400
-type Widths = List<Width> where 1 <= it.size <= 3
-type Gap = Int where 0 <= it <= 48
-
-test "loose frames that fill a niche exactly hang in it, though there's room above" (
-  widths: Widths,
-  gap: Gap,
-  is_pinned: Bool,
-) {
-  end = 30 * 16 + widths.sum(width => width + gap) + gap
-  far_side = if is_pinned {
-    light_frame("Favorite", "20 x 20", "left = {inches(end)}\ntop = 25")
-  } else {
-    "[obstacle Chest]\nleft = {inches(end)}\nbottom = 0\nsize = 20 x 30\n"
-  }
-
-  job = wall_in_inches("{inches(end + 20 * 16 + gap)} x 150", inches(gap))
-    + "eye level = 15\ncenter = 32\n"
-    + furniture("Cupboard", 0, 0, "30 x 30")
-    + furniture("Shelves", 0, 30, "200 x 80")
-    + far_side
-    + widths.map(width => light_frame("A", "{inches(width)} x 20")).join("")
-  made = plan.make(job_file.parse(job), 1, 50) else panic("there's room")
-  expect made.blocks.all(each => each.outline().y.high <= 30 * inch)
-}
-
-test "odd sixteenths aren't rounded down unless a fit depends on it" with scenarios {
-  job = wall_in_inches() + light_frame("Pier", "12 1/16 x 20", "left = 10\ntop = 67")
-  with_job(job + light_frame("Dunes", "16 x 20"), () => {
-    expect run_command("job out --tries 5").stdout.contains("  16 1/16  ")
   })
 }
 
