@@ -3,7 +3,7 @@
 // The rest go from a job's text to its plan directly, which is quicker and gives exact lengths.
 import server/scenarios { CommandResult, read_file, run_command, write_file }
 import ./agreement
-import ./job_text { hall }
+import ./job_text { hall, light_frame, wall_in_inches }
 import ./svg_reading { labels, pages }
 import ./taping { uncovered_labels }
 
@@ -60,5 +60,14 @@ test "a job that can't be read exits with 2" with scenarios {
     result = run_command("bad out")
     expect result.exit_code == 2
       and result.stderr.starts_with(`nailplan: bad: line 17: "color" isn't`)
+  })
+}
+
+test "a misspelled setting or a decimal comma exits with 2, and is named" with scenarios {
+  (key, value) = each(("centre", "50"), ("studs", "60,5"))
+  with_job(wall_in_inches() + "{key} = {value}\n" + light_frame("Birch", "12 x 24"), () => {
+    result = run_command("job out")
+    expect result.exit_code == 2 and result.stdout == ""
+    expect result.stderr.starts_with("nailplan: job: line 6: \"{key}\"")
   })
 }

@@ -25,6 +25,27 @@ test "the plan says which way the group is pushed" with scenarios {
   })
 }
 
+test "two frames flank a television at its clearance" with scenarios {
+  job = wall_in_inches()
+    + furniture("Television", 50, 45, "20 x 24")
+    + "clearance = 4\n"
+    + light_frame("Birch", "12 x 24").repeat(2)
+  with_job(job, () => {
+    expect_plan("""
+      2 frames in a group 52 x 24 in (seed 1).
+      The group balances at eye level, and on the center line.
+      Measure in inches, from the wall's left end and up from the floor.
+
+      #  Frame  Left edge  Top edge  Wire rise  Nail across  Nail up  Fixing
+      1  Birch  34         69        -          40           67       nail
+      2  Birch  74         69        -          80           67       nail
+
+      Saved the preview and 2 sheets of strips.
+
+      """)
+  })
+}
+
 test "two frames stay together beside a post, though one on each side would balance better"
     with scenarios {
   job = wall_in_inches("62 x 77")

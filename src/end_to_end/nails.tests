@@ -1,7 +1,7 @@
 // Where the command puts each nail, which ones get anchors, and which would show.
 import server/scenarios { CommandResult, read_file, run_command }
 import ../job_text { hall, wall_in_cm, wall_in_inches }
-import ../main { saved_sheets, with_job }
+import ../main { expect_plan, saved_sheets, with_job }
 import ../taping { tape_up_and_nail }
 import ../units { inch }
 
@@ -41,6 +41,72 @@ test "the plan gives each nail, and warns of anchors" with scenarios {
 
         """,
     }
+  })
+}
+
+const wired_pier = wall_in_cm() + """
+  center = 120
+  eye level = 150
+  studs = 136
+
+  [frame Pier]
+  size = 50 x 60
+  weight = 7.5
+  drop = 20
+  hooks = 2
+  hook spacing = 20
+  wire span = 44
+  wire length = 50
+
+  """
+
+test "a lone frame that's 6 cm short of a stud stays centered, on two anchors" with scenarios {
+  with_job(wired_pier, () => {
+    expect_plan("""
+      1 frame in a group 50 x 60 cm (seed 1).
+      The group balances at eye level, and on the center line.
+      Measure in cm, from the wall's left end and up from the floor.
+
+      #  Frame  Left edge  Top edge  Wire rise  Nail across  Nail up  Fixing
+      1  Pier   95         180       9.1        110          169.1    ANCHOR
+                                                130          169.1    ANCHOR
+
+      Frame 1, Pier, needs 2 anchors: at 7.5 kg, it's over the limit of 7 kg.
+
+      Saved the preview and 1 sheet of strips.
+
+      """)
+  })
+}
+
+const marsh = wall_in_inches() + """
+  studs = 48, 61
+
+  [frame Marsh]
+  size = 30 x 20
+  weight = 15
+  drop = 3
+  hooks = 3
+  hook spacing = 12
+  hook length = 1/2
+
+  """
+
+test "a frame at the limit needs no anchor, and its nail in a stud is marked so" with scenarios {
+  with_job(marsh, () => {
+    expect_plan("""
+      1 frame in a group 30 x 20 in (seed 1).
+      The group balances at eye level, and on the center line.
+      Measure in inches, from the wall's left end and up from the floor.
+
+      #  Frame  Left edge  Top edge  Wire rise  Nail across  Nail up  Fixing
+      1  Marsh  45         67        -          48           64 1/2   stud
+                                                60           64 1/2   nail
+                                                72           64 1/2   nail
+
+      Saved the preview and 3 sheets of strips.
+
+      """)
   })
 }
 

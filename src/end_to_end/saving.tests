@@ -2,8 +2,8 @@
 // file of hers is tested in folder.tests.
 import sim
 import server/scenarios { check_concurrent, read_file, run_command, write_file }
-import ../job_text { hall, light_frame, lighthouse, wall_in_inches }
-import ../main { saved_pages, saved_preview, saved_sheets, with_job }
+import ../job_text { furniture, hall, light_frame, lighthouse, wall_in_inches }
+import ../main { expect_plan, saved_pages, saved_preview, saved_sheets, with_job }
 
 const longer_hall = hall + "[frame Dunes]\nsize = 90 x 30\nweight = 1\ndrop = 1"
 
@@ -122,6 +122,39 @@ test "her own page or logo with a drawing's name is kept, and the run exits with
     result = run_command("job out {options}")
     expect read_file("out/{name}") == contents
     expect result.exit_code == 3 and result.stdout == "" and result.stderr.contains(name)
+  })
+}
+
+test "her files whose names are only like a drawing's are kept beside the plan" with scenarios {
+  job = wall_in_inches()
+    + furniture("Sofa", 18, 0, "84 x 34")
+    + "clearance = 8\n"
+    + light_frame("Harbor", "24 x 36")
+  with_job(job, () => {
+    hers = ["out/sheet-1.svg", "out/sheet.html"]
+    for path in hers { write_file(path, "mine\n") }
+    expect_plan("""
+      1 frame in a group 24 x 36 in (seed 1).
+      The group balances 3 in above eye level, and on the center line.
+      Measure in inches, from the wall's left end and up from the floor.
+
+      #  Frame   Left edge  Top edge  Wire rise  Nail across  Nail up  Fixing
+      1  Harbor  48         78        -          60           76       nail
+
+      Saved the preview and 1 sheet of strips.
+
+      """)
+
+    for path in hers { expect read_file(path) == "mine\n" }
+  })
+}
+
+test "a job with no room exits with 1, even if her file is in the way" with scenarios {
+  with_job(wall_in_inches() + light_frame("Mural", "58 x 46").repeat(2), () => {
+    write_file("out/preview.svg", "mine\n")
+    result = run_command("job out")
+    expect result.exit_code == 1 and result.stdout == "" and result.stderr.contains("no room")
+    expect saved_drawings() == ["mine\n"]
   })
 }
 

@@ -1,6 +1,6 @@
 // How the command hangs a set. Pinned ones are in pins.tests.
 import server/scenarios
-import ../job_text { wall_in_inches }
+import ../job_text { light_frame, wall_in_inches }
 import ../main { expect_plan, expect_refusal, with_job }
 
 const bay = wall_in_inches() + """
@@ -51,6 +51,39 @@ test "a triptych hangs in order, and each of its wires has its own rise" with sc
         """,
       options: "--seed 7",
     )
+  })
+}
+
+const stairs = """
+  # The stairs
+  [Wall]
+  units = in
+  size = 120 x 96
+  Gap = 2  # or 3
+  weight limit = 15
+
+  [set Bay #2]
+  per row = 1
+
+  """
+
+test "a column hangs from the top, despite comments, capitals and a # in its name" with scenarios {
+  job = stairs
+    + light_frame("Dusk", "20 x 10", "set = Bay #2  # on top")
+    + light_frame("Dawn", "20 x 10", "set = Bay #2")
+  with_job(job, () => {
+    expect_plan("""
+      2 frames in a group 20 x 22 in (seed 1).
+      The group balances at eye level, and on the center line.
+      Measure in inches, from the wall's left end and up from the floor.
+
+      #  Frame  Left edge  Top edge  Wire rise  Nail across  Nail up  Fixing
+      1  Dusk   50         68        -          60           66       nail
+      2  Dawn   50         56        -          60           54       nail
+
+      Saved the preview and 2 sheets of strips.
+
+      """)
   })
 }
 
