@@ -4,7 +4,7 @@
 import ./geometry { Point, Rect }
 import ./paper { Area }
 import ./plan { Fixing, Nail }
-import ./sketches { Print, Sketch, name_of }
+import ./sketches { Print, Sketch, print_name }
 import ./svg_reading { between, boxes, labels, nail_marks }
 import ./tape_measure { measure, measure_with_unit }
 import ./taping { tape_up_and_nail }
@@ -15,7 +15,7 @@ const rounding = 1
 
 pub data Hung { number: Int, name: Text, print: Print, nails: List<Nail>, rise: Int, rect: Rect }
 
-fn is_near(a: Int, b: Int, tolerance: Int) -> Bool { (a - b).abs() <= tolerance + rounding }
+pub fn is_near(a: Int, b: Int, tolerance: Int) -> Bool { (a - b).abs() <= tolerance + rounding }
 
 // Returns the prints in the order of their numbers.
 pub fn hang_by_sheets(sketch: Sketch, units: Units, sheets: [Text]) -> List<Hung> {
@@ -25,7 +25,7 @@ pub fn hang_by_sheets(sketch: Sketch, units: Units, sheets: [Text]) -> List<Hung
 
   var group = List<Hung>()
   for index, print in sketch.prints {
-    name = name_of(index)
+    name = print_name(index)
     own = holes.filter(hole => hole.name == name)
     (number, first) = (own[0].number, own[0].nail.at)
     expect own.map(hole => (hole.number, hole.nail.at.x, hole.nail.at.y)) == List.filled_by(

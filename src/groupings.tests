@@ -1,8 +1,8 @@
 // Generated sets and a pin to add to a sketch, and what they call for, worked out without the
 // program's code.
-import ./agreement { Hung }
+import ./agreement { Hung, is_near }
 import ./geometry { Point, Rect }
-import ./sketches { Sketch, length, name_of }
+import ./sketches { Sketch, length, print_name }
 import ./units { Units }
 
 type SetNumber = Int where 0 <= it <= 1
@@ -30,7 +30,7 @@ pub fn Grouping.set_count(self, sketch: Sketch) -> Int {
 pub fn Grouping.job_file(self, sketch: Sketch, units: Units) -> Text {
   var text = sketch.job_file(units, wall_size)
   for index, set in @joins {
-    heading = "[frame {name_of(index)}]\n"
+    heading = "[frame {print_name(index)}]\n"
     if set is some(number) { text = text.replace(heading, "{heading}set = S{number}\n") }
   }
 
@@ -44,12 +44,12 @@ pub fn Grouping.job_file(self, sketch: Sketch, units: Units) -> Text {
   }
 
   (left, top) = @pin else return text
-  pinned = if @joins[0] is some(number) { "[set S{number}]\n" } else { "[frame {name_of(0)}]\n" }
+  pinned = if @joins[0] is some(number) { "[set S{number}]\n" } else { "[frame {print_name(0)}]\n" }
   text.replace(pinned, "{pinned}left = {length(left, units)}\ntop = {length(top, units)}\n")
 }
 
-// Halving a length, and the second model of a wire, can each be off by a micrometer.
-fn is_near(a: Int, b: Int) -> Bool { (a - b).abs() <= 2 }
+// Halving a length can be off by a micrometer.
+const halving = 1
 
 fn around(rects: [Rect]) -> Rect {
   xs = rects.flat_map(rect => [rect.x.low, rect.x.high]).sorted()
@@ -61,16 +61,16 @@ fn expect_shape(rects: [Rect], series: Series, gap: Int) {
   var above: Rect? = none
   for row in rects.chunks(series.per_row else rects.size) {
     band = around(row)
-    expect is_near(band.x.middle(), around(rects).x.middle())
-    if above is some(other) { expect is_near(other.y.low - band.y.high, gap) }
+    expect is_near(band.x.middle(), around(rects).x.middle(), halving)
+    if above is some(other) { expect is_near(other.y.low - band.y.high, gap, halving) }
     above = band
 
     for index, rect in row {
       if index > 0 { expect rect.x.low - row[index - 1].x.high == gap }
       expect match series.align else :middle {
-        :top => is_near(rect.y.high, band.y.high)
-        :middle => is_near(rect.y.middle(), band.y.middle())
-        :bottom => is_near(rect.y.low, band.y.low)
+        :top => is_near(rect.y.high, band.y.high, halving)
+        :middle => is_near(rect.y.middle(), band.y.middle(), halving)
+        :bottom => is_near(rect.y.low, band.y.low, halving)
       }
     }
   }
@@ -98,11 +98,11 @@ pub fn Grouping.expect_kept(self, group: [Hung], sketch: Sketch, units: Units) {
     for other in 0..index {
       if @joins[index] is not none and @joins[index] == @joins[other] { continue }
       space = space_between(outline, outlines[other])
-      expect space > gap or is_near(space, gap)
+      expect space > gap or is_near(space, gap, halving)
     }
   }
 
   if @pin is some((left, top)) {
-    expect outlines[0].x.low == left * tick and is_near(outlines[0].y.high, top * tick)
+    expect outlines[0].x.low == left * tick and is_near(outlines[0].y.high, top * tick, halving)
   }
 }

@@ -2,10 +2,10 @@ import ./block { Block }
 import ./job { Frame, Hanger, Job, Obstacle, Wall }
 import ./plan
 import ./samples {
-  Letter, NameLength, at, bare_wall, cm, frame, loose, name_of, obstacle, pin, set_of,
+  Letter, NameLength, at, bare_wall, cm, frame, loose, obstacle, pin, repeating_name, set_of,
 }
 import ./svg_reading {
-  boxes, labels, mark_areas, nail_marks, obstacle_outlines, outlines, strokes, unhidden,
+  boxes, do_overlap, labels, mark_areas, nail_marks, obstacle_outlines, outlines, strokes, unhidden,
 }
 
 fn drawn(wall: Wall, frames: [Frame]) -> Text { drawn_blocks(wall, loose(frames)) }
@@ -93,7 +93,7 @@ test "whatever a frame is called, its name stays inside it" (
   length: NameLength,
   width: Side,
 ) {
-  svg = drawn(bare_wall(400, 300), [frame(width, 60, name: name_of(letters, length))])
+  svg = drawn(bare_wall(400, 300), [frame(width, 60, name: repeating_name(letters, length))])
   [area] = boxes(svg, "#3b3631") else panic("one frame")
   [_number, name] = labels(svg).filter(each => area.top < each.y < area.top + area.height)
     else panic("a number and a name")
@@ -115,10 +115,6 @@ test "a set has an outline, which is over every frame and under every number, na
 
 fn is_inside(a: Area, b: Area) -> Bool {
   b.left <= a.left <= b.left + b.width - a.width and b.top <= a.top <= b.top + b.height - a.height
-}
-
-fn do_touch(a: Area, b: Area) -> Bool {
-  b.left - a.width < a.left < b.left + b.width and b.top - a.height < a.top < b.top + b.height
 }
 
 test "a pinned frame or set says so once, and nothing else does" {
@@ -158,9 +154,9 @@ fn expect_clear_tag(
   )
 
   [tag] = boxes(svg, "#fbe9f8") else panic("one tag")
-  [word] = labels(svg).filter(each => do_touch(each.area(), tag)) else panic("one word on it")
+  [word] = labels(svg).filter(each => do_overlap(each.area(), tag)) else panic("one word on it")
   expect word.text == "pinned" and is_inside(word.area(), tag)
-  expect not mark_areas(svg).any(mark => do_touch(mark, tag))
+  expect not mark_areas(svg).any(mark => do_overlap(mark, tag))
 }
 
 test "wherever its nails are, a pinned frame's tag is clear of every number, name and mark" (

@@ -71,7 +71,7 @@ pub type Letter = Int where 32 <= it <= 126
 pub type NameLength = Int where 1 <= it <= 40
 
 // The characters that markup escapes are swapped for others, so that a label reads as it prints.
-pub fn name_of(letters: [Letter; 3], length: NameLength) -> Text {
+pub fn repeating_name(letters: [Letter; 3], length: NameLength) -> Text {
   var name = ""
   for at in 0..length {
     letter = Char(u8(letters[at % 3]))

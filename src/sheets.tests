@@ -2,8 +2,8 @@ import ./geometry { Point }
 import ./job { Frame, Hanger, Job, Wall }
 import ./block { Placed }
 import ./plan { Hanging, Nail }
-import ./samples { Letter, NameLength, bare_wall, cm, frame, loose, name_of }
-import ./svg_reading { between, boxes, labels, nail_marks, strokes }
+import ./samples { Letter, NameLength, bare_wall, cm, frame, loose, repeating_name }
+import ./svg_reading { between, boxes, do_overlap, labels, nail_marks, strokes }
 import ./tape_measure { measure_with_unit }
 import ./taping { Hole, tape_up_and_nail, uncovered_labels }
 
@@ -160,16 +160,9 @@ test "whatever a frame is called, its label is whole and uncovered" (
   units: Units,
 ) {
   points = [first, first + 100 + apart].map(x => Point { x: x * mm, y: 1500 * mm })
-  made = plan_with_nails(points, units, name_of(letters, length))
+  made = plan_with_nails(points, units, repeating_name(letters, length))
   expect tape_up_and_nail(drawn(made)).map(hole => (hole.number, hole.nail.at))
     == [(1, points[0]), (2, points[1])]
-}
-
-fn overlap(a: Area, b: Area) -> Bool {
-  a.left < b.left + b.width
-    and b.left < a.left + a.width
-    and a.top < b.top + b.height
-    and b.top < a.top + a.height
 }
 
 fn inked_areas(sheet: Str) -> List<Area> {
@@ -182,13 +175,15 @@ fn inked_areas(sheet: Str) -> List<Area> {
 
 fn expect_nothing_overprinted(sheet: Str) {
   inked = inked_areas(sheet)
-  for index, area in inked { expect not inked[..index].any(other => overlap(area, other)) }
+  for index, area in inked {
+    expect not inked[..index].any(other => do_overlap(area, other))
+  }
 }
 
 fn expect_legible(words: Str, sheet: Str) {
   [found] = uncovered_labels(sheet).filter(each => each.text == words) else panic("one {words}")
   expect found.height >= 3 * mm
-  expect inked_areas(sheet).filter(area => overlap(area, found.area())) == [found.area()]
+  expect inked_areas(sheet).filter(area => do_overlap(area, found.area())) == [found.area()]
 }
 
 test "however short or crowded a piece is, its code can be read" (crowd: Crowd) {
@@ -250,7 +245,7 @@ test "nothing is overprinted if nails are 2.5 cm or more apart" (
     points.push(Point { x: x * mm, y: (1500 + lift) * mm })
   }
 
-  sheets = drawn(plan_with_nails(points, units, name_of(letters, length), fixing))
+  sheets = drawn(plan_with_nails(points, units, repeating_name(letters, length), fixing))
   for sheet in sheets { expect_nothing_overprinted(sheet) }
   expect tape_up_and_nail(sheets).map(hole => (hole.number, hole.nail.at))
     == List.filled_by(points.size, index => (index + 1, points[index]))
@@ -270,7 +265,8 @@ test "a warning is read at its own anchor, and overprints nothing" (
     if is_near_wood { near_wood.push(point) }
   }
 
-  sheets = drawn(plan_with_nails(points, units, name_of(letters, length), :anchor, near_wood))
+  sheets =
+    drawn(plan_with_nails(points, units, repeating_name(letters, length), :anchor, near_wood))
   for sheet in sheets { expect_nothing_overprinted(sheet) }
   expect tape_up_and_nail(sheets).filter(hole => hole.nail.may_hit_wood).map(hole => hole.nail.at)
     == near_wood

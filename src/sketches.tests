@@ -47,7 +47,7 @@ pub table weight_step(units: Units) -> Int {
   :metric   => 250_000
 }
 
-pub fn name_of(index: Int) -> Text { "Print {"ABCDEF"[index..index + 1]}" }
+pub fn print_name(index: Int) -> Text { "Print {"ABCDEF"[index..index + 1]}" }
 
 pub fn Print.spacing(self) -> Int {
   if @hooks == 1 { 0 } else { @width / (@hooks + 1) }
@@ -102,7 +102,7 @@ pub fn Sketch.job_file(self, units: Units, size: (Int, Int) = wall_size) -> Text
     text.add("studs = {length(stud, units)} every {length(stud_spacing, units)}\n")
   }
 
-  for index, print in @prints { text.add(print.section(name_of(index), units)) }
+  for index, print in @prints { text.add(print.section(print_name(index), units)) }
   text + """
     [obstacle Switch]
     left = {length(@switch.0, units)}

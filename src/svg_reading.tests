@@ -26,6 +26,10 @@ fn micrometers(millimeters: Str) -> Int {
 
 fn attribute(element: Str, name: Str) -> Int { micrometers(between(element, " {name}=\"", "\"")) }
 
+pub fn do_overlap(a: Area, b: Area) -> Bool {
+  b.left - a.width < a.left < b.left + b.width and b.top - a.height < a.top < b.top + b.height
+}
+
 pub fn boxes(svg: Str, fill: Str) -> List<Area> { boxes_with(svg, "fill=\"{fill}\"") }
 
 pub fn outlines(svg: Str) -> List<Area> {
