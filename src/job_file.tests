@@ -357,38 +357,6 @@ test "half a pin is refused, and so is any on a frame that's in a set" {
 
 type Sixteenths = Int where 32 <= it <= 200
 
-// A set of three and a frame fill the wall above a sofa, and the wall is `short` of what they need.
-fn tight_job(sizes: [Sixteenths; 5], short: (Int, Int)) -> Text {
-  [gap, width, height, sofa, extra] = sizes
-  top = sofa + gap + extra + height
-  frame = "[frame A]\nsize = {inches(width)} x {inches(height)}\nweight = 1\ndrop = 1\n"
-  """
-    [wall]
-    units = in
-    size = {inches(4 * width + 5 * gap - short.0)} x {inches(top + gap - short.1)}
-    eye level = 1
-    gap = {inches(gap)}
-    weight limit = 15
-    [obstacle Sofa]
-    left = 0
-    bottom = 0
-    size = 200 x {inches(sofa)}
-    clearance = {inches(gap + extra)}
-    [set Bay]
-    left = {inches(gap)}
-    top = {inches(top)}
-    {(frame + "set = Bay\n").repeat(3)}
-    {frame}
-    left = {inches(3 * width + 4 * gap)}
-    top = {inches(top)}
-    """
-}
-
-test "exactly the gap is fine in sixteenths of an inch too" (sizes: [Sixteenths; 5]) {
-  expect parse(tight_job(sizes, (0, 0))).blocks.size == 2
-  expect parse(tight_job(sizes, each((1, 0), (0, 1)))) fails Mistake { .. }
-}
-
 test "in sixteenths too, a wire that ends at its outer hooks is refused" (spacing: Sixteenths) {
   start = wall_lines.replace("cm", "in") + frame_lines
   hooks = "hooks = 3\nhook spacing = {inches(spacing)}\nwire length = {inches(2 * spacing + 8)}\n"

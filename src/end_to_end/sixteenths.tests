@@ -4,6 +4,7 @@ import ../job_file
 import ../job_text { furniture, light_frame, wall_in_inches }
 import ../main { expect_plan, expect_refusal, with_job }
 import ../plan
+import ../sections { Mistake }
 import ../sketches { inches }
 import ../units { inch }
 
@@ -68,8 +69,29 @@ test "odd sixteenths aren't rounded down unless a fit depends on it" with scenar
 type Sixteenths = Int where 40 <= it <= 400
 type FrameCount = Int where 1 <= it <= 4
 
-// A frame, or a set in one row or column, and an opening that's just its size with the gaps. The
-// opening is in the wall's top right corner, beside a door and above paneling.
+// The space in a wall's top right corner, above paneling and beside any door. It's in sixteenths.
+data Nook { gap: Int, door: Int?, paneling: Int, clearance: Int }
+
+// The left and top edges of something of this height that fills it.
+fn Nook.place(self, height: Int) -> (Int, Int) {
+  ((@door else 0) + @gap, @paneling + max(@clearance, @gap) + height)
+}
+
+// A wall whose nook is `short` of holding something of this size with its gaps, across and up.
+fn Nook.wall_for(self, size: (Int, Int), short: (Int, Int)) -> Text {
+  (left, top) = @place(size.1)
+  (width, height) = (left + size.0 + @gap - short.0, top + @gap - short.1)
+  door = @door.map(across => furniture("Door", 0, 0, "{inches(across)} x 500")) else ""
+  wall_in_inches("{inches(width)} x {inches(height)}", inches(@gap))
+    + "eye level = 1\n"
+    + door
+    + furniture("Paneling", 0, 0, "500 x {inches(@paneling)}")
+    + "clearance = {inches(@clearance)}\n"
+}
+
+fn pin_at(left: Int, top: Int) -> Text { "left = {inches(left)}\ntop = {inches(top)}\n" }
+
+// A frame, or a set in one row or column, and a nook beside a door that's just its size.
 data Opening {
   frame: (Sixteenths, Sixteenths),
   count: FrameCount,
@@ -81,34 +103,27 @@ data Opening {
   clearance: Sixteenths,
 }
 
-// The left and top edges of what fills it.
-fn Opening.place(self) -> (Int, Int) {
-  rows: Int = if @is_column { @count } else { 1 }
-  (@door + @gap, @paneling + max(@clearance, @gap) + rows * (@frame.1 + @gap) - @gap)
+fn Opening.nook(self) -> Nook {
+  Nook { gap: @gap, door: @door, paneling: @paneling, clearance: @clearance }
 }
 
-// The wall is `short` of what's needed, across and up.
-fn Opening.job_file(self, short: (Int, Int)) -> Text {
-  (left, top) = @place()
-  per_row: Int = if @is_column { 1 } else { @count }
-  (width, height) = (left + per_row * (@frame.0 + @gap) - short.0, top + @gap - short.1)
-  pin = if @is_pinned { "left = {inches(left)}\ntop = {inches(top)}" } else { "" }
-  size = "{inches(@frame.0)} x {inches(@frame.1)}"
-  wall = wall_in_inches("{inches(width)} x {inches(height)}", inches(@gap)) + """
-    eye level = 1
-    [obstacle Door]
-    left = 0
-    bottom = 0
-    size = {inches(@door)} x 500
-    [obstacle Paneling]
-    left = 0
-    bottom = 0
-    size = 500 x {inches(@paneling)}
-    clearance = {inches(@clearance)}
+// The width and height of what fills it.
+fn Opening.size(self) -> (Int, Int) {
+  (across, up): (Int, Int) = if @is_column { (1, @count) } else { (@count, 1) }
+  (across * (@frame.0 + @gap) - @gap, up * (@frame.1 + @gap) - @gap)
+}
 
-    """
+fn Opening.place(self) -> (Int, Int) { @nook().place(@size().1) }
+
+fn Opening.job_file(self, short: (Int, Int)) -> Text {
+  wall = @nook().wall_for(@size(), short)
+  (left, top) = @place()
+  pin = if @is_pinned { pin_at(left, top) } else { "" }
+  size = "{inches(@frame.0)} x {inches(@frame.1)}"
   if @count == 1 { return wall + light_frame("A", size, pin) }
-  "{wall}[set S]\nper row = {per_row}\n{pin}\n{light_frame("A", size, "set = S").repeat(@count)}"
+
+  per_row: Int = if @is_column { 1 } else { @count }
+  "{wall}[set S]\nper row = {per_row}\n{pin}{light_frame("A", size, "set = S").repeat(@count)}"
 }
 
 test "in any sixteenths, what fits exactly is hung, and what's 1/16 too large is refused" (
@@ -126,6 +141,24 @@ test "in any sixteenths, what fits exactly is hung, and what's 1/16 too large is
   }
 
   expect not opening.is_pinned and plan.make(too_small, 1, 1) is none
+}
+
+type FewSixteenths = Int where 32 <= it <= 200
+
+test "a pinned set and a pinned frame may fill the wall exactly, in any sixteenths" (
+  sizes: [FewSixteenths; 5],
+) {
+  [gap, width, height, paneling, extra] = sizes
+  nook = Nook { gap, door: none, paneling, clearance: gap + extra }
+  (left, top) = nook.place(height)
+  frame = "[frame A]\nsize = {inches(width)} x {inches(height)}\nweight = 1\ndrop = 1\n"
+  pinned = "[set Bay]\n{pin_at(left, top)}"
+    + "{frame}set = Bay\n".repeat(3)
+    + "{frame}{pin_at(left + 3 * (width + gap), top)}"
+
+  size: (Int, Int) = (4 * width + 3 * gap, height)
+  expect job_file.parse(nook.wall_for(size, (0, 0)) + pinned).blocks.size == 2
+  expect job_file.parse(nook.wall_for(size, each((1, 0), (0, 1))) + pinned) fails Mistake { .. }
 }
 
 type Width = Int where 160 <= it <= 400
