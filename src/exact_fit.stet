@@ -1,8 +1,9 @@
 // Finds whether rounding a job's lengths has closed a space that its frames fill exactly.
-import ./geometry { Axis, Rect }
+import ./geometry { Axis }
 import ./job { Job }
 import ./layout { Layout }
-import ./spots { Neighbor, Surroundings }
+import ./neighbors { Neighbor }
+import ./spots { Surroundings }
 
 // The two are readings of one job file.
 pub fn is_lost(nearest: Job, rounded_down: Job) -> Bool {
@@ -40,12 +41,7 @@ fn runs(job: Job, axis: Axis) -> List<Int> {
 // The room between any two of the wall's edges, its obstacles and its pins.
 fn spaces(job: Job, axis: Axis) -> List<Int> {
   var around = Surroundings.of(Layout.new(job.wall))
-  for block in job.blocks {
-    corner = block.pinned_corner() else continue
-    rect = Rect.at(corner, block.width, block.height)
-    around.blockers.push(Neighbor { rect, margin: job.wall.gap })
-  }
-
+  around.blockers.append(job.blocks.filter_map(block => Neighbor.of_pinned(block, job.wall)))
   flanks = around.blockers.map(each => each.flanks(axis, 0))
   starts = [around.room.on(axis).low] + flanks.map(each => each[1])
   ends = [around.room.on(axis).high] + flanks.map(each => each[0])

@@ -2,6 +2,7 @@ import ./block { Block }
 import ./geometry { Point }
 import ./job { Obstacle, Wall }
 import ./samples { at, bare_wall, face_each_other, cm, frame, obstacle, pin }
+import ./units { mm }
 
 // Hangs a 20 cm square at each corner that has room. The eye is at (100, 100).
 fn squares(loose: [Point], pinned: [(Int, Int)] = [], obstacles: [Obstacle] = []) -> Layout {

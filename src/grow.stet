@@ -5,6 +5,7 @@ import ./block { Block, PlacedBlock }
 import ./geometry { Axis, Point, Rect }
 import ./job { Frame, Wall, stud_at, stud_reach, stud_width }
 import ./layout { Layout }
+import ./neighbors { centerpieces }
 import ./spots { Surroundings }
 import ./units { Length, mm }
 
@@ -252,7 +253,7 @@ fn nudge_onto_stud(edit layout: Layout) {
 fn shift(edit layout: Layout, by: Point) -> Bool {
   claim layout.wall == old layout.wall and layout.blocks() == (old layout).blocks()
 
-  opens_a_gap = spots.centerpieces(layout.wall).any(centerpiece => {
+  opens_a_gap = centerpieces(layout.wall).any(centerpiece => {
     layout.placed
       .map(each => each.outline())
       .any(rect => centerpiece.is_beside(rect) and not centerpiece.is_beside(rect.plus(by)))

@@ -3,7 +3,8 @@ import ./block { Block }
 import ./geometry { Axis, Edges, Rect, are_apart }
 import ./job { Wall }
 import ./layout { suits }
-import ./spots { Neighbor }
+import ./neighbors { Neighbor }
+import ./spots
 
 // The pin has to move along `axis`, to be `margin` from what `name` names.
 pub data Clash { axis: Axis, name: Text, margin: Int }
@@ -28,28 +29,23 @@ pub fn find_clash(wall: Wall, block: Block, others: [Block]) -> Clash? {
       }
     }
 
-  rect = try pinned_outline(block)
+  rect = (try Neighbor.of_pinned(block, wall)).rect
   room = spots.room_on(wall)
   if crossed_edge(rect, room) is some((axis, name)) {
     return Clash { axis, name, margin: wall.gap }
   }
 
   for obstacle in wall.obstacles {
-    neighbor = Neighbor { rect: obstacle.rect, margin: wall.margin(obstacle) }
+    neighbor = Neighbor.of_obstacle(obstacle, wall)
     if clash_with(rect, neighbor, obstacle.name, room) is some(clash) { return clash }
   }
 
   for other in others {
-    outline = pinned_outline(other) else continue
-    neighbor = Neighbor { rect: outline, margin: wall.gap }
+    neighbor = Neighbor.of_pinned(other, wall) else continue
     if clash_with(rect, neighbor, other.title(), room) is some(clash) { return clash }
   }
 
   none
-}
-
-fn pinned_outline(block: Block) -> Rect? {
-  Rect.at(try block.pinned_corner(), block.width, block.height)
 }
 
 fn crossed_edge(rect: Rect, room: Rect) -> (Axis, Text)? {

@@ -3,21 +3,10 @@ import ./block { Block }
 import ./geometry { Axis, Point, Rect, Span }
 import ./job { Wall }
 import ./layout { Layout }
-
-// Something that frames keep `margin` away from.
-pub data Neighbor { rect: Rect, margin: Int }
+import ./neighbors { Neighbor, centerpieces, is_a_good_part, obstacles_on }
 
 // `blockers` are all that's on the wall. New blocks line up beside the `companions`.
 pub data Surroundings { room: Rect, blockers: List<Neighbor>, companions: List<Neighbor> }
-
-fn obstacles_on(wall: Wall) -> List<Neighbor> {
-  wall.obstacles.map(each => Neighbor { rect: each.rect, margin: wall.margin(each) })
-}
-
-// A television or a window that covers the eye point is the group's centerpiece.
-pub fn centerpieces(wall: Wall) -> List<Neighbor> {
-  obstacles_on(wall).filter(each => each.rect.has(wall.eye))
-}
 
 // The part of the wall that's at least the gap from its edges.
 pub fn room_on(wall: Wall) -> Rect {
@@ -44,27 +33,12 @@ pub fn Surroundings.of(layout: Layout) -> Surroundings {
   }
 
   wall = layout.wall
-  outlines = layout.placed.map(each => Neighbor { rect: each.outline(), margin: wall.gap })
+  outlines = layout.placed.map(each => Neighbor.of_block(each.block, each.corner, wall))
   Surroundings {
     room: room_on(wall),
     blockers: outlines + obstacles_on(wall),
     companions: outlines + centerpieces(wall),
   }
-}
-
-fn share_a_good_part(a: Span, b: Span) -> Bool { 3 * a.overlap(b) >= min(a.size(), b.size()) }
-
-// Whether `rect` is exactly its margin away, along a good part of an edge.
-pub fn Neighbor.is_beside(self, rect: Rect) -> Bool {
-  Axis.all.any(across => {
-    rect.on(across).distance(@rect.on(across)) == @margin
-      and share_a_good_part(rect.on(across.other()), @rect.on(across.other()))
-  })
-}
-
-// The two places along an axis where something of this size is exactly its margin away.
-pub fn Neighbor.flanks(self, axis: Axis, size: Int) -> [Int; 2] {
-  [@rect.on(axis).low - @margin - size, @rect.on(axis).high + @margin]
 }
 
 spec fn Surroundings.are_stops(
@@ -108,7 +82,8 @@ pub fn Surroundings.beside_group(self, block: Block, lefts: [Int]) -> List<Point
         starts.extend([edge.low, edge.middle() - size / 2, edge.high - size])
         if along is :x { starts.extend(lefts) }
         for start in starts {
-          if share_a_good_part(edge, Span.starting(start, size)) {
+          side = Span.starting(start, size)
+          if is_a_good_part(edge.overlap(side), edge, side) {
             corners.push(Point.along(along, start, fixed))
           }
         }
@@ -173,17 +148,6 @@ pub fn Surroundings.anywhere(self, block: Block, focus: Point, lefts: [Int]) -> 
   corners
 }
 
-// The length of edge that faces something across exactly its margin, less the length that faces
-// something across a strip that's a little too wide, which is what makes gaps look uneven.
 pub fn Surroundings.neatness(self, rect: Rect) -> Int {
-  var total = 0
-  for companion in @companions {
-    for across in Axis.all {
-      shared = rect.on(across.other()).overlap(companion.rect.on(across.other()))
-      extra = rect.on(across).distance(companion.rect.on(across)) - companion.margin
-      if extra == 0 { total += shared } else if 0 < extra < 2 * companion.margin { total -= shared }
-    }
-  }
-
-  total
+  @companions.sum(companion => companion.neatness(rect))
 }
