@@ -25,9 +25,7 @@ data Taste {
 // Returns none if the frames didn't all fit this time.
 pub fn arrange(wall: Wall, blocks: [Block], edit rng: Rng) -> Layout? {
   require blocks.size > 0
-  claim if result is some(layout) {
-    layout.wall == wall and is_permutation(layout.blocks(), blocks)
-  }
+  claim if result is some(layout) { layout.hangs(wall, blocks) }
 
   if blocks.size > 1 { return grow_about_eye(wall, blocks, edit rng) }
 
@@ -40,9 +38,7 @@ pub fn arrange(wall: Wall, blocks: [Block], edit rng: Rng) -> Layout? {
 
 fn grow_about_eye(wall: Wall, blocks: [Block], edit rng: Rng) -> Layout? {
   require blocks.size > 0
-  claim if result is some(layout) {
-    layout.wall == wall and is_permutation(layout.blocks(), blocks)
-  }
+  claim if result is some(layout) { layout.hangs(wall, blocks) }
 
   order = hanging_order(wall, blocks, edit rng)
   taste = Taste.draw(wall.eye, order, edit rng)
@@ -151,7 +147,7 @@ fn Taste.draw(eye: Point, order: [Block], edit rng: Rng) -> Taste {
 }
 
 fn grow(wall: Wall, order: [Block], taste: Taste, edit rng: Rng) -> Layout? {
-  claim if result is some(layout) { layout.wall == wall and layout.blocks() == order }
+  claim if result is some(layout) { layout.hangs_in_order(wall, order) }
 
   // The first block has nothing to balance, and its starting point is random already.
   opening = Taste { ..taste, focus: taste.start, balance_cost: 0.0, whim: 0.0 }
@@ -212,7 +208,7 @@ fn choose_spot(layout: Layout, block: Block, taste: Taste, edit rng: Rng) -> Poi
 
 // Slides the group as far toward the eye point as the wall allows, but never off a stud.
 pub fn recenter(edit layout: Layout) {
-  claim layout.wall == old layout.wall and layout.blocks() == (old layout).blocks()
+  claim layout.hangs_in_order(old layout.wall, (old layout).blocks())
 
   is_on_stud = layout.placed.any(each => stud_grip(layout.wall, each.block, each.corner.x) > 0.0)
   if not is_on_stud { slide(edit layout, :x) }
@@ -220,7 +216,7 @@ pub fn recenter(edit layout: Layout) {
 }
 
 fn slide(edit layout: Layout, axis: Axis) {
-  claim layout.wall == old layout.wall and layout.blocks() == (old layout).blocks()
+  claim layout.hangs_in_order(old layout.wall, (old layout).blocks())
 
   var remaining = layout.wall.eye.on(axis) - Mass.of(layout.rects()).center().on(axis)
   var step = remaining
@@ -235,7 +231,7 @@ fn slide(edit layout: Layout, axis: Axis) {
 
 // Moves a lone block sideways to the best stud that's worth the detour, if there's room.
 fn nudge_onto_stud(edit layout: Layout) {
-  claim layout.wall == old layout.wall and layout.blocks() == (old layout).blocks()
+  claim layout.hangs_in_order(old layout.wall, (old layout).blocks())
 
   [PlacedBlock { block, corner }] = layout.placed else panic("a lone block")
   near = stud_lefts(layout.wall, block).filter(left => (left - corner.x).abs() <= least_stud_detour)
@@ -251,7 +247,7 @@ fn nudge_onto_stud(edit layout: Layout) {
 // Moves the group unless it's pinned or blocked, or a block would leave a centerpiece's side.
 // Returns whether it moved.
 fn shift(edit layout: Layout, by: Point) -> Bool {
-  claim layout.wall == old layout.wall and layout.blocks() == (old layout).blocks()
+  claim layout.hangs_in_order(old layout.wall, (old layout).blocks())
 
   opens_a_gap = centerpieces(layout.wall).any(centerpiece => {
     layout.placed

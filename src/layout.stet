@@ -78,6 +78,15 @@ pub fn Layout.with_studs(self, studs: [Length]) -> Layout {
 
 pub fn Layout.blocks(self) -> List<Block> { @placed.map(each => each.block) }
 
+// It has this wall, and each of these blocks exactly once.
+pub spec fn Layout.hangs(self, wall: Wall, blocks: [Block]) -> Bool {
+  @wall == wall and is_permutation(@blocks(), blocks)
+}
+
+pub spec fn Layout.hangs_in_order(self, wall: Wall, blocks: [Block]) -> Bool {
+  @wall == wall and @blocks() == blocks
+}
+
 // Each frame's own rectangle.
 pub fn Layout.rects(self) -> List<Rect> {
   var rects = List<Rect>()

@@ -34,9 +34,7 @@ proof fn pins_leave_room(fit: Layout, pinned: Layout, blocks: [Block]) {
 // Hangs one block in each of its openings, and the other where it then suits best. There are no
 // arrangements unless exactly two are unpinned.
 pub fn arrangements(wall: Wall, blocks: [Block]) -> List<Layout> {
-  claim every layout in result {
-    layout.wall == wall and is_permutation(layout.blocks(), blocks)
-  }
+  claim every layout in result { layout.hangs(wall, blocks) }
 
   claim every fit: Layout {
     if is_fit(fit, wall, blocks) { result.size > 0 }
@@ -69,7 +67,7 @@ pub fn arrangements(wall: Wall, blocks: [Block]) -> List<Layout> {
 
 fn hang_pins(wall: Wall, blocks: [Block]) -> Layout? {
   claim if result is some(pinned) {
-    pinned.wall == wall and pinned.blocks() == blocks.filter(block => block.pin is not none)
+    pinned.hangs_in_order(wall, blocks.filter(block => block.pin is not none))
   }
 
   claim every fit: Layout {
@@ -96,7 +94,7 @@ fn hang_pins(wall: Wall, blocks: [Block]) -> Layout? {
 fn add_both(pinned: Layout, first: Block, second: Block) -> List<Layout> {
   proved require first.pin is none and second.pin is none
   claim every layout in result {
-    layout.wall == pinned.wall and layout.blocks() == pinned.blocks() + [first, second]
+    layout.hangs_in_order(pinned.wall, pinned.blocks() + [first, second])
   }
 
   claim every p: Point {

@@ -9,9 +9,7 @@ import ./pair
 
 // Each attempt has its own generator, so more tries only ever add to the same arrangements.
 pub fn attempt(job: Job, seed: Int, index: Int) -> Layout? {
-  claim if result is some(layout) {
-    layout.wall == job.wall and is_permutation(layout.blocks(), job.blocks)
-  }
+  claim if result is some(layout) { layout.hangs(job.wall, job.blocks) }
 
   var rng = random.stream(seed, index)
   grow.arrange(job.wall, job.blocks, edit rng)
@@ -30,9 +28,7 @@ fn rank(layout: Layout) -> (Int, Int) { (groups.count(layout), imbalance(layout)
 
 // Returns none only if no attempt found room for every frame.
 fn best_attempt(job: Job, seed: Int, tries: Size) -> Layout? {
-  claim if result is some(best) {
-    best.wall == job.wall and is_permutation(best.blocks(), job.blocks)
-  }
+  claim if result is some(best) { best.hangs(job.wall, job.blocks) }
 
   claim if result is some(best) {
     any index in 0..tries { attempt(job, seed, index) == best }
@@ -45,9 +41,7 @@ fn best_attempt(job: Job, seed: Int, tries: Size) -> Layout? {
   var best: Layout? = none
   for index in 0..tries {
     // Whichever attempt is kept, it hangs this job's blocks on its wall.
-    invariant if best is some(kept) {
-      kept.wall == job.wall and is_permutation(kept.blocks(), job.blocks)
-    }
+    invariant if best is some(kept) { kept.hangs(job.wall, job.blocks) }
 
     layout = attempt(job, seed, index) else continue
     if best is some(kept) and rank(kept) <= rank(layout) { continue }
@@ -60,9 +54,7 @@ fn best_attempt(job: Job, seed: Int, tries: Size) -> Layout? {
 // Studs draw heavy frames to them, which can leave no room for the rest. If that spoils every
 // attempt, they're all made again without regard to studs.
 fn best_random_layout(job: Job, seed: Int, tries: Size) -> Layout? {
-  claim if result is some(best) {
-    best.wall == job.wall and is_permutation(best.blocks(), job.blocks)
-  }
+  claim if result is some(best) { best.hangs(job.wall, job.blocks) }
 
   claim match best_attempt(job, seed, tries) {
     some(best) => result == best
@@ -81,9 +73,7 @@ fn best_random_layout(job: Job, seed: Int, tries: Size) -> Layout? {
 
 // Every attempt may put one of two blocks in the other's way, so then all their places are tried.
 pub fn best_layout(job: Job, seed: Int, tries: Size) -> Layout? {
-  claim if result is some(best) {
-    best.wall == job.wall and is_permutation(best.blocks(), job.blocks)
-  }
+  claim if result is some(best) { best.hangs(job.wall, job.blocks) }
 
   claim match best_random_layout(job, seed, tries) {
     some(best) => result == best
