@@ -1,6 +1,6 @@
 // A hanging job: the wall, the things in the way, and the frames.
 import ./block { Block, frames_of }
-import ./geometry { Axis, Point, Rect }
+import ./geometry { Point, Rect }
 import ./units { Length, Units, Weight, inch, mm }
 import ./wire { Wire }
 
@@ -92,10 +92,6 @@ pub fn Frame.of(name: Str, width: Length, height: Length, weight: Weight, hanger
 
 // How far below the frame's top its nails go.
 pub fn Frame.nail_drop(self) -> Int { @hanger.drop - @wire_rise - @hanger.hook_length }
-
-pub fn Frame.size(self, axis: Axis) -> Int {
-  if axis is :x { @width } else { @height }
-}
 
 // How far a hook's nail is from the frame's left edge.
 pub fn Frame.nail_offset(self, hook: Int) -> Int {
