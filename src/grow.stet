@@ -2,15 +2,12 @@
 import random { Rng }
 import ./balance { Mass, distance }
 import ./block { Block, PlacedBlock }
-import ./geometry { Axis, Point, Rect }
-import ./job { Frame, Wall, stud_at, stud_reach, stud_width }
+import ./geometry { Point, Rect }
+import ./job { Wall }
 import ./layout { Layout }
-import ./neighbors { centerpieces }
+import ./sliding
 import ./spots { Surroundings }
-import ./units { Length, mm }
-
-// Even a lone frame or set moves this far to reach a stud.
-const least_stud_detour = 50 * mm
+import ./stud_seeking { least_stud_detour, seeks_studs, stud_grip, stud_lefts }
 
 // What one arrangement aims for. Each draws its own, so that they differ.
 data Taste {
@@ -32,7 +29,7 @@ pub fn arrange(wall: Wall, blocks: [Block], edit rng: Rng) -> Layout? {
   // A lone block shows any offset, so it finds its place before it looks for a stud.
   centered = try grow_about_eye(wall.without_studs(), blocks, edit rng)
   var layout = centered.with_studs(wall.studs)
-  nudge_onto_stud(edit layout)
+  sliding.nudge_onto_stud(edit layout)
   layout
 }
 
@@ -47,7 +44,7 @@ fn grow_about_eye(wall: Wall, blocks: [Block], edit rng: Rng) -> Layout? {
   corner = Point { x: rng.below(2) * wall.width, y: rng.below(2) * wall.height }
   packed = Taste { ..taste, focus: corner, start: corner, balance_cost: 0.0 }
   var layout = try (grow(wall, order, taste, edit rng) else grow(wall, order, packed, edit rng))
-  recenter(edit layout)
+  sliding.recenter(edit layout)
   layout
 }
 
@@ -77,45 +74,6 @@ fn hanging_order(wall: Wall, blocks: [Block], edit rng: Rng) -> List<Block> {
 }
 
 fn area(block: Block) -> F64 { F64(block.width) * F64(block.height) }
-
-fn seeks_studs(wall: Wall, block: Block) -> Bool {
-  wall.studs.size > 0 and block.members.any(each => wall.is_heavy(each.frame))
-}
-
-// How well studs hold a frame whose left edge is at `left`. It's 0 if no nail is in a stud, and 1
-// if each is in the middle of one.
-fn frame_grip(studs: [Length], frame: Frame, left: Int) -> F64 {
-  var grip = 0.0
-  for hook in 0..frame.hanger.hooks {
-    x = left + frame.nail_offset(hook)
-    if stud_at(studs, x) is some(stud) { grip += 1.0 - F64((stud - x).abs()) / F64(stud_width) }
-  }
-
-  grip / F64(frame.hanger.hooks)
-}
-
-// Each heavy frame of a set counts for as much as it would alone.
-fn stud_grip(wall: Wall, block: Block, left: Int) -> F64 {
-  if not seeks_studs(wall, block) { return 0.0 }
-
-  behind = wall.studs.filter(stud => left - stud_reach <= stud <= left + block.width + stud_reach)
-  block.members.sum(each => {
-    if wall.is_heavy(each.frame) {
-      frame_grip(behind, each.frame, left + each.corner.x)
-    } else {
-      0.0
-    }
-  })
-}
-
-// The places for a block's left edge that put a nail of a heavy frame in the middle of a stud.
-fn stud_lefts(wall: Wall, block: Block) -> List<Int> {
-  offsets = block.members.filter(each => wall.is_heavy(each.frame)).flat_map(each => {
-    List.filled_by(each.frame.hanger.hooks, hook => each.corner.x + each.frame.nail_offset(hook))
-  })
-
-  wall.studs.flat_map(stud => offsets.map(offset => stud - offset))
-}
 
 fn Taste.plain(eye: Point) -> Taste {
   Taste {
@@ -204,56 +162,4 @@ fn choose_spot(layout: Layout, block: Block, taste: Taste, edit rng: Rng) -> Poi
   })
 
   corners[try costs.find_min_by(cost => cost)]
-}
-
-// Slides the group as far toward the eye point as the wall allows, but never off a stud.
-pub fn recenter(edit layout: Layout) {
-  claim layout.hangs_in_order(old layout.wall, (old layout).blocks())
-
-  is_on_stud = layout.placed.any(each => stud_grip(layout.wall, each.block, each.corner.x) > 0.0)
-  if not is_on_stud { slide(edit layout, :x) }
-  slide(edit layout, :y)
-}
-
-fn slide(edit layout: Layout, axis: Axis) {
-  claim layout.hangs_in_order(old layout.wall, (old layout).blocks())
-
-  var remaining = layout.wall.eye.on(axis) - Mass.of(layout.rects()).center().on(axis)
-  var step = remaining
-  while step != 0 and remaining != 0 {
-    if step.abs() <= remaining.abs() and shift(edit layout, Point.along(axis, step, 0)) {
-      remaining -= step
-    } else {
-      step /= 2
-    }
-  }
-}
-
-// Moves a lone block sideways to the best stud that's worth the detour, if there's room.
-fn nudge_onto_stud(edit layout: Layout) {
-  claim layout.hangs_in_order(old layout.wall, (old layout).blocks())
-
-  [PlacedBlock { block, corner }] = layout.placed else panic("a lone block")
-  near = stud_lefts(layout.wall, block).filter(left => (left - corner.x).abs() <= least_stud_detour)
-  lefts = ([corner.x] + near).sorted_by(left => {
-    F64((left - corner.x).abs()) - F64(least_stud_detour) * stud_grip(layout.wall, block, left)
-  })
-
-  for left in lefts {
-    if shift(edit layout, Point { x: left - corner.x, y: 0 }) { return }
-  }
-}
-
-// Moves the group unless it's pinned or blocked, or a block would leave a centerpiece's side.
-// Returns whether it moved.
-fn shift(edit layout: Layout, by: Point) -> Bool {
-  claim layout.hangs_in_order(old layout.wall, (old layout).blocks())
-
-  opens_a_gap = centerpieces(layout.wall).any(centerpiece => {
-    layout.placed
-      .map(each => each.outline())
-      .any(rect => centerpiece.is_beside(rect) and not centerpiece.is_beside(rect.plus(by)))
-  })
-
-  not opens_a_gap and layout.shift(by)
 }

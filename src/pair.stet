@@ -4,6 +4,7 @@ import ./geometry { Edges, Point, are_apart }
 import ./grow
 import ./job { Wall }
 import ./layout { Layout }
+import ./sliding
 import ./spots { Surroundings }
 
 // Whether `fit` is a way to hang these blocks, of which exactly two aren't pinned.
@@ -115,7 +116,7 @@ fn add_both(pinned: Layout, first: Block, second: Block) -> List<Layout> {
     var begun = copy pinned
     begun.add(first, corner)
     var layout = grow.add_plainly(begun, second) else continue
-    grow.recenter(edit layout)
+    sliding.recenter(edit layout)
     layouts.push(layout)
   }
 
