@@ -1,4 +1,4 @@
-// What is arranged as one piece: a loose frame, or a whole set.
+// What is arranged as a whole: a loose frame, or a whole set.
 import ./balance
 import ./geometry { Axis, Edges, Point, Rect, are_apart, is_within }
 import ./job { Frame }
@@ -117,6 +117,8 @@ pub fn Block.pinned_corner(self) -> Point? {
   pin = try @pin
   Point { x: pin.left, y: pin.top - @height }
 }
+
+pub fn Block.area(self) -> F64 { F64(@width) * F64(@height) }
 
 pub fn Block.size(self, axis: Axis) -> Int {
   if axis is :x { @width } else { @height }

@@ -1,3 +1,4 @@
+import ./geometry { Rect }
 import ./job { Frame, Hanger }
 import ./samples { at, bare_wall, cm, face_each_other, frame, loose, obstacle, pin, set_of }
 import ./units { Length }

@@ -1,11 +1,11 @@
 // A search for two unpinned blocks that can't miss a fit.
 import ./block { Block, PlacedBlock }
 import ./geometry { Edges, Point, are_apart }
-import ./grow
 import ./job { Wall }
 import ./layout { Layout }
 import ./sliding
 import ./spots { Surroundings }
+import ./taste { Taste, choose_spot }
 
 // Whether `fit` is a way to hang these blocks, of which exactly two aren't pinned.
 pub spec fn is_fit(fit: Layout, wall: Wall, blocks: [Block]) -> Bool {
@@ -113,9 +113,11 @@ fn add_both(pinned: Layout, first: Block, second: Block) -> List<Layout> {
       }
     }
 
-    var begun = copy pinned
-    begun.add(first, corner)
-    var layout = grow.add_plainly(begun, second) else continue
+    var layout = copy pinned
+    layout.add(first, corner)
+    spot =
+      choose_spot(layout, second, Taste.plain(layout.wall.eye), chance: () => 0.0) else continue
+    layout.add(second, spot)
     sliding.recenter(edit layout)
     layouts.push(layout)
   }
