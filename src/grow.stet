@@ -5,7 +5,6 @@ import ./geometry { Point }
 import ./job { Wall }
 import ./layout { Layout }
 import ./sliding
-import ./spots { Surroundings }
 import ./stud_seeking { seeks_studs }
 import ./taste { Taste, choose_spot }
 
@@ -36,11 +35,6 @@ fn grow_about_eye(wall: Wall, blocks: [Block], edit rng: Rng) -> Layout? {
   var layout = try (grow(wall, order, taste, edit rng) else grow(wall, order, packed, edit rng))
   sliding.recenter(edit layout)
   layout
-}
-
-pub fn fits_alone(wall: Wall, block: Block) -> Bool {
-  empty = Layout.new(wall)
-  Surroundings.of(empty).anywhere(block, wall.eye, []).any(corner => empty.has_room(block, corner))
 }
 
 // Pinned blocks go first, so that the rest gather around them. Those with heavy frames are next,

@@ -1,6 +1,7 @@
 import ./geometry { Rect }
 import ./job { Frame, Hanger }
 import ./samples { at, bare_wall, cm, face_each_other, frame, loose, obstacle, pin, set_of }
+import ./spots { Surroundings }
 import ./units { Length }
 
 type Seed = Int where 0 <= it < 1000
@@ -71,6 +72,7 @@ test "on an open wall, each frame is exactly one gap from an earlier one" (
 }
 
 type Reach = Int where 1 <= it <= 80
+type Clearance = Int where 0 <= it <= 8
 type Kilograms = Int where 1 <= it <= 14
 type Group = List<(Side, Side, Kilograms)> where 1 <= it.size <= 6
 
@@ -117,25 +119,6 @@ test "whatever is in the way, studs move a lone frame 5 cm at most, and only ont
   expect moved.y == unmoved.y and (moved.x.low - unmoved.x.low).abs() <= 5 * cm
   nails = List.filled_by(hooks, hook => moved.x.low + heavy.nail_offset(hook))
   expect moved == unmoved or nails.any(x => wall.studs.any(middle => middle == x))
-}
-
-type Cell = Int where 0 <= it <= 30
-type Cells = Int where 1 <= it <= 12
-type Clearance = Int where 0 <= it <= 8
-
-// Every measurement is in whole centimeters, so trying each of those leaves out no place that fits.
-test "a frame is said to fit nowhere only if that's so" (
-  things: [(Cell, Cell, Cells, Cells, Clearance); 3],
-  width: Cells,
-  height: Cells,
-) {
-  obstacles =
-    things.map(((x, y, across, up, clearance)) => obstacle(at(x, y), across, up, clearance))
-  wall = Wall { ..bare_wall(32, 40), obstacles }
-  lone = Block.of_frame(frame(width, height))
-  empty = Layout.new(wall)
-  corners = List.filled_by(32 * 40, cell => at(cell % 32, cell / 32))
-  expect fits_alone(wall, lone) == corners.any(corner => empty.has_room(lone, corner))
 }
 
 fn layout_of(wall: Wall, blocks: [Block], seed: Int) -> Layout {

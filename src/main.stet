@@ -4,11 +4,11 @@ import io
 import system
 import ./drawings
 import ./folder
-import ./grow
 import ./job { Job }
 import ./job_file
 import ./plan
 import ./report
+import ./search
 
 type Tries = Int where 1 <= it <= 1_000_000
 
@@ -46,7 +46,7 @@ fn read_job(file: cli.File) -> Job {
 }
 
 fn why_no_room(job: Job, tries: Tries) -> Text {
-  if job.blocks.first_where(block => not grow.fits_alone(job.wall, block)) is some(block) {
+  if job.blocks.first_where(block => not search.fits_alone(job.wall, block)) is some(block) {
     return "{block.title()} doesn't fit anywhere on this wall, even by itself"
   }
 

@@ -1,11 +1,13 @@
 // Builds many arrangements, and keeps the best balanced of those in the fewest groups.
 import random
 import ./balance
+import ./block { Block }
 import ./groups
 import ./grow
-import ./job { Job }
+import ./job { Job, Wall }
 import ./layout { Layout }
 import ./pair
+import ./spots { Surroundings }
 
 // Each attempt has its own generator, so more tries only ever add to the same arrangements.
 pub fn attempt(job: Job, seed: Int, index: Int) -> Layout? {
@@ -99,4 +101,9 @@ fn best_pair(job: Job) -> Layout? {
   }
 
   pair.arrangements(job.wall, job.blocks).min_by(layout => rank(layout))
+}
+
+pub fn fits_alone(wall: Wall, block: Block) -> Bool {
+  empty = Layout.new(wall)
+  Surroundings.of(empty).anywhere(block, wall.eye, []).any(corner => empty.has_room(block, corner))
 }

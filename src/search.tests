@@ -1,6 +1,5 @@
-import ./block { Block }
 import ./geometry { Rect }
-import ./job { Frame, Wall }
+import ./job { Frame }
 import ./samples { at, bare_wall, cm, frame, loose, obstacle, pin, set_of }
 
 fn best_of(wall: Wall, frames: [Frame], seed: Int = 1, tries: Size = 100) -> Layout {
@@ -67,24 +66,39 @@ type Cells = Int where 1 <= it <= 16
 type Clearance = Int where 0 <= it <= 8
 type Things = List<(Cell, Cell, Cells, Cells, Clearance)> where it.size <= 3
 
-data Piece { width: Cells, height: Cells, is_heavy: Bool, is_set: Bool }
+data Unpinned { width: Cells, height: Cells, is_heavy: Bool, is_set: Bool }
 
-fn Piece.block(self) -> Block {
+fn Unpinned.block(self) -> Block {
   print = frame(@width + 4, @height + 4, if @is_heavy { 9 } else { 1 })
   if @is_set { set_of([print, frame(1, 1)]) } else { Block.of_frame(print) }
 }
 
 // Every measurement is in whole centimeters, so trying each of those leaves out no fit.
 fn every_place(layout: Layout, block: Block) -> List<Rect> {
-  corners = List.filled_by(50 * 40, cell => at(cell % 50, cell / 50))
+  (across, up) = (layout.wall.width / cm, layout.wall.height / cm)
+  corners = List.filled_by(across * up, cell => at(cell % across, cell / across))
   corners
     .filter(corner => layout.has_room(block, corner))
     .map(corner => Rect.at(corner, block.width, block.height))
 }
 
+type NearCell = Int where 0 <= it <= 30
+
+test "a frame is said to fit nowhere only if that's so" (
+  things: [(NearCell, NearCell, Cells, Cells, Clearance); 3],
+  width: Cells,
+  height: Cells,
+) {
+  obstacles =
+    things.map(((x, y, across, up, clearance)) => obstacle(at(x, y), across, up, clearance))
+  wall = Wall { ..bare_wall(32, 40), obstacles }
+  lone = Block.of_frame(frame(width, height))
+  expect fits_alone(wall, lone) == (every_place(Layout.new(wall), lone).size > 0)
+}
+
 test "one or two unpinned frames or sets get a layout exactly when they fit" (
-  first: Piece,
-  second: Piece?,
+  first: Unpinned,
+  second: Unpinned?,
   things: Things,
   pinned: (Cells, Cells)?,
   stud: Cell,
@@ -100,9 +114,9 @@ test "one or two unpinned frames or sets get a layout exactly when they fit" (
   }
 
   var blocks = fixed.blocks() + [first.block()], places = every_place(fixed, first.block())
-  if second is some(piece) {
-    blocks.push(piece.block())
-    others = every_place(fixed, piece.block())
+  if second is some(unpinned) {
+    blocks.push(unpinned.block())
+    others = every_place(fixed, unpinned.block())
     places.retain(place => others.any(other => place.is_clear_of(other, 5 * cm)))
   }
 
