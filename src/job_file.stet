@@ -8,7 +8,7 @@ import ./job { Frame, Hanger, HookCount, Job, Obstacle, Wall, nail_cover, stud_w
 import ./pins
 import ./rows { Level, RowSize, Shape }
 import ./sections { Mistake, Section }
-import ./units { Length, Units, Weight, inch, mm }
+import ./units { Length, Ruler, Units, Weight, inch, mm }
 import ./wire { Wire }
 
 const gallery_eye_level = 57 * inch
@@ -56,7 +56,8 @@ fn read_job(all: [Section], rounding: Round) -> Job {
     Units.all.filter(each_unit => each_unit.length_name == name).first()
   })
 
-  var wall = Form { section: wall_section, units, rounding }.wall(), listed = List<Listed>()
+  ruler = Ruler { units, rounding }
+  var wall = Form { section: wall_section, ruler }.wall(), listed = List<Listed>()
   for at, section in all {
     invariant listed.map(each => each.frame.name) == names_of(all[..at], "frame")
     invariant wall.obstacles.map(obstacle => obstacle.name) == names_of(all[..at], "obstacle")
@@ -66,7 +67,7 @@ fn read_job(all: [Section], rounding: Round) -> Job {
     invariant is_listed_in_order(listed, all, at)
 
     proof skipping_keeps_order(listed, all, at)
-    form = Form { section, units, rounding }
+    form = Form { section, ruler }
     match section.kind {
       "wall" => {}
       "obstacle" => wall.obstacles.push(form.obstacle(wall))
@@ -84,7 +85,7 @@ fn read_job(all: [Section], rounding: Round) -> Job {
     fail Mistake { line: none, message: "there's no [frame NAME] to hang" }
   }
 
-  blocks = read_blocks(all, listed, wall, units, rounding)
+  blocks = read_blocks(all, listed, wall, ruler)
   prove listed.map(each => each.frame).map(frame => frame.name) == names_of(all, "frame")
   prove frames_of(blocks).size == listed.size
   Job { units, wall, blocks }
@@ -122,13 +123,7 @@ proof fn count_for_one_more_owner(listed: [Listed], at: Int, frame: Frame) {
   }
 }
 
-fn read_blocks(
-  all: [Section],
-  listed: [Listed],
-  wall: Wall,
-  units: Units,
-  rounding: Round,
-) -> List<Block> {
+fn read_blocks(all: [Section], listed: [Listed], wall: Wall, ruler: Ruler) -> List<Block> {
   proved require every each in listed { 0 <= each.owner < all.size }
   proved require has_distinct_sets(all, all.size) and is_listed_in_order(listed, all, all.size)
   claim if succeeds { keeps_order(result, all) }
@@ -141,7 +136,7 @@ fn read_blocks(
     invariant is_permutation(frames_of(blocks), owned_before(listed, at))
     invariant keeps_order_of(blocks, all[..at], all)
 
-    form = Form { section, units, rounding }
+    form = Form { section, ruler }
     frames = owned_by(listed, at)
     found = form.block(frames, wall.gap)
     proof adding_keeps_order(blocks, found, all, at)
@@ -153,8 +148,8 @@ fn read_blocks(
   blocks
 }
 
-// A section, with the units that its numbers are in and how its lengths are rounded.
-type Form { section: read Section, units: Units, rounding: Round }
+// A section, with the ruler that its numbers are read by.
+type Form { section: read Section, ruler: Ruler }
 
 fn Form.wall(self) -> Wall {
   claim if succeeds { result.obstacles.is_empty() }
@@ -186,7 +181,7 @@ fn Form.studs(self, wall_width: Length) -> List<Length> {
   if not @section.has("studs") { return [] }
 
   expected = "like 12 every 16, or like 12, 28.5, 50 with a space after each comma"
-  (listed, spacing) = @section.get("studs", expected, text => read_studs(text, @units))
+  (listed, spacing) = @section.get("studs", expected, text => read_studs(text, @ruler.units))
 
   if listed.any(stud => stud > wall_width) {
     fail @section.mistake("studs", "has one that's past the end of the wall")
@@ -206,6 +201,8 @@ fn Form.studs(self, wall_width: Length) -> List<Length> {
   studs
 }
 
+// Studs are always read to the nearest micrometer. They take up no room, so rounding them down
+// couldn't save a fit.
 fn read_studs(text: Str, units: Units) -> (List<Length>, Length?)? {
   if text.cut_text("every") is (first, some(spacing)) {
     return ([try units.read_length(first)], try units.read_length(spacing))
@@ -270,7 +267,7 @@ fn Form.pin(self) -> Pin? {
 // A negative one is read too, so that it's refused like any other pin that leaves the wall.
 fn Form.position(self, key: Str) -> Int {
   @section.get(key, @length_hint(), text => {
-    distance = Int(try @units.read_length(text.trim_prefix("-"), @rounding))
+    distance = Int(try @ruler.length(text.trim_prefix("-")))
     if text.starts_with("-") { -distance } else { distance }
   })
 }
@@ -279,7 +276,7 @@ fn Form.check_pin(self, block: Block, wall: Wall, earlier: [Block]) {
   clash = pins.find_clash(wall, block, earlier) else return
   mistake = @section.mistake(
     if clash.axis is :x { "left" } else { "top" },
-    "pins {block.title()} over or too close to {clash.name}: leave {@units.show(clash.margin)} or more",
+    "pins {block.title()} over or too close to {clash.name}: leave {@ruler.units.show(clash.margin)} or more",
   )
 
   fail TooClose { mistake }
@@ -464,16 +461,18 @@ fn Form.name(self) -> Text {
 fn Form.size(self) -> (Length, Length) {
   @section.get("size", "a width and a height above 0 and up to 100 m, like 16 x 20", text => {
     (across, up) = text.cut('x')
-    width = try @units.read_length(across, @rounding)
-    height = try @units.read_length(try up, @rounding)
+    width = try @ruler.length(across)
+    height = try @ruler.length(try up)
     if width > 0 and height > 0 { (width, height) } else { none }
   })
 }
 
-fn Form.length_hint(self) -> Text { "a number of {@units.plural} up to 100 m, like 2.5 or 2 1/2" }
+fn Form.length_hint(self) -> Text {
+  "a number of {@ruler.units.plural} up to 100 m, like 2.5 or 2 1/2"
+}
 
 fn Form.length(self, key: Str) -> Length {
-  @section.get(key, @length_hint(), text => @units.read_length(text, @rounding))
+  @section.get(key, @length_hint(), text => @ruler.length(text))
 }
 
 fn Form.length_or(self, key: Str, usual: Length) -> Length {
@@ -483,7 +482,7 @@ fn Form.length_or(self, key: Str, usual: Length) -> Length {
 fn Form.weight(self, key: Str) -> Weight {
   @section.get(
     key,
-    "a number of {@units.weight_name} up to 1,000 kg",
-    text => @units.read_weight(text),
+    "a number of {@ruler.units.weight_name} up to 1,000 kg",
+    text => @ruler.units.read_weight(text),
   )
 }

@@ -102,3 +102,8 @@ fn mixed_fraction(sixteenths: Int) -> Text {
 fn tenths(count: Int) -> Text {
   if count % 10 == 0 { "{count / 10}" } else { "{count / 10}.{count % 10}" }
 }
+
+// How a job's lengths are read: the units that they're in, and which way they're rounded.
+pub data Ruler { units: Units, rounding: Round }
+
+pub fn Ruler.length(self, text: Str) -> Length? { @units.read_length(text, @rounding) }
