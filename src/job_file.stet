@@ -2,10 +2,10 @@
 part file_order
 
 import ./block { Block, Pin, frames_of }
-import ./exact_fit
 import ./geometry { Point, Rect }
 import ./job { Frame, Hanger, HookCount, Job, Obstacle, Wall, nail_cover, stud_width }
 import ./pins
+import ./readings { Reading }
 import ./rows { Level, RowSize, Shape }
 import ./sections { Mistake, Section }
 import ./units { Length, Ruler, Units, Weight, inch, mm }
@@ -28,27 +28,23 @@ pub fn parse(text: Str) -> Job {
   claim if succeeds { keeps_order(result.blocks, sections.parse(text)) }
   claim if succeeds { result.frames().size > 0 }
 
-  // A sixteenth of an inch ends in half a micrometer, so lengths that were rounded up can overrun a
-  // space that they fill exactly on the tape. Rounded down they can't, so that reading is used when
-  // a pin or a fit depends on it. Using it always would change which arrangement a seed gives.
   all = sections.parse(text)
-  nearest = read_job(all, :half_up) catch TooClose(_) {
-    return read_job(all, :floor) catch TooClose(close) { fail close.mistake }
-  }
+  chosen = readings.choose(rounding => {
+    read_job(all, rounding) catch mistake { :refused(mistake) }
+  })
 
-  // A nail that's only just hidden may show once it's rounded down.
-  rounded_down = read_job(all, :floor) catch _ { return nearest }
-  if exact_fit.is_lost(nearest, rounded_down) { rounded_down } else { nearest }
+  match take chosen {
+    :sound(job) => job
+    :pin_too_close(mistake) | :refused(mistake) => fail mistake
+  }
 }
 
-data TooClose { mistake: Mistake }
-
-fn read_job(all: [Section], rounding: Round) -> Job {
-  claim if succeeds {
-    has_everything(result, all) and frames_of(result.blocks).size > 0
+fn read_job(all: [Section], rounding: Round) -> Reading {
+  claim if succeeds and result is :sound(job) {
+    has_everything(job, all) and frames_of(job.blocks).size > 0
   }
 
-  claim if succeeds { keeps_order(result.blocks, all) }
+  claim if succeeds and result is :sound(job) { keeps_order(job.blocks, all) }
 
   [wall_section] = all.filter(section => section.kind == "wall")
     else fail Mistake { line: none, message: "there has to be exactly one [wall]" }
@@ -85,10 +81,8 @@ fn read_job(all: [Section], rounding: Round) -> Job {
     fail Mistake { line: none, message: "there's no [frame NAME] to hang" }
   }
 
-  blocks = read_blocks(all, listed, wall, ruler)
   prove listed.map(each => each.frame).map(frame => frame.name) == names_of(all, "frame")
-  prove frames_of(blocks).size == listed.size
-  Job { units, wall, blocks }
+  gather(all, listed, wall, ruler)
 }
 
 // `owner` is the position among the sections of the frame's set, or its own if it's loose.
@@ -123,12 +117,12 @@ proof fn count_for_one_more_owner(listed: [Listed], at: Int, frame: Frame) {
   }
 }
 
-fn read_blocks(all: [Section], listed: [Listed], wall: Wall, ruler: Ruler) -> List<Block> {
+fn gather(all: [Section], listed: [Listed], wall: Wall, ruler: Ruler) -> Reading {
   proved require every each in listed { 0 <= each.owner < all.size }
   proved require has_distinct_sets(all, all.size) and is_listed_in_order(listed, all, all.size)
-  claim if succeeds { keeps_order(result, all) }
-  claim if succeeds {
-    is_permutation(frames_of(result), listed.map(each => each.frame))
+  claim if succeeds and result is :sound(job) { keeps_order(job.blocks, all) }
+  claim if succeeds and result is :sound(job) {
+    job.wall == wall and is_permutation(frames_of(job.blocks), listed.map(each => each.frame))
   }
 
   var blocks = List<Block>()
@@ -141,11 +135,11 @@ fn read_blocks(all: [Section], listed: [Listed], wall: Wall, ruler: Ruler) -> Li
     found = form.block(frames, wall.gap)
     proof adding_keeps_order(blocks, found, all, at)
     block = found else continue
-    form.check_pin(block, wall, blocks)
+    if form.pin_mistake(block, wall, blocks) is some(mistake) { return :pin_too_close(mistake) }
     blocks.push(block)
   }
 
-  blocks
+  :sound(Job { units: ruler.units, wall, blocks })
 }
 
 // A section, with the ruler that its numbers are read by.
@@ -272,14 +266,12 @@ fn Form.position(self, key: Str) -> Int {
   })
 }
 
-fn Form.check_pin(self, block: Block, wall: Wall, earlier: [Block]) {
-  clash = pins.find_clash(wall, block, earlier) else return
-  mistake = @section.mistake(
+fn Form.pin_mistake(self, block: Block, wall: Wall, earlier: [Block]) -> Mistake? {
+  clash = try pins.find_clash(wall, block, earlier)
+  @section.mistake(
     if clash.axis is :x { "left" } else { "top" },
     "pins {block.title()} over or too close to {clash.name}: leave {@ruler.units.show(clash.margin)} or more",
   )
-
-  fail TooClose { mistake }
 }
 
 fn Form.check_set_name(self, earlier: [Section]) {

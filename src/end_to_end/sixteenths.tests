@@ -1,7 +1,7 @@
 // Exact fits in sixteenths of an inch, which have to be rounded as they're read.
 import server/scenarios { run_command }
 import ../job_file
-import ../job_text { furniture, light_frame, wall_in_inches }
+import ../job_text { furniture, light_frame, lighthouse, wall_in_inches }
 import ../main { expect_plan, expect_refusal, with_job }
 import ../plan
 import ../sections { Mistake }
@@ -64,6 +64,18 @@ test "odd sixteenths aren't rounded down unless a fit depends on it" with scenar
   with_job(job + light_frame("Dunes", "16 x 20"), () => {
     expect run_command("job out --tries 5").stdout.contains("  16 1/16  ")
   })
+}
+
+// 0.1181 inch is 2,999.74 micrometers.
+test "a job that's only refused once it's rounded down is read to the nearest" {
+  job = job_file.parse(lighthouse.replace("drop = 2", "drop = 0.1181"))
+  expect job.frames()[0].nail_drop() == 3000
+}
+
+test "a stud is read to the nearest, even in a job that's rounded down" {
+  text = wall_in_inches("40 x 96", "2 1/16") + "studs = 2 1/16\n" + light_frame("A", "35 7/8 x 20")
+  wall = job_file.parse(text).wall
+  expect wall.gap == 52_387 and wall.studs == [52_388]
 }
 
 type Sixteenths = Int where 40 <= it <= 400
