@@ -1,6 +1,9 @@
+import ./geometry { Point, Rect }
+import ./job { Hanger, Obstacle }
 import ./job_text { wall_in_cm }
 import ./sketches { Sketch, inches }
 import ./units { kg, mm }
+import ./wire { Wire }
 
 const wall_lines = wall_in_cm("300 x 240")
 const frame_lines = "[frame Pier]\nsize = 50 x 60\nweight = 10\ndrop = 20\n"
