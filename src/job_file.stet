@@ -1,13 +1,12 @@
 // Reads a job file, and refuses measurements that can't be right.
 part file_order
 
-import ./block { Block, Pin, frames_of }
+import ./block { Block, frames_of }
+import ./block_form { pin_mistake, read_pin, read_set }
 import ./form { Form }
 import ./frame_form { read_frame }
 import ./job { Frame, Job, Wall }
-import ./pins
 import ./readings { Reading }
-import ./rows { Level, RowSize, Shape }
 import ./sections { Mistake, Section }
 import ./units { Length, Ruler, Units }
 import ./wall_form { read_obstacle, read_wall }
@@ -164,48 +163,11 @@ fn read_block(form: Form, frames: [Frame], gap: Length) -> Block? {
   }
 }
 
-fn read_pin(form: Form) -> Pin? {
-  match (form.section.has("left"), form.section.has("top")) {
-    (false, false) => none
-    (true, false) => fail form.section.mistake("left", "needs \"top\" too, to pin {form.name()}")
-    (false, true) => fail form.section.mistake("top", "needs \"left\" too, to pin {form.name()}")
-    (true, true) => Pin { left: form.position("left"), top: form.position("top") }
-  }
-}
-
-fn pin_mistake(form: Form, block: Block, wall: Wall, earlier: [Block]) -> Mistake? {
-  clash = try pins.find_clash(wall, block, earlier)
-  form.section.mistake(
-    if clash.axis is :x { "left" } else { "top" },
-    "pins {block.title()} over or too close to {clash.name}: leave {form.ruler.units.show(clash.margin)} or more",
-  )
-}
-
 fn check_set_name(form: Form, earlier: [Section]) {
   name = form.name()
   if earlier.any(other => other.kind == "set" and other.name == name) {
     fail form.mistake("[set {name}] is declared twice")
   }
-}
-
-fn read_set(form: Form, frames: [Frame], gap: Length) -> Block {
-  form.section.allow_only(["per row", "align", "left", "top"])
-  name = form.name()
-  if frames.is_empty() {
-    fail form.mistake("[set {name}] has no frames: add set = {name} to one")
-  }
-
-  var shape = Shape { per_row: frames.size, level: :middle, gap }
-  if form.section.has("per row") {
-    shape.per_row =
-      form.section.get("per row", "a whole number from 1", text => RowSize.of(try text.to_int()))
-  }
-
-  if form.section.has("align") {
-    shape.level = form.section.get("align", "top, middle or bottom", text => Level.from_name(text))
-  }
-
-  Block.of_set(name, frames, shape, read_pin(form))
 }
 
 // The position of the set that this frame joins. With both declared, "set = Bay #2" isn't "Bay".
