@@ -1,8 +1,8 @@
 import ./geometry { Point, Rect }
-import ./job { Hanger, Obstacle }
+import ./job { Hanger, Obstacle, Wall }
 import ./job_text { wall_in_cm }
 import ./sketches { Sketch, inches }
-import ./units { kg, mm }
+import ./units { Length, kg, mm }
 import ./wire { Wire }
 
 const wall_lines = wall_in_cm("300 x 240")
