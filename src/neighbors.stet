@@ -26,7 +26,9 @@ pub fn obstacles_on(wall: Wall) -> List<Neighbor> {
 
 // A television or a window that covers the eye point is the group's centerpiece.
 pub fn centerpieces(wall: Wall) -> List<Neighbor> {
-  obstacles_on(wall).filter(each => each.rect.has(wall.eye))
+  wall.obstacles.filter_map(each => {
+    if each.rect.has(wall.eye) { Neighbor.of_obstacle(each, wall) } else { none }
+  })
 }
 
 // The two places along an axis where something of this size is exactly its margin away.
@@ -34,20 +36,17 @@ pub fn Neighbor.flanks(self, axis: Axis, size: Int) -> [Int; 2] {
   [@rect.on(axis).low - @margin - size, @rect.on(axis).high + @margin]
 }
 
-// How a rectangle faces a neighbor across one axis.
-data Facing {
-  extra: Int,   // how much wider than the margin the space between them is
-  shared: Int,  // the length of edge along which they face each other
+// How much wider than the margin the space between the two is, across one axis.
+fn Neighbor.extra_space(self, rect: Rect, across: Axis) -> Int {
+  rect.on(across).distance(@rect.on(across)) - @margin
 }
 
-fn Neighbor.facing(self, rect: Rect, across: Axis) -> Facing {
-  Facing {
-    extra: rect.on(across).distance(@rect.on(across)) - @margin,
-    shared: rect.on(across.other()).overlap(@rect.on(across.other())),
-  }
+// The length of edge along which they face each other across that space.
+fn Neighbor.shared_edge(self, rect: Rect, across: Axis) -> Int {
+  rect.on(across.other()).overlap(@rect.on(across.other()))
 }
 
-// Three rules judge a Facing, and they differ on purpose.
+// Three rules go by those two measures, and they differ on purpose.
 //
 //   Rule             Used to               Extra space       Shared edge
 //   is_beside        place and slide       none              a third of the shorter edge
@@ -62,8 +61,9 @@ pub fn is_a_good_part(shared: Int, a: Span, b: Span) -> Bool {
 // neighbor's own edge, so it's exact.
 pub fn Neighbor.is_beside(self, rect: Rect) -> Bool {
   Axis.all.any(across => {
-    Facing { extra, shared } = @facing(rect, across)
-    extra == 0 and is_a_good_part(shared, rect.on(across.other()), @rect.on(across.other()))
+    along = across.other()
+    @extra_space(rect, across) == 0
+      and is_a_good_part(@shared_edge(rect, across), rect.on(along), @rect.on(along))
   })
 }
 
@@ -73,8 +73,7 @@ const hair = mm / 20
 // Whether the two look like one group, even if neither was placed from the other.
 pub fn Neighbor.is_grouped_with(self, rect: Rect) -> Bool {
   Axis.all.any(across => {
-    Facing { extra, shared } = @facing(rect, across)
-    extra.abs() < hair and shared >= hair
+    @extra_space(rect, across).abs() < hair and @shared_edge(rect, across) >= hair
   })
 }
 
@@ -83,7 +82,7 @@ pub fn Neighbor.is_grouped_with(self, rect: Rect) -> Bool {
 pub fn Neighbor.neatness(self, rect: Rect) -> Int {
   var total = 0
   for across in Axis.all {
-    Facing { extra, shared } = @facing(rect, across)
+    (shared, extra) = (@shared_edge(rect, across), @extra_space(rect, across))
     if extra == 0 { total += shared } else if 0 < extra < 2 * @margin { total -= shared }
   }
 

@@ -50,9 +50,9 @@ fn shift(edit layout: Layout, by: Point) -> Bool {
   claim layout.hangs_in_order(old layout.wall, (old layout).blocks())
 
   opens_a_gap = centerpieces(layout.wall).any(centerpiece => {
-    layout.placed
-      .map(each => each.outline())
-      .any(rect => centerpiece.is_beside(rect) and not centerpiece.is_beside(rect.plus(by)))
+    layout.placed.any(each => {
+      centerpiece.is_beside(each.outline()) and not centerpiece.is_beside(each.outline().plus(by))
+    })
   })
 
   not opens_a_gap and layout.shift(by)
