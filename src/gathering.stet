@@ -92,6 +92,8 @@ pub fn gather(entries: [Entry], all: [Section], wall: Wall, ruler: Ruler) -> Rea
   var blocks = List<Block>()
   for at, entry in entries {
     invariant frames_of(blocks) == gathered(entries[..at], entries)
+
+    // The blocks so far are those of the sections so far, in the file's order.
     invariant keeps_order_of(blocks, all[..at], all)
 
     form = Form { section: all[at], ruler }

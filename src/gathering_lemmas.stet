@@ -73,7 +73,6 @@ proof fn count_gathered(entries: [Entry], all: [Section], end: Int, frame: Frame
 
   if end > 0 {
     count_gathered(entries, all, end - 1, frame)
-    prove entries[..end] == entries[..end - 1] + [entries[end - 1]]
     count_for_one_more(entries[..end - 1], entries[end - 1], entries, frame)
   }
 }
@@ -97,6 +96,8 @@ proof fn every_frame_is_read(entries: [Entry], all: [Section], end: Int) {
   if end > 0 { every_frame_is_read(entries, all, end - 1) }
 }
 
+// Both as it was read and as it's gathered, a frame is counted once if it's loose, or else for the
+// set that it names, which is declared exactly once.
 proof fn none_is_lost(entries: [Entry], all: [Section]) {
   require entries.size == all.size and are_entries_for(entries, all)
   claim is_permutation(gathered(entries, entries), entries.filter_map(each => each.frame()))
